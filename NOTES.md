@@ -1,0 +1,16 @@
+# Notes
+
+## Open questions about the spec
+- **Which API does the custodian have?** The spec names none, so the runner speaks a small one of its own, which README.md describes.
+- **How late can a move that timed out still take effect?** "No move is sent twice for one reference" is taken literally, so a move that never arrived is sent again under a new reference. That is safe only once the first request can no longer arrive. The runner assumes 60 seconds unless it's told otherwise. Check this with the custodian, since a request that arrives later would be carried out as well as its replacement.
+- **What if the account is under 102% to begin with?** A first post might leave it still under, so the runner refuses. That is a margin call and not a substitution.
+- **Does a plan go stale?** The spec gives no time limit, so a plan can be run on any day, and coverage is judged at the prices and the requirement that were approved.
+
+## Rules that must always hold
+1. Our coverage after haircuts is never below 102% of the requirement after any confirmed step, so nothing is recalled until enough replacement is confirmed.
+2. No move is sent twice for one reference, and after a timeout nothing is sent until that move has been looked up.
+3. The proposed set never costs more to fund than what we have posted now.
+4. Every asset in the proposed set is eligible, and we have it in that quantity.
+5. Nothing moves unless the analyst approved it.
+6. We stay under the custodian's request limit, and wait whenever it asks us to.
+7. A run that stops halfway can be finished, with no move lost or made twice.
