@@ -1,0 +1,69 @@
+// What an asset counts for against the requirement, and what it costs to fund. All of it is integer
+// arithmetic, and the ranges below keep every product inside an i128.
+
+pub const max_quantity = 1_000_000_000_000
+
+// A whole number of an asset's units. A unit is whatever the price is quoted for.
+pub type Quantity = Int where 0 <= it <= max_quantity
+
+pub type Price = Decimal(8) where 0 <= it <= 1_000_000
+pub type Percent = Decimal(2) where 0 <= it <= 100
+pub type BasisPoints = Decimal(2) where 0 <= it <= 10_000
+
+// Its four places make its `units` hundredths of a cent.
+pub type Requirement = Decimal(4) where 0 <= it <= 100_000_000_000_000
+
+// The terms on which an asset can be posted. `funding` is a yearly rate on its market value.
+pub data Terms { price: Price, haircut: Percent, funding: BasisPoints, is_eligible: Bool = true }
+
+// 100%, in the units of a Percent.
+const whole = 10_000
+
+// A Price's units times a Percent's are this many times finer than a hundredth of a cent.
+const coverage_scale = 100_000_000
+
+// A Price's units times a BasisPoints' are this many times finer than a hundredth of a cent.
+const cost_scale = 10_000_000_000
+
+// The value after the haircut, in hundredths of a cent and rounded down.
+pub spec fn exact_coverage(terms: Terms, quantity: Int) -> Int {
+  if not terms.is_eligible { return 0 }
+  (quantity * terms.price.units * (10_000 - terms.haircut.units)).floor_div(100_000_000)
+}
+
+pub spec fn exact_cost(terms: Terms, quantity: Int) -> Int {
+  quantity * terms.price.units * terms.funding.units
+}
+
+// Returns the share of the market value that counts as coverage, in hundredths of a percent.
+pub fn Terms.counted_share(self) -> Int {
+  if @is_eligible { whole - @haircut.units } else { 0 }
+}
+
+// Returns what `quantity` units count for, in hundredths of a cent and rounded down.
+pub fn Terms.coverage(self, quantity: Quantity) -> i128 {
+  claim result == exact_coverage(self, quantity)
+
+  // Coverage never overstates what the asset would sell for.
+  claim 0 <= result * 10_000 <= quantity * @price.units
+
+  i128(quantity) * @price.units * @counted_share() / coverage_scale
+}
+
+// Returns the yearly cost of funding `quantity` units. It isn't rounded, so that comparing two
+// costs is exact. `cost_as_money` converts it.
+pub fn Terms.cost(self, quantity: Quantity) -> i128 {
+  claim result == exact_cost(self, quantity)
+
+  i128(quantity) * @price.units * @funding.units
+}
+
+// Converts a cost to hundredths of a cent, rounded down.
+pub fn cost_as_money(cost: i128) -> i128 { cost.floor_div(cost_scale) }
+
+// Returns the least coverage that is 102% of the requirement, in hundredths of a cent.
+pub fn coverage_floor(requirement: Requirement) -> i128 {
+  claim result * 100 >= requirement.units * 102 > (result - 1) * 100
+
+  (i128(requirement.units) * 102 + 99) / 100
+}

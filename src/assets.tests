@@ -1,0 +1,29 @@
+const bond = Terms { price: 995.15625, haircut: 2, funding: 35 }
+
+test "coverage is the value after the haircut, rounded down to a hundredth of a cent" {
+  expect bond.coverage(0) == 0
+  expect bond.coverage(1) == 975_2531    // 975.253125
+  expect bond.coverage(7) == 6_826_7718  // 6,826.771875
+  expect bond.coverage(1000) == 975_253_1250
+}
+
+test "an asset counts for nothing if it's ineligible, or its haircut is 100%" {
+  expect Terms { ..bond, is_eligible: false }.coverage(1000) == 0
+  expect Terms { ..bond, haircut: 100 }.coverage(1000) == 0
+}
+
+test "funding is charged on the market value, before the haircut" {
+  expect cost_as_money(bond.cost(1000)) == 3_483_0468  // 0.35% of 995,156.25 is 3,483.046875.
+}
+
+test "the floor is 102% of the requirement, rounded up" {
+  expect coverage_floor(0) == 0
+  expect coverage_floor(100) == 102_0000
+  expect coverage_floor(0.0001) == 2
+}
+
+test "the largest position doesn't overflow" {
+  largest = Terms { price: 1_000_000, haircut: 0, funding: 10_000 }
+  expect largest.coverage(max_quantity) == i128(max_quantity) * 1_000_000_0000
+  expect cost_as_money(largest.cost(max_quantity)) == largest.coverage(max_quantity)
+}
