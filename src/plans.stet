@@ -1,0 +1,108 @@
+// A plan is a proposed set of collateral that has passed every rule. Whatever chose the set, and
+// whatever file it was read from, `Plan.new` is the only way to make one.
+import ./assets { Quantity, Requirement, Terms, exact_cost, exact_coverage }
+
+pub type AssetId = Text where not it.is_blank(), "can't be blank"
+
+// `posted` is at the custodian, `available` is idle in inventory, and `proposed` is how much should
+// be at the custodian afterward.
+pub data Line {
+  asset: AssetId,
+  terms: Terms,
+  posted: Quantity,
+  available: Quantity,
+  proposed: Quantity,
+}
+
+// With no more lines than this, no total can overflow an i128.
+pub const max_lines = 1_000_000
+
+pub type Lines = List<Line> where it.size <= max_lines
+
+pub type Plan { pub readonly requirement: Requirement, pub readonly lines: Lines }
+  claim has_unique_assets(@lines)
+  claim every line in @lines { line.proposed <= line.posted + line.available }
+  claim every line in @lines { line.proposed == 0 or line.terms.is_eligible }
+  claim is_enough(@lines.sum(line => exact_coverage(line.terms, line.proposed)), @requirement)
+  claim @lines.sum(line => exact_cost(line.terms, line.proposed))
+    <= @lines.sum(line => exact_cost(line.terms, line.posted))
+
+pub spec fn is_enough(coverage: Int, requirement: Requirement) -> Bool {
+  coverage * 100 >= requirement.units * 102
+}
+
+pub spec fn has_unique_assets(lines: [Line]) -> Bool {
+  every i in 0..lines.size {
+    every j in 0..i { lines[i].asset != lines[j].asset }
+  }
+}
+
+// The rule that a proposed set breaks.
+pub type Flaw = repeated(Text) | unavailable(Text) | ineligible(Text) | too_little | costs_more
+
+pub fn Flaw.message(self) -> Text {
+  match self {
+    :repeated(asset) => "{asset} is listed twice"
+    :unavailable(asset) => "it needs more {asset} than there is"
+    :ineligible(asset) => "{asset} isn't eligible"
+    :too_little => "it covers less than 102% of the requirement"
+    :costs_more => "it costs more to fund than what's posted"
+  }
+}
+
+pub fn Plan.new(requirement: Requirement, take lines: Lines) -> Plan {
+  claim if succeeds {
+    result.requirement == requirement and result.lines == old lines
+  }
+
+  if repeated_asset(lines) is some(asset) { fail Flaw.repeated(asset) }
+  for line in lines {
+    if line.proposed > line.posted + line.available { fail Flaw.unavailable(line.asset) }
+    if line.proposed > 0 and not line.terms.is_eligible { fail Flaw.ineligible(line.asset) }
+  }
+
+  if proposed_coverage(lines) < assets.coverage_floor(requirement) { fail Flaw.too_little }
+  if proposed_cost(lines) > posted_cost(lines) { fail Flaw.costs_more }
+  Plan { requirement, lines }
+}
+
+fn repeated_asset(lines: [Line]) -> Text? {
+  claim (result is none) == has_unique_assets(lines)
+
+  var seen = Set<Text>()
+  for at, line in lines {
+    invariant has_unique_assets(lines[..at])
+    invariant every asset: Text {
+      seen.has(asset) == any j in 0..at { lines[j].asset == asset }
+    }
+
+    if seen.has(line.asset) { return line.asset }
+    seen.add(line.asset)
+  }
+
+  none
+}
+
+pub fn posted_coverage(lines: [Line]) -> i128 {
+  claim result == lines.sum(line => exact_coverage(line.terms, line.posted))
+
+  lines.sum(line => line.terms.coverage(line.posted))
+}
+
+pub fn proposed_coverage(lines: [Line]) -> i128 {
+  claim result == lines.sum(line => exact_coverage(line.terms, line.proposed))
+
+  lines.sum(line => line.terms.coverage(line.proposed))
+}
+
+pub fn posted_cost(lines: [Line]) -> i128 {
+  claim result == lines.sum(line => exact_cost(line.terms, line.posted))
+
+  lines.sum(line => line.terms.cost(line.posted))
+}
+
+pub fn proposed_cost(lines: [Line]) -> i128 {
+  claim result == lines.sum(line => exact_cost(line.terms, line.proposed))
+
+  lines.sum(line => line.terms.cost(line.proposed))
+}
