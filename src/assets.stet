@@ -50,6 +50,13 @@ pub fn Terms.coverage(self, quantity: Quantity) -> i128 {
   i128(quantity) * @price.units * @counted_share() / coverage_scale
 }
 
+// Returns the most units whose coverage is still less than `amount`, which may be more than exist.
+pub fn Terms.most_units_under(self, amount: i128) -> i128 {
+  require amount > 0 and @price > 0 and @counted_share() > 0
+
+  (amount * coverage_scale - 1) / (i128(@price.units) * @counted_share())
+}
+
 // Returns the yearly cost of funding `quantity` units. It isn't rounded, so that comparing two
 // costs is exact. `cost_as_money` converts it.
 pub fn Terms.cost(self, quantity: Quantity) -> i128 {

@@ -12,7 +12,7 @@ pub data Line {
   posted: Quantity,
   available: Quantity,
   proposed: Quantity,
-}
+} where posted + available <= assets.max_quantity, "has more than a trillion units"
 
 // With no more lines than this, no total can overflow an i128.
 pub const max_lines = 1_000_000

@@ -1,0 +1,106 @@
+// Chooses the set to propose. Finding the very cheapest is a knapsack problem, so this fills the
+// requirement greedily, and `Plan.new` checks the result.
+import ./assets { Quantity, Requirement }
+import ./plans { Line, Lines, Plan }
+
+// What's posted doesn't cover 102% as it is. `coverage` is in hundredths of a cent.
+pub data AlreadyShort { coverage: i128 }
+
+// Part of one line's units: those that bring its proposed quantity up to `up_to`.
+data Tranche { line: Size, up_to: Quantity }
+
+// Returns a plan for the cheapest set that it finds. The lines have to be for different assets, and
+// their `proposed` is ignored.
+pub fn propose(requirement: Requirement, lines: Lines) -> Plan {
+  floor = assets.coverage_floor(requirement)
+  coverage = plans.posted_coverage(lines)
+  if coverage < floor { fail AlreadyShort { coverage } }
+
+  // The eligible part of what's posted always makes a plan. It wins a tie, to save needless moves.
+  kept = without_excess(with_proposed(lines, line => line.terms.is_eligible), floor)
+  filled = without_excess(cheapest_first(lines, floor), floor)
+  chosen = if plans.proposed_cost(filled) < plans.proposed_cost(kept) { filled } else { kept }
+  Plan(requirement, chosen) catch flaw { panic("the chosen set is wrong: {flaw.message()}") }
+}
+
+// Proposes what's posted for the lines that `is_kept` accepts, and nothing for the others.
+fn with_proposed(lines: [Line], is_kept: fn(Line) -> Bool) -> List<Line> {
+  lines.map(line => Line { ..line, proposed: if is_kept(line) { line.posted } else { 0 } })
+}
+
+fn counts(line: Line) -> Bool { line.terms.price > 0 and line.terms.counted_share() > 0 }
+
+// Returns a key that orders lines by the cost of a dollar of coverage, in which the price cancels
+// out. Two different ratios differ by at least 1 in 10^8, so scaling by that keeps them apart.
+fn unit_cost(line: Line) -> Int {
+  require line.terms.counted_share() > 0
+
+  line.terms.funding.units * 100_000_000 / line.terms.counted_share()
+}
+
+// Among equally cheap units, those that are already posted come first.
+fn tranches_by_cost(lines: [Line]) -> List<Tranche> {
+  var posted = List<Tranche>(), idle = List<Tranche>()
+  for at, line in lines {
+    if not counts(line) { continue }
+    posted.push(Tranche { line: at, up_to: line.posted })
+    idle.push(Tranche { line: at, up_to: line.posted + line.available })
+  }
+
+  (posted + idle).sorted_by(tranche => unit_cost(lines[tranche.line]))
+}
+
+// Takes units from the cheapest up, always stopping short of the floor, and notes each place where
+// one more unit would reach it. The cheapest of those is the result. So a large unit isn't posted
+// to fill a small gap that some dearer but smaller unit fills for less.
+fn cheapest_first(lines: [Line], floor: i128) -> List<Line> {
+  // Recalling what's free to fund would save nothing.
+  var chosen = with_proposed(lines, line => line.terms.is_eligible and line.terms.funding == 0)
+  var gap = floor - plans.proposed_coverage(chosen), cost: i128 = 0
+  if gap <= 0 { return chosen }
+
+  var taken = List<Tranche>(), best: Finish? = none
+  var quantities = chosen.map(line => line.proposed)
+  for tranche in tranches_by_cost(lines) {
+    terms = lines[tranche.line].terms
+    before = quantities[tranche.line]
+    most = terms.most_units_under(gap + terms.coverage(before))
+    after = Quantity(min(most, i128(tranche.up_to)))
+    gap -= terms.coverage(after) - terms.coverage(before)
+    cost += terms.cost(after) - terms.cost(before)
+    quantities[tranche.line] = after
+    taken.push(Tranche { ..tranche, up_to: after })
+
+    if after < tranche.up_to {
+      finish = Finish { tranche_count: taken.size, cost: cost + terms.cost(1) }
+      if not (best is some(earlier) and earlier.cost <= finish.cost) { best = finish }
+    }
+  }
+
+  finish = best else panic("what's posted reaches the floor, so some tranche does")
+  for tranche in taken[..finish.tranche_count] { chosen[tranche.line].proposed = tranche.up_to }
+  chosen[taken[finish.tranche_count - 1].line].proposed += 1
+  chosen
+}
+
+// A way to reach the floor: the first tranches that were taken, and one more unit of the last.
+data Finish { tranche_count: Size, cost: i128 }
+
+// Drops the units that aren't needed to reach the floor, the dearest first.
+fn without_excess(take lines: List<Line>, floor: i128) -> List<Line> {
+  var excess = plans.proposed_coverage(lines) - floor
+  var costly = List<Size>()
+  for at, edit line in lines {
+    if line.terms.cost(1) == 0 { continue }
+    if counts(line) { costly.push(at) } else { line.proposed = 0 }
+  }
+
+  for at in reverse costly.sorted_by(at => unit_cost(lines[at])) {
+    edit line = lines[at]
+    needed = line.terms.coverage(line.proposed) - excess
+    line.proposed = if needed > 0 { Quantity(line.terms.most_units_under(needed) + 1) } else { 0 }
+    excess = line.terms.coverage(line.proposed) - needed
+  }
+
+  lines
+}

@@ -1,0 +1,111 @@
+import ./assets { Terms }
+import ./samples { dollar_line, ineligible }
+
+fn proposed(requirement: Requirement, lines: Lines) -> List<Int> {
+  propose(requirement, lines).lines.map(line => Int(line.proposed))
+}
+
+fn priced(line: Line, price: assets.Price, haircut: assets.Percent = 0) -> Line {
+  Line { ..line, terms: Terms { ..line.terms, price, haircut } }
+}
+
+test "the cheapest assets replace the dearest, as far as they go" {
+  cash = dollar_line("CASH", 50, posted: 102)
+  note = dollar_line("NOTE", 20, available: 30)
+  expect proposed(100, [cash, note, dollar_line("BOND", 10, available: 40)]) == [32, 30, 40]
+  expect proposed(100, [cash, note, dollar_line("BOND", 10, available: 400)]) == [0, 0, 102]
+}
+
+test "a low funding rate isn't cheaper if the haircut outweighs it" {
+  junk = priced(dollar_line("JUNK", 30, available: 1000), 1, haircut: 50)
+  expect proposed(100, [dollar_line("CASH", 50, posted: 102), junk]) == [102, 0]
+}
+
+test "a tie moves nothing" {
+  idle = dollar_line("BOND", 50, available: 500)
+  expect proposed(100, [idle, dollar_line("CASH", 50, posted: 102)]) == [0, 102]
+}
+
+test "a small gap is filled with small units, even if they're dearer" {
+  bond = priced(dollar_line("BOND", 10, available: 5), 100)
+  expect proposed(100, [dollar_line("CASH", 50, posted: 102), bond]) == [2, 1]
+}
+
+test "excess is recalled, unless it's free" {
+  expect proposed(100, [dollar_line("CASH", 50, posted: 500)]) == [102]
+  expect proposed(0, [dollar_line("CASH", 50, posted: 500)]) == [0]
+  expect proposed(100, [dollar_line("CASH", 50, 500), dollar_line("FREE", 0, 500)]) == [0, 500]
+  expect proposed(0, []) == []
+}
+
+test "an ineligible asset is never posted, and is recalled even if it's free" {
+  cash = dollar_line("CASH", 50, posted: 102)
+  expect proposed(100, [cash, ineligible(dollar_line("OLD", 0, 7, 500))]) == [102, 0]
+}
+
+test "an account that's already short is refused, however much is idle" {
+  expect propose(100, [dollar_line("CASH", 50, 101, 500)]) fails AlreadyShort { coverage: 101_0000 }
+}
+
+type Few = Int where 0 <= it <= 4
+type Share = Int where 0 <= it <= 100
+
+// `percent` of the most that what's posted could cover.
+fn requirement_for(lines: [Line], percent: Share) -> Requirement {
+  most = min(plans.posted_coverage(lines) * 100 / 102, 1_000_000_000_000_000_000)
+  Requirement.units(Int(most * percent / 100))
+}
+
+type Half = Int where 0 <= it <= 500_000_000_000
+
+test "any account that's covered gets a plan" (rows: List<(Terms, Half, Half)>, percent: Share) {
+  var lines = List<Line>()
+  for at, (terms, posted, available) in rows {
+    lines.push(Line { asset: "A{at}", terms, posted, available, proposed: 0 })
+  }
+
+  expect propose(requirement_for(lines, percent), lines).lines.size == rows.size
+}
+
+data Small { price: Few, haircut: Few, funding: Few, posted: Few, available: Few }
+
+// Tries every set, with arithmetic of its own. Coverage is in dollars, and cost in dollar-points.
+fn least_cost(rows: [Small], needed: Int) -> Int? {
+  row = rows.first() else return if needed <= 0 { 0 } else { none }
+  var costs = List<Int>()
+  for quantity in 0..=row.posted + row.available {
+    worth = quantity * row.price * 4
+    rest = least_cost(rows[1..], needed - worth * (4 - row.haircut) / 4) else continue
+    costs.push(rest + worth * row.funding)
+  }
+
+  costs.min()
+}
+
+test "the choice is within one unit's cost of the best" (rows: [Small; 3], percent: Share) {
+  var lines = List<Line>()
+  for at, row in rows {
+    terms = Terms {
+      price: assets.Price.units(row.price * 4_0000_0000),
+      haircut: assets.Percent.units(row.haircut * 25_00),
+      funding: assets.BasisPoints.units(row.funding * 1_00),
+    }
+
+    lines.push(Line {
+      asset: "A{at}",
+      terms,
+      posted: row.posted,
+      available: row.available,
+      proposed: 0,
+    })
+  }
+
+  requirement = requirement_for(lines, percent)
+  best = least_cost(rows, (requirement.units * 102).ceil_div(1_000_000))
+    else panic("what's posted is enough")
+  chosen = proposed(requirement, lines)
+  var cost = 0
+  for at, row in rows { cost += chosen[at] * row.price * 4 * row.funding }
+  dearest_unit = rows.map(row => row.price * 4 * row.funding).max() else panic("there are rows")
+  expect cost == best or best < cost < best + dearest_unit
+}
