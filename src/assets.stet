@@ -1,5 +1,6 @@
 // What an asset counts for against the requirement, and what it costs to fund. All of it is integer
 // arithmetic, and the ranges below keep every product inside an i128.
+import json { Json }
 
 pub const max_quantity = 1_000_000_000_000
 
@@ -15,6 +16,7 @@ pub type Requirement = Decimal(4) where 0 <= it <= 100_000_000_000_000
 
 // The terms on which an asset can be posted. `funding` is a yearly rate on its market value.
 pub data Terms { price: Price, haircut: Percent, funding: BasisPoints, is_eligible: Bool = true }
+pub Terms is Json
 
 // 100%, in the units of a Percent.
 const whole = 10_000

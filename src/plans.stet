@@ -1,5 +1,6 @@
 // A plan is a proposed set of collateral that has passed every rule. Whatever chose the set, and
 // whatever file it was read from, `Plan.new` is the only way to make one.
+import json { Json }
 import ./assets { Quantity, Requirement, Terms, exact_cost, exact_coverage }
 
 pub type AssetId = Text where not it.is_blank(), "can't be blank"
@@ -13,6 +14,8 @@ pub data Line {
   available: Quantity,
   proposed: Quantity,
 } where posted + available <= assets.max_quantity, "has more than a trillion units"
+
+pub Line is Json
 
 // With no more lines than this, no total can overflow an i128.
 pub const max_lines = 1_000_000

@@ -1,0 +1,43 @@
+// The file that `propose` writes and `run` reads. Its approval code is a hash of its bytes, so
+// approving a code approves exactly one plan, for one account.
+import codec
+import json { Json }
+import sha256
+import ./assets { Requirement }
+import ./plans { Lines, Plan }
+
+// It goes in the custodian's paths, where a name such as ".." would mean something else.
+pub type AccountId = Text where is_account_id(it), "must be letters, digits, - and _"
+
+fn is_account_id(text: Str) -> Bool {
+  not text.is_empty() and text.bytes.all(c => c.is_letter() or c.is_digit() or c is '-' | '_')
+}
+
+data SavedPlan { account: AccountId, requirement: Requirement, lines: Lines }
+SavedPlan is Json { is_saved = true }
+
+// Only `open_approved` makes one.
+pub type Approved {
+  pub readonly account: AccountId,
+  pub readonly code: Text,
+  pub readonly plan: Plan,
+}
+
+pub type Refusal = not_approved | damaged(Text)
+
+// Leaves out the assets that are neither posted nor proposed, which are most of an inventory.
+pub fn encode(account: AccountId, plan: Plan) -> Text {
+  lines = plan.lines.filter(line => line.posted > 0 or line.proposed > 0)
+  json.pretty(json.encode(SavedPlan { account, requirement: plan.requirement, lines })) + "\n"
+}
+
+pub fn approval_code(contents: [u8]) -> Text { codec.hex(sha256.sha256(contents)[..8]) }
+
+pub fn open_approved(contents: [u8], code: Str) -> Approved {
+  claim if succeeds { approval_code(contents) == code }
+
+  if approval_code(contents) != code { fail Refusal.not_approved }
+  saved = json.decode_saved<SavedPlan>(contents) catch e { fail Refusal.damaged("{e}") }
+  plan = Plan(saved.requirement, saved.lines) catch flaw { fail Refusal.damaged(flaw.message()) }
+  Approved { account: saved.account, code, plan }
+}

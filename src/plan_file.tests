@@ -1,0 +1,32 @@
+import ./samples { dollar_line }
+
+fn sample() -> Plan {
+  Plan(100, [
+    dollar_line("CASH", 50, posted: 102),
+    dollar_line("BOND", 10, available: 200, proposed: 102),
+    dollar_line("IDLE", 90, available: 5),
+  ])
+}
+
+test "an approved plan reads back, without the assets that it doesn't use" {
+  contents = encode("F-1", sample())
+  approved = open_approved(contents, approval_code(contents))
+  expect approved.account == "F-1" and approved.plan.requirement == 100
+  expect approved.plan.lines == sample().lines[..2]
+}
+
+test "a plan that was edited is no longer approved" {
+  contents = encode("F-1", sample())
+  expect open_approved(
+    contents.replace("F-1", "F-2"),
+    approval_code(contents),
+  ) fails Refusal.not_approved
+  expect open_approved(contents, "") fails Refusal.not_approved
+}
+
+test "approval doesn't let a plan break the rules" {
+  contents = encode("F-1", sample()).replace(`"proposed": 102`, `"proposed": 101`)
+  expect open_approved(contents, approval_code(contents)) fails Refusal.damaged(
+    "it covers less than 102% of the requirement"
+  )
+}
