@@ -69,6 +69,8 @@ pub fn Plan.new(requirement: Requirement, take lines: Lines) -> Plan {
   Plan { requirement, lines }
 }
 
+pub fn Plan.has_moves(self) -> Bool { @lines.any(line => line.proposed != line.posted) }
+
 fn repeated_asset(lines: [Line]) -> Text? {
   claim (result is none) == has_unique_assets(lines)
 

@@ -1,0 +1,64 @@
+// What the analyst reads.
+import unicode
+import ./assets { Requirement }
+import ./plans { Plan }
+
+// Formats an amount in hundredths of a cent, as in 1,250.50 or 1,250.5025. Nothing is rounded.
+pub fn money(amount: i128) -> Text {
+  require amount >= 0
+
+  digits = "{amount / 10_000}"
+  var text = ""
+  for at, digit in digits.bytes {
+    if at > 0 and (digits.size - at) % 3 == 0 { text.push(',') }
+    text.push(digit)
+  }
+
+  "{text}.{Int(amount % 10_000).zero_pad(4).trim_suffix("00")}"
+}
+
+// Formats coverage with its share of the requirement, which is rounded down.
+pub fn coverage(amount: i128, requirement: Requirement) -> Text {
+  if requirement == 0 { return money(amount) }
+  hundredths = amount * 10_000 / requirement.units
+  "{money(amount)} ({hundredths / 100}.{Int(hundredths % 100).zero_pad(2)}%)"
+}
+
+pub fn proposal(plan: Plan) -> Text {
+  var changes: List<List<Text>> = [["Move", "Asset", "Quantity", "Posted", "Proposed"]]
+  for line in plan.lines {
+    if line.proposed == line.posted { continue }
+    changes.push([
+      if line.proposed > line.posted { "post" } else { "recall" },
+      line.asset,
+      (line.proposed - line.posted).abs().with_commas(),
+      line.posted.with_commas(),
+      line.proposed.with_commas(),
+    ])
+  }
+
+  cost_now = assets.cost_as_money(plans.posted_cost(plan.lines))
+  cost_after = assets.cost_as_money(plans.proposed_cost(plan.lines))
+  totals: List<List<Text>> = [
+    ["Requirement", money(plan.requirement.units)],
+    ["Coverage now", coverage(plans.posted_coverage(plan.lines), plan.requirement)],
+    ["Coverage after", coverage(plans.proposed_coverage(plan.lines), plan.requirement)],
+    ["Yearly cost now", money(cost_now)],
+    ["Yearly cost after", money(cost_after)],
+    ["Yearly saving", money(cost_now - cost_after)],
+  ]
+
+  moves = if plan.has_moves() {
+    unicode.format_table(changes, [:left, :left, :right, :right, :right])
+  } else {
+    "No cheaper set was found.\n"
+  }
+
+  "{moves}\n{unicode.format_table(totals, [])}"
+}
+
+expect money(0) == "0.00"
+expect money(999_0100) == "999.01"
+expect money(1_234_567_0001) == "1,234,567.0001"
+expect coverage(101_9999, 100) == "101.9999 (101.99%)"
+expect coverage(5_0000, 0) == "5.00"
