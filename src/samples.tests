@@ -1,6 +1,6 @@
 // Values that several modules' tests share.
 import ./assets { BasisPoints, Quantity, Terms }
-import ./plans { AssetId, Line }
+import ./plans { AssetId, Line, Plan }
 
 // Returns a line for an asset whose units each cover one dollar.
 pub fn dollar_line(
@@ -15,4 +15,16 @@ pub fn dollar_line(
 
 pub fn ineligible(line: Line) -> Line {
   Line { ..line, terms: Terms { ..line.terms, is_eligible: false } }
+}
+
+// Replaces GOLD with BILL, and then CASH with BOND. Coverage starts at exactly 102%.
+pub fn two_swaps() -> Plan {
+  Plan(100, [
+    dollar_line("CASH", 50, posted: 60),
+    dollar_line("GOLD", 40, posted: 42),
+    dollar_line("BILL", 10, available: 42, proposed: 42),
+    dollar_line("BOND", 20, available: 90, proposed: 60),
+  ]) catch _ {
+    panic("it's a valid plan")
+  }
 }

@@ -1,0 +1,68 @@
+import ./assets { Requirement, Terms }
+import ./chooser
+import ./samples { two_swaps }
+
+// Makes the plan's moves one at a time, and checks the coverage after each with its own arithmetic.
+fn carry_out(plan: Plan) -> List<Text> {
+  var held = Held(), made = List<Text>()
+  for line in plan.lines { held[line.asset] = line.posted }
+  while next_move(plan, held) is some(move) {
+    change = if move.kind is :post { move.quantity } else { -move.quantity }
+    held[move.asset] = held_of(held, move.asset) + change
+    made.push("{move.kind} {move.quantity} {move.asset}")
+
+    coverage = plan.lines.filter(line => line.terms.is_eligible).sum(line => {
+      worth = i128(held_of(held, line.asset)) * line.terms.price.units
+      (worth * 10_000 - worth * line.terms.haircut.units) / 100_000_000
+    })
+
+    expect coverage * 50 >= i128(plan.requirement.units) * 51
+  }
+
+  expect plan.lines.all(line => held_of(held, line.asset) == line.proposed)
+  made
+}
+
+test "each recall follows the posts that allow it" {
+  expect carry_out(two_swaps())
+    == ["post 42 BILL", "recall 42 GOLD", "post 60 BOND", "recall 60 CASH"]
+}
+
+test "a recall waits if it would leave coverage a hundredth of a cent short" {
+  bond = Terms { price: 0.0001, haircut: 0, funding: 0 }
+  plan = Plan(100, [
+    samples.dollar_line("CASH", 50, posted: 102),
+    Line { asset: "A", terms: bond, posted: 0, available: 101_9999, proposed: 101_9999 },
+    Line { asset: "B", terms: bond, posted: 0, available: 1, proposed: 1 },
+  ])
+  expect carry_out(plan) == ["post 1019999 A", "post 1 B", "recall 102 CASH"]
+}
+
+test "an account that the plan can't explain is refused" {
+  expect next_move(
+    two_swaps(),
+    Map.of_pairs([("CASH", 61), ("GOLD", 42)]),
+  ) fails Mismatch.unexpected("CASH", 61)
+  expect next_move(
+    two_swaps(),
+    Map.of_pairs([("CASH", 60), ("GOLD", 42), ("OIL", 1)]),
+  ) fails Mismatch.unexpected("OIL", 1)
+  expect next_move(two_swaps(), Map.of_pairs([("CASH", 60)])) fails Mismatch.short(60_0000)
+}
+
+type Units = Int where 0 <= it <= 100_000
+type Share = Int where 0 <= it <= 100
+
+test "any proposal is finished, with one move for each asset that changes" (
+  rows: List<(Terms, Units, Units)>,
+  percent: Share,
+) {
+  var lines = List<Line>()
+  for at, (terms, posted, available) in rows {
+    lines.push(Line { asset: "A{at}", terms, posted, available, proposed: 0 })
+  }
+
+  requirement = Requirement.units(Int(plans.posted_coverage(lines) * percent / 102))
+  plan = chooser.propose(requirement, lines)
+  expect carry_out(plan).size == plan.lines.count(line => line.posted != line.proposed)
+}
