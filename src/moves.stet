@@ -6,6 +6,8 @@ import ./plans { Line, Plan, is_enough }
 pub type Kind = post | recall
 pub data Move { kind: Kind, asset: Text, quantity: Quantity }
 
+pub fn Move.describe(self) -> Text { "{@kind} {@quantity.with_commas()} {@asset}" }
+
 // What the custodian holds of each asset. It may leave out an asset that it has none of.
 pub type Held = Map<Text, Quantity>
 

@@ -1,5 +1,6 @@
 // Values that several modules' tests share.
 import ./assets { BasisPoints, Quantity, Terms }
+import ./plan_file { Approved }
 import ./plans { AssetId, Line, Plan }
 
 // Returns a line for an asset whose units each cover one dollar.
@@ -26,5 +27,12 @@ pub fn two_swaps() -> Plan {
     dollar_line("BOND", 20, available: 90, proposed: 60),
   ]) catch _ {
     panic("it's a valid plan")
+  }
+}
+
+pub fn approve(plan: Plan) -> Approved {
+  contents = plan_file.encode("F-1", plan)
+  plan_file.open_approved(contents, plan_file.approval_code(contents)) catch _ {
+    panic("a plan reads back")
   }
 }

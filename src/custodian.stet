@@ -1,0 +1,28 @@
+// What the runner needs from a custodian, for one account.
+import json { Json }
+import ./moves { Held, Move }
+
+// Names one request to make a move. `run` is random, so no two runs share a reference.
+pub data Reference { run: Text, number: Int }
+pub Reference is Json
+
+pub Reference is Shown {
+  fn text(self) -> Text { "{@run}-{@number}" }
+}
+
+// `pending` has the reference of each move that's accepted but not yet settled, whoever sent it.
+pub data View { held: Held, pending: List<Text> }
+
+pub type Status = confirmed | pending | rejected(Text)
+
+// A provider does its own pacing, so any call may wait for as long as the custodian asks.
+pub port Custodian {
+  view() within forever -> seen(View) | failed(Text)
+
+  // Makes at most one request. After `throttled` or `refused` the move wasn't made, and after
+  // `in_doubt` it may have been, or may yet be.
+  send(reference: Reference, move: Move) within forever
+    -> answered(Status) | throttled | refused(Text) | in_doubt(Text)
+
+  look_up(reference: Reference) within forever -> answered(Status) | unknown | failed(Text)
+}

@@ -1,0 +1,116 @@
+// Carries out an approved plan, one move at a time. The custodian's view of the account decides
+// each move.
+import codec
+import printf
+import tasks
+import ./custodian { Custodian, Reference, View }
+import ./moves { Held, Mismatch, Move }
+import ./plan_file { Approved }
+import ./plans { Plan }
+
+// Why a run stopped early.
+pub type Stop =
+  | mismatch(Mismatch)
+  | refused(Move, reason: Text)
+  | interrupted(Text)  // Running the plan again may finish it.
+
+type Outcome = confirmed | rejected(Text) | never_arrived
+
+const poll_interval = 2s
+
+// A run gives up once this many of its requests in a row have vanished.
+const max_lost = 3
+
+// Returns what the custodian holds at the end. `settle_time` is the longest that a request can take
+// to reach the custodian's books.
+pub fn run(approved: Approved, settle_time: Duration) -> Held {
+  plan = approved.plan
+  var reference = Reference { run: codec.hex(Random.bytes(12)), number: 0 }
+  var confirmed = Set<Text>(), lost = 0
+  loop {
+    held = settled_holdings(plan, confirmed, settle_time)
+    next = moves.next_move(plan, held) catch mismatch { fail Stop.mismatch(mismatch) }
+    move = next else return held
+    match make_move(move, edit reference, settle_time) {
+      :confirmed => {
+        confirmed.add(move.asset)
+        lost = 0
+        Console.print("Confirmed {reference}: {printf.replace_control_chars(move.describe())}")
+      }
+      :rejected(reason) => fail Stop.refused(move, reason)
+      :never_arrived => {
+        lost += 1
+        if lost == max_lost { fail Stop.interrupted("{lost} moves in a row never arrived") }
+      }
+    }
+  }
+}
+
+// Reads the account, once nothing is pending and it shows the moves of the `confirmed` assets.
+// Going by a view that lags behind would make one of those moves again.
+fn settled_holdings(plan: Plan, confirmed: Set<Text>, settle_time: Duration) -> Held {
+  deadline = Clock.monotonic() + settle_time
+  loop {
+    view = match Custodian.view() {
+      :seen(view) => view
+      :failed(why) => fail Stop.interrupted("can't read the account: {why}")
+      :timed_out | :canceled | :malformed => fail Stop.interrupted("can't read the account")
+    }
+
+    why = why_unsettled(plan, confirmed, view) else return view.held
+    if Clock.monotonic() >= deadline { fail Stop.interrupted(why) }
+    pause()
+  }
+}
+
+fn why_unsettled(plan: Plan, confirmed: Set<Text>, view: View) -> Text? {
+  if view.pending.first() is some(other) { return "the move {other} is still pending" }
+  line = try plan.lines.first_where(line => {
+    confirmed.has(line.asset) and moves.held_of(view.held, line.asset) == line.posted
+  })
+
+  "the account doesn't show the confirmed move of {line.asset}"
+}
+
+// Sends the move, and finds out how it ended. Every request gets the next reference.
+fn make_move(move: Move, edit reference: Reference, settle_time: Duration) -> Outcome {
+  loop {
+    reference.number += 1
+    match Custodian.send(reference, move) {
+      :answered(:confirmed) => return :confirmed
+      :answered(:rejected(reason)) | :refused(reason) => return :rejected(reason)
+
+      // The account isn't read again first. If the custodian allowed just one request after each
+      // wait, the reads would use them all up.
+      :throttled => continue
+      :answered(:pending) => Log.line("{reference} is pending")
+      :in_doubt(why) => Log.line("looking up {reference}, which got no clear answer: {why}")
+      :timed_out | :canceled | :malformed => Log.line("looking up {reference}")
+    }
+
+    return settle(reference, settle_time)
+  }
+}
+
+// Looks up a move until its outcome is final. A request that timed out may still be on its way, so
+// "unknown" is only final if it was asked after `settle_time`.
+fn settle(reference: Reference, settle_time: Duration) -> Outcome {
+  var deadline = Clock.monotonic() + settle_time
+  loop {
+    asked_at = Clock.monotonic()
+    match Custodian.look_up(reference) {
+      :answered(:confirmed) => return :confirmed
+      :answered(:rejected(reason)) => return :rejected(reason)
+      :answered(:pending) => deadline = Clock.monotonic() + settle_time
+      :unknown => if asked_at >= deadline { return :never_arrived }
+      :failed(why) => fail Stop.interrupted("can't look up {reference}: {why}")
+      :timed_out | :canceled | :malformed => fail Stop.interrupted("can't look up {reference}")
+    }
+
+    pause()
+  }
+}
+
+fn pause() {
+  if tasks.sleep(poll_interval) is not :woke { fail Stop.interrupted("the run was canceled") }
+}

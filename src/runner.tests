@@ -1,0 +1,137 @@
+import ./samples { approve, two_swaps }
+
+fn at_start() -> Held { Map.of_pairs([("CASH", 60), ("GOLD", 42)]) }
+
+fn at_end() -> Held {
+  Map.of_pairs([("CASH", 0), ("GOLD", 0), ("BILL", 42), ("BOND", 60)])
+}
+
+// A move that's on its way to the fake's books.
+data Late { reference: Reference, move: Move, arrives: MonotonicTime }
+
+// Makes every move that it's sent. While it has `delays`, it takes one for each move, and makes
+// the move that much later without answering.
+type FakeCustodian {
+  held: Held = at_start(),
+  pending: List<Text> = [],
+  made: List<Reference> = [],
+  delays: List<Duration> = [],
+  late: List<Late> = [],
+}
+
+fn FakeCustodian.make(edit self, reference: Reference, move: Move) {
+  change = if move.kind is :post { move.quantity } else { -move.quantity }
+  @held[move.asset] = moves.held_of(@held, move.asset) + change
+  @made.push(reference)
+  expect @held.values().sum(quantity => Int(quantity)) >= 102
+}
+
+fn FakeCustodian.catch_up(edit self) {
+  now = Clock.monotonic()
+  for late in @late.filter(late => late.arrives <= now) { @make(late.reference, late.move) }
+  @late.retain(late => late.arrives > now)
+}
+
+FakeCustodian is Custodian {
+  fn view(edit self) -> Custodian.view {
+    @catch_up()
+    :seen(View { held: @held, pending: @pending })
+  }
+
+  fn send(edit self, reference: Reference, move: Move) -> Custodian.send {
+    if @delays.pop() is some(delay) {
+      @late.push(Late { reference, move, arrives: Clock.monotonic() + delay })
+      return :in_doubt("timed out")
+    }
+
+    @make(reference, move)
+    :answered(:confirmed)
+  }
+
+  fn look_up(edit self, reference: Reference) -> Custodian.look_up {
+    @catch_up()
+    if @made.has(reference) { :answered(:confirmed) } else { :unknown }
+  }
+}
+
+with Custodian = FakeCustodian {}
+
+fn run_swaps() -> Held { run(approve(two_swaps()), 60s) }
+fn sent_assets() -> List<Text> { Custodian.send.calls.map(call => call.args.move.asset) }
+
+// Says whether the custodian has confirmed a post of this asset, in its answer or in a lookup.
+fn is_post_confirmed(asset: Str) -> Bool {
+  Custodian.send.calls.any(call => {
+    call.args.move.asset == asset
+      and (call.result == :answered(:confirmed)
+        or Custodian.look_up(call.args.reference) returned :answered(:confirmed))
+  })
+}
+
+test "each replacement is confirmed before its recall is sent" {
+  Custodian.delays = List.filled(4, each(0s, 59s))[..each(0, 4)]
+  expect run_swaps() == at_end()
+  expect sent_assets() == ["BILL", "GOLD", "BOND", "CASH"]
+  expect before Custodian.send(_, move) {
+    (move.asset != "GOLD" or is_post_confirmed("BILL"))
+      and (move.asset != "CASH" or is_post_confirmed("BOND"))
+  }
+}
+
+test "a move that never arrived is looked up, and then sent under a new reference" {
+  started = Clock.monotonic()
+  Custodian.send.answer_next(each(:in_doubt("reset"), :timed_out, :malformed))
+  expect run_swaps() == at_end() and Clock.monotonic() - started >= 60s
+  expect sent_assets() == ["BILL", "BILL", "GOLD", "BOND", "CASH"]
+
+  first = Custodian.send.calls[0].args.reference
+  expect Custodian.send(first).calls.size == 1
+  expect before Custodian.send(reference, _) {
+    reference == first or Custodian.look_up(first) returned :unknown
+  }
+}
+
+test "a throttled move is sent again under a new reference" {
+  Custodian.send.answer_next(:throttled)
+  expect run_swaps() == at_end() and Custodian.made.map(made => made.number) == [2, 3, 4, 5]
+}
+
+test "a post that's pending and then rejected releases nothing" {
+  Custodian.send.answer_next(:answered(:pending))
+  for _ in 0..100 { Custodian.look_up.answer_next(:answered(:pending)) }
+  Custodian.look_up.answer_next(:answered(:rejected("no such bond")))
+  expect run_swaps() fails Stop.refused(_, "no such bond")
+  expect sent_assets() == ["BILL"]
+}
+
+test "nothing more is sent while a move can't be looked up" {
+  Custodian.send.answer_next(:in_doubt("timed out"))
+  Custodian.look_up.answer_next(each(:failed("down"), :timed_out))
+  expect run_swaps() fails Stop.interrupted(_)
+  expect sent_assets() == ["BILL"]
+}
+
+test "a run gives up if its moves keep vanishing" {
+  for _ in 0..3 { Custodian.send.answer_next(:in_doubt("timed out")) }
+  expect run_swaps() fails Stop.interrupted("3 moves in a row never arrived")
+}
+
+test "a view that lags behind a confirmed move doesn't cause it to be made again" {
+  for _ in 0..5 {
+    Custodian.view.answer_next(:seen(View { held: at_start(), pending: [] }))
+  }
+
+  expect run_swaps() == at_end() and sent_assets().size == 4
+}
+
+test "nothing is sent while someone else's move is pending" {
+  Custodian.pending = ["x"]
+  expect run_swaps() fails Stop.interrupted("the move x is still pending")
+  expect Custodian.send never called
+}
+
+test "a run goes on from wherever the account is" {
+  Custodian.held = Map.of_pairs([("CASH", 60), ("GOLD", 0), ("BILL", 42)])
+  expect run_swaps() == at_end() and run_swaps() == at_end()
+  expect sent_assets() == ["BOND", "CASH"]
+}
