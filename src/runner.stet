@@ -4,6 +4,7 @@ import codec
 import printf
 import tasks
 import ./custodian { Custodian, Reference, View }
+import ./journal { Journal, OpenMove }
 import ./moves { Held, Mismatch, Move }
 import ./plan_file { Approved }
 import ./plans { Plan }
@@ -26,12 +27,16 @@ const max_lost = 3
 pub fn run(approved: Approved, settle_time: Duration) -> Held {
   plan = approved.plan
   var reference = Reference { run: codec.hex(Random.bytes(12)), number: 0 }
-  var confirmed = Set<Text>(), lost = 0
+  var confirmed = settle_earlier_run(approved, settle_time), lost = 0
   loop {
     held = settled_holdings(plan, confirmed, settle_time)
     next = moves.next_move(plan, held) catch mismatch { fail Stop.mismatch(mismatch) }
-    move = next else return held
-    match make_move(move, edit reference, settle_time) {
+    move = next else {
+      record(approved.account, none)
+      return held
+    }
+
+    match make_move(approved, move, edit reference, settle_time) {
       :confirmed => {
         confirmed.add(move.asset)
         lost = 0
@@ -43,6 +48,23 @@ pub fn run(approved: Approved, settle_time: Duration) -> Held {
         if lost == max_lost { fail Stop.interrupted("{lost} moves in a row never arrived") }
       }
     }
+  }
+}
+
+// Waits for the outcome of any move that an earlier run left open, even for another plan. Returns
+// the asset that it moved, if it was confirmed and is part of this plan.
+fn settle_earlier_run(approved: Approved, settle_time: Duration) -> Set<Text> {
+  open = Journal.open_move(approved.account) else return Set()
+  Log.line("looking up {open.reference}, which an earlier run left open")
+  outcome = settle(open.reference, settle_time)
+  if outcome is :confirmed and open.plan == approved.code { Set.of([open.asset]) } else { Set() }
+}
+
+fn record(account: Str, move: OpenMove?) {
+  match Journal.set_open_move(account, move) {
+    :saved => {}
+    :failed(why) => fail Stop.interrupted("can't save the journal: {why}")
+    :timed_out | :canceled | :malformed => fail Stop.interrupted("can't save the journal")
   }
 }
 
@@ -73,9 +95,15 @@ fn why_unsettled(plan: Plan, confirmed: Set<Text>, view: View) -> Text? {
 }
 
 // Sends the move, and finds out how it ended. Every request gets the next reference.
-fn make_move(move: Move, edit reference: Reference, settle_time: Duration) -> Outcome {
+fn make_move(
+  approved: Approved,
+  move: Move,
+  edit reference: Reference,
+  settle_time: Duration,
+) -> Outcome {
   loop {
     reference.number += 1
+    record(approved.account, OpenMove { reference, plan: approved.code, asset: move.asset })
     match Custodian.send(reference, move) {
       :answered(:confirmed) => return :confirmed
       :answered(:rejected(reason)) | :refused(reason) => return :rejected(reason)

@@ -1,4 +1,4 @@
-import ./samples { approve, two_swaps }
+import ./samples { FakeJournal, approve, two_swaps }
 
 fn at_start() -> Held { Map.of_pairs([("CASH", 60), ("GOLD", 42)]) }
 
@@ -54,7 +54,7 @@ FakeCustodian is Custodian {
   }
 }
 
-with Custodian = FakeCustodian {}
+with Custodian = FakeCustodian {}, Journal = FakeJournal {}
 
 fn run_swaps() -> Held { run(approve(two_swaps()), 60s) }
 fn sent_assets() -> List<Text> { Custodian.send.calls.map(call => call.args.move.asset) }
@@ -134,4 +134,28 @@ test "a run goes on from wherever the account is" {
   Custodian.held = Map.of_pairs([("CASH", 60), ("GOLD", 0), ("BILL", 42)])
   expect run_swaps() == at_end() and run_swaps() == at_end()
   expect sent_assets() == ["BOND", "CASH"]
+}
+
+test "a resumed run waits for the move that was on its way" {
+  Custodian.delays = [45s]
+  Custodian.look_up.answer_next(:failed("down"))
+  expect run_swaps() fails Stop.interrupted(_)
+
+  expect run_swaps() == at_end() and Journal.open is none
+  expect sent_assets() == ["BILL", "GOLD", "BOND", "CASH"]
+}
+
+test "a resumed run doesn't trust a view that lags behind the move that it looked up" {
+  Custodian.delays = [0s]
+  Custodian.look_up.answer_next(:failed("down"))
+  expect run_swaps() fails Stop.interrupted(_)
+
+  Custodian.view.answer_next(:seen(View { held: at_start(), pending: [] }))
+  expect run_swaps() == at_end() and sent_assets().size == 4
+}
+
+test "a move isn't sent unless the journal has it" {
+  Journal.set_open_move.answer_next(each(:failed("disk full"), :timed_out))
+  expect run_swaps() fails Stop.interrupted(_)
+  expect Custodian.send never called
 }

@@ -1,5 +1,6 @@
 // Values that several modules' tests share.
 import ./assets { BasisPoints, Quantity, Terms }
+import ./journal { Journal, OpenMove }
 import ./plan_file { Approved }
 import ./plans { AssetId, Line, Plan }
 
@@ -34,5 +35,17 @@ pub fn approve(plan: Plan) -> Approved {
   contents = plan_file.encode("F-1", plan)
   plan_file.open_approved(contents, plan_file.approval_code(contents)) catch _ {
     panic("a plan reads back")
+  }
+}
+
+// A journal for a single account.
+pub type FakeJournal { pub open: OpenMove? = none }
+
+pub FakeJournal is Journal {
+  fn open_move(self, _account: Str) -> OpenMove? { @open }
+
+  fn set_open_move(edit self, _account: Str, move: OpenMove?) -> Journal.set_open_move {
+    @open = move
+    :saved
   }
 }

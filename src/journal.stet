@@ -1,0 +1,42 @@
+// What a run leaves for the next one, in case it stops halfway. The custodian's view says what has
+// been done, so this only holds what that view can't show.
+import io
+import json { Json }
+import ./custodian { Reference }
+
+// The latest move that was sent, which may still be on its way. `plan` is an approval code.
+pub data OpenMove is Json { reference: Reference, plan: Text, asset: Text }
+
+pub port Journal {
+  open_move(account: Str) readonly -> OpenMove?
+  set_open_move(account: Str, move: OpenMove?) keeps within forever -> saved | failed(Text)
+}
+
+data Saved { open_moves: Map<Text, OpenMove> = Map() }
+Saved is Json { is_saved = true }
+
+// The caller has to keep other runs out for as long as it has one of these.
+pub type JournalFile { path: Path, saved: Saved }
+
+pub fn JournalFile.open(path: Path) -> JournalFile {
+  contents = io.read(path) catch io.Error { reason: :missing, .. } {
+    return JournalFile { path, saved: Saved {} }
+  }
+
+  JournalFile { path, saved: json.decode_saved<Saved>(contents) }
+}
+
+pub JournalFile is Journal {
+  fn open_move(self, account: Str) -> OpenMove? { @saved.open_moves.get(account) }
+
+  fn set_open_move(edit self, account: Str, move: OpenMove?) -> Journal.set_open_move {
+    if move is some(open) {
+      @saved.open_moves[account] = open
+    } else {
+      _ = @saved.open_moves.swap_remove(account)
+    }
+
+    io.save(@path, json.encode(@saved)) catch e { return :failed("{e}") }
+    :saved
+  }
+}
