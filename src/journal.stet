@@ -10,9 +10,13 @@ pub data OpenMove is Json { reference: Reference, plan: Text, asset: Text }
 pub port Journal {
   open_move(account: Str) readonly -> OpenMove?
   set_open_move(account: Str, move: OpenMove?) keeps within forever -> saved | failed(Text)
+
+  // The end of the latest wait that the custodian asked for.
+  quiet_until() readonly -> Moment?
+  set_quiet_until(time: Moment) keeps within forever -> saved | failed(Text)
 }
 
-data Saved { open_moves: Map<Text, OpenMove> = Map() }
+data Saved { open_moves: Map<Text, OpenMove> = Map(), quiet_until: Moment? = none }
 Saved is Json { is_saved = true }
 
 // The caller has to keep other runs out for as long as it has one of these.
@@ -36,7 +40,17 @@ pub JournalFile is Journal {
       _ = @saved.open_moves.swap_remove(account)
     }
 
-    io.save(@path, json.encode(@saved)) catch e { return :failed("{e}") }
+    @save() catch e { return :failed("{e}") }
+    :saved
+  }
+
+  fn quiet_until(self) -> Moment? { @saved.quiet_until }
+
+  fn set_quiet_until(edit self, time: Moment) -> Journal.set_quiet_until {
+    @saved.quiet_until = time
+    @save() catch e { return :failed("{e}") }
     :saved
   }
 }
+
+fn JournalFile.save(self) { io.save(@path, json.encode(@saved)) }

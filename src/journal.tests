@@ -19,3 +19,9 @@ test "a damaged journal isn't taken for an empty one" {
   io.save("journal", `{"open_moves":`)
   expect JournalFile.open("journal") fails json.Error { .. }
 }
+
+test "a wait of any length is there for the next run" {
+  time = Moment.epoch() + each(1h, forever)
+  with Journal = JournalFile.open("journal") { expect Journal.set_quiet_until(time) == :saved }
+  with Journal = JournalFile.open("journal") { expect Journal.quiet_until() == time }
+}

@@ -39,13 +39,20 @@ pub fn approve(plan: Plan) -> Approved {
 }
 
 // A journal for a single account.
-pub type FakeJournal { pub open: OpenMove? = none }
+pub type FakeJournal { pub open: OpenMove? = none, pub quiet: Moment? = none }
 
 pub FakeJournal is Journal {
   fn open_move(self, _account: Str) -> OpenMove? { @open }
 
   fn set_open_move(edit self, _account: Str, move: OpenMove?) -> Journal.set_open_move {
     @open = move
+    :saved
+  }
+
+  fn quiet_until(self) -> Moment? { @quiet }
+
+  fn set_quiet_until(edit self, time: Moment) -> Journal.set_quiet_until {
+    @quiet = time
     :saved
   }
 }

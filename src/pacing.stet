@@ -1,0 +1,58 @@
+// Keeps requests under the custodian's limit, and obeys the waits that it asks for. Requests are
+// evenly spaced, with no bursts, so that a run needn't know how many the one before it made.
+import rate_limit { Limiter, WindowLimit }
+import web
+import ./journal { Journal }
+
+pub type RequestCount = Int where 1 <= it <= 1_000_000_000
+pub type Period = Duration where 0s < it <= 24h
+
+// The custodian's published limit.
+pub data Limit { requests: RequestCount, per: Period }
+
+pub locked port Pace = Limiter
+
+// Returns the time to leave between two requests, rounded up to a millisecond.
+fn Limit.gap(self) -> Duration {
+  claim result.micros() * @requests >= @per.micros()
+
+  Duration.from_ms(@per.micros().ceil_div(@requests * 1000))
+}
+
+// Returns a limiter that starts where an earlier run may have left off: just after a request, and
+// perhaps in the middle of a wait.
+pub fn new_limiter(limit: Limit) -> Limiter {
+  var limiter = Limiter.new(WindowLimit { n: 1, per: limit.gap() })
+  limiter.pause(limit.gap())
+  if Journal.quiet_until() is some(time) and time > Clock.now() {
+    Log.line("waiting until {time}, as the custodian asked an earlier run to")
+    limiter.pause(time - Clock.now())
+  }
+
+  limiter
+}
+
+// Makes one request, when its turn comes.
+pub fn send(api: web.Client, limit: Limit, path: Url, request: web.Request) -> web.SendResult {
+  rate_limit.wait_for_turn(Pace) catch _ { return :canceled(none) }
+  result = api.send(path, request)
+
+  // The custodian counts a request when it arrives, which may have been only just now.
+  Pace.pause(limit.gap())
+  if result is :response(response) and asked_wait(response, limit) is some(wait) { obey(wait) }
+  result
+}
+
+// A 429 that doesn't say how long to wait gets one whole period of the limit.
+fn asked_wait(response: web.Response, limit: Limit) -> Duration? {
+  stated = response.retry_after(Clock.now(), limit: forever)
+  if stated is none and response.status == 429 { limit.per } else { stated }
+}
+
+fn obey(wait: Duration) {
+  Pace.pause(wait)
+  Log.line("waiting {wait}, as the custodian asked")
+  if Journal.set_quiet_until(Clock.now() + wait) is not :saved {
+    Log.line("can't save the journal, so don't start another run before that wait is over")
+  }
+}

@@ -1,0 +1,41 @@
+import ./samples { FakeJournal }
+
+with Journal = FakeJournal {}, Http = web.FakeHttp {}
+
+const limit = Limit { requests: 3, per: 30s }
+
+// Makes some requests as one run would, and returns the second at which each was sent.
+fn send_times(count: Int) -> List<Int> {
+  api = web.Client { site: web.site("https://custodian.example") }
+  started = Clock.monotonic()
+  var times = List<Int>()
+  with Pace = new_limiter(limit) {
+    for _ in 0..count {
+      _ = send(api, limit, "/", web.Request {})
+      times.push((Clock.monotonic() - started).seconds())
+    }
+  }
+
+  times
+}
+
+fn asking_for(status: u16, wait: Str) -> web.SendResult {
+  web.reply(status, headers: [("retry-after", wait)])
+}
+
+test "requests are spaced out, even the first of a run" { expect send_times(4) == [10, 21, 32, 43] }
+
+test "a wait is obeyed whatever the status, and however long it is" {
+  Http.replies = [asking_for(each(202, 429, 503), "200000")]
+  expect send_times(2) == [10, 200_010]
+}
+
+test "a 429 with no usable wait pauses for a whole period" {
+  Http.replies = [each(web.reply(429), asking_for(429, "soon"))]
+  expect send_times(2) == [10, 40]
+}
+
+test "a wait outlasts the run that was asked for it" {
+  Http.replies = [asking_for(429, "500")]
+  expect send_times(1) == [10] and send_times(1) == [500]
+}
