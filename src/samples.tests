@@ -39,7 +39,7 @@ pub fn approve(plan: Plan) -> Approved {
 }
 
 // A journal for a single account.
-pub type FakeJournal { pub open: OpenMove? = none, pub quiet: Moment? = none }
+pub shared type FakeJournal { pub open: OpenMove? = none, pub quiet: Moment? = none }
 
 pub FakeJournal is Journal {
   fn open_move(self, _account: Str) -> OpenMove? { @open }

@@ -1,0 +1,110 @@
+// The custodian's HTTP API, which README.md describes.
+import json { Json }
+import web
+import ./assets { Quantity }
+import ./custodian { Custodian, Reference, Status, View }
+import ./moves { Held, Move }
+import ./pacing { Limit, Pace }
+
+// `client` mustn't retry by itself, since each request has to take its turn.
+pub data CustodianApi { client: web.Client, account: Text, limit: Limit }
+
+data Position is Json { asset: Text, quantity: Quantity }
+data AccountBody is Json { positions: List<Position>, pending: List<Text> }
+data MoveBody is Json { reference: Text, kind: Text, asset: Text, quantity: Quantity }
+
+type StatusName = confirmed | pending | rejected
+data StatusBody is Json { status: StatusName, reason: Text? }
+
+// Why a read got no usable answer.
+data ReadFailure { why: Text }
+
+const max_read_failures = 5
+
+// Room for the largest account. Cutting a body short keeps an error's Retry-After header.
+const read_request = web.Request { max_body: 256 << 20, truncate_body: true }
+
+pub CustodianApi is Custodian {
+  fn view(self) -> Custodian.view {
+    response = @read("/accounts/{@account}") catch e { return :failed(e.why) }
+    :seen(parse_view(response) catch e { return :failed(e.why) })
+  }
+
+  fn send(self, reference: Reference, move: Move) -> Custodian.send {
+    body = json.encode(MoveBody {
+      reference: "{reference}",
+      kind: move.kind.name,
+      asset: move.asset,
+      quantity: move.quantity,
+    })
+
+    request = web.Request { method: "POST", body: :json(body), truncate_body: true }
+    result = pacing.send(@client, @limit, "/accounts/{@account}/moves", request)
+    :response(response) = result else return :in_doubt(result.describe())
+    match response.status {
+      429 => :throttled
+      400 | 401 | 403 | 404 | 422 => :refused(describe_refusal(response))
+      else => :answered(parse_status(response) catch e { return :in_doubt(e.why) })
+    }
+  }
+
+  fn look_up(self, reference: Reference) -> Custodian.look_up {
+    response = @read("/accounts/{@account}/moves/{reference}") catch e { return :failed(e.why) }
+    if response.status == 404 { return :unknown }
+    :answered(parse_status(response) catch e { return :failed(e.why) })
+  }
+}
+
+// A read is safe to repeat, so this tries again after a failure that may pass. Being asked to wait
+// doesn't count as one.
+fn CustodianApi.read(self, path: Url) -> web.Response {
+  var failures = 0
+  loop {
+    result = pacing.send(@client, @limit, path, read_request)
+    if result is :response(response) {
+      if asks_to_wait(response) { continue }
+      if response.status < 500 and response.status != 408 { return response }
+    }
+
+    failures += 1
+    if failures == max_read_failures { fail ReadFailure { why: result.describe() } }
+    Pace.pause(1s * failures)
+  }
+}
+
+fn asks_to_wait(response: web.Response) -> Bool {
+  response.status == 429
+    or (response.status == 503 and response.retry_after(Clock.now()) is not none)
+}
+
+fn parse_body<T: Json + Owned>(response: web.Response) -> T {
+  if not response.ok() { fail ReadFailure { why: "status {response.status}" } }
+  json.decode<T>(response.body) catch e { fail ReadFailure { why: "its answer is malformed: {e}" } }
+}
+
+fn parse_view(response: web.Response) -> View {
+  body = parse_body<AccountBody>(response)
+  var held = Held()
+  for position in body.positions {
+    if held.has(position.asset) { fail ReadFailure { why: "it lists {position.asset} twice" } }
+    held[position.asset] = position.quantity
+  }
+
+  View { held, pending: body.pending }
+}
+
+fn parse_status(response: web.Response) -> Status {
+  body = parse_body<StatusBody>(response)
+  match body.status {
+    :confirmed => :confirmed
+    :pending => :pending
+    :rejected => :rejected(body.reason else "it gave no reason")
+  }
+}
+
+data RefusalBody is Json { reason: Text }
+
+fn describe_refusal(response: web.Response) -> Text {
+  body = json.decode<RefusalBody>(response.body) catch _ { return "status {response.status}" }
+  "status {response.status}: {body.reason}"
+}

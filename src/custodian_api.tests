@@ -1,0 +1,138 @@
+// These tests run a plan against a scripted custodian, over simulated sockets.
+import client
+import fake_net
+import test_peers { Step, with_peers }
+import ./plans { Plan }
+import ./runner
+import ./samples { FakeJournal, approve, dollar_line }
+import ./journal { Journal }
+
+with fake_net, Http = client.new_pool(quiet: true), Journal = FakeJournal {}
+
+const limit = Limit { requests: 2, per: 1s }
+
+data Heard { at_ms: Int, line: Text, body: Text }
+data Conversation { heard: List<Heard>, ending: Text? }
+
+fn Conversation.lines(self) -> List<Text> { @heard.map(heard => heard.line) }
+fn Conversation.ms_before(self, at: Size) -> Int { @heard[at].at_ms - @heard[at - 1].at_ms }
+
+// Replaces CASH with BOND, against a custodian that gives these replies in order. In what it heard,
+// the random part of each reference is "ref".
+fn converse(replies: [List<Step>]) -> Conversation {
+  plan = Plan(100, [dollar_line("CASH", 50, posted: 102), dollar_line("BOND", 10, 0, 102, 102)])
+  api = web.Client { site: web.site("http://custodian:80"), timeout: 10s }
+  var heard = List<Heard>(), run_id = "no run yet"
+  outcome = with_peers(
+    1h,
+    [test_peers.Server { port: 80 }],
+    [],
+    (event, received) => {
+      message = test_peers.read_http_message(edit received) else return []
+      if message.cut_text(`"reference":"`).1 is some(rest) { run_id = rest.cut('-').0 }
+      text = message.replace(run_id, "ref")
+      line = text.cut_text(" HTTP/1.1").0
+      heard.push(Heard { at_ms: event.at_ms, line, body: text.cut_text("\r\n\r\n").1 else "" })
+      replies.get(heard.size - 1) else panic("the script has no reply for {line}")
+    },
+    () => {
+      with Pace = pacing.new_limiter(limit),
+          Custodian = CustodianApi { client: api, account: "F-1", limit } {
+        _ = runner.run(approve(plan), 3s) catch stop { return "{stop}" }
+      }
+
+      "finished"
+    },
+  )
+
+  expect heard.size == replies.size
+  conversation = Conversation { heard, ending: outcome.result }
+  for at in 1..heard.size { expect conversation.ms_before(at) >= 500 }
+  conversation
+}
+
+fn reply(status: Int, body: Str = "") -> List<Step> { test_peers.response_steps(20, status, body) }
+fn status(name: Str) -> List<Step> { reply(200, "\{\"status\":\"{name}\"}") }
+fn silence() -> List<Step> { [] }
+
+fn wait(status: Int, seconds: Int) -> List<Step> {
+  head = "HTTP/1.1 {status} Wait\r\nretry-after: {seconds}\r\ncontent-length: 0\r\n\r\n"
+  [test_peers.send(20, head)]
+}
+
+fn holding(cash: Quantity, bond: Quantity) -> List<Step> {
+  positions = [
+    Position { asset: "CASH", quantity: cash },
+    Position { asset: "BOND", quantity: bond },
+  ]
+  reply(200, json.encode(AccountBody { positions, pending: [] }))
+}
+
+// The replies from the moment that the post is confirmed.
+fn after_post() -> List<List<Step>> { [holding(102, 102), status("confirmed"), holding(0, 102)] }
+
+const get_account = "GET /accounts/F-1"
+const post_move = "POST /accounts/F-1/moves"
+const look_up_first = "GET /accounts/F-1/moves/ref-1"
+
+test "each move follows a read of the account" {
+  talk = converse([holding(102, 0), status("confirmed")] + after_post())
+  expect talk.ending == "finished"
+  expect talk.lines() == [get_account, post_move, get_account, post_move, get_account]
+  expect talk.heard[1].body == `{"reference":"ref-1","kind":"post","asset":"BOND","quantity":102}`
+  expect talk.heard[3].body == `{"reference":"ref-2","kind":"recall","asset":"CASH","quantity":102}`
+}
+
+test "a move with no clear answer is looked up, and not sent again" {
+  unclear = each(
+    silence(),
+    [Step { action: :reset }],
+    reply(500),
+    reply(409),
+    reply(500, `{"status":"rejected"}`),
+    reply(200, "<html>"),
+    status("pending"),
+  )
+  talk = converse([holding(102, 0), unclear, reply(404), status("confirmed")] + after_post())
+  expect talk.ending == "finished"
+  expect talk.lines()[1..5] == [post_move, look_up_first, look_up_first, get_account]
+}
+
+test "a move that timed out and is still unknown after the settle time gets a new reference" {
+  talk = converse(
+    [holding(102, 0), silence(), reply(404), reply(404), reply(404)]
+      + [holding(102, 0), status("confirmed")]
+      + after_post()
+  )
+  expect talk.ending == "finished" and talk.ms_before(2) >= 10_000
+  expect talk.heard[6].body == `{"reference":"ref-2","kind":"post","asset":"BOND","quantity":102}`
+}
+
+test "a wait is obeyed after a read, a move and a lookup" {
+  talk = converse(
+    [wait(429, 7), holding(102, 0), wait(429, 90), wait(503, 30), wait(429, 5), status("confirmed")]
+      + after_post()
+  )
+  expect talk.ending == "finished"
+  expect talk.ms_before(1) >= 7000 and talk.ms_before(3) >= 90_000
+  expect talk.ms_before(4) >= 30_000 and talk.ms_before(5) >= 5000
+  expect talk.heard[3].body.contains("ref-2") and talk.heard[4].line.ends_with("ref-2")
+}
+
+test "a refused post ends the run, with the custodian's reason" {
+  refusal = reply(each(200, 422), `{"status":"rejected","reason":"market closed"}`)
+  ending = converse([holding(102, 0), refusal]).ending else panic("the run ended")
+  expect ending.starts_with("refused") and ending.contains("market closed")
+}
+
+test "a read is tried five times, unless it's refused" {
+  expect converse(List.filled(4, reply(502)) + [holding(0, 102)]).ending == "finished"
+  expect converse(List.filled(5, reply(502))).ending?.contains("502") == true
+  expect converse([reply(401)]).ending?.contains("status 401") == true
+}
+
+test "nothing moves on an account that can't be understood" {
+  cash = `{"asset":"CASH","quantity":102}`
+  body = each("\{\"positions\":[{cash}]}", "\{\"positions\":[{cash},{cash}],\"pending\":[]}")
+  expect converse([reply(200, body)]).ending?.contains("can't read the account") == true
+}
