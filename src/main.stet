@@ -1,20 +1,31 @@
 // substitute propose POSITIONS INVENTORY --requirement AMOUNT --account ID --out PLAN
+// substitute run PLAN --approve CODE --requests N --per PERIOD
 //
-// Proposes cheaper collateral for a margin account.
+// Proposes cheaper collateral for a margin account, and once that's approved, moves it at the
+// custodian that CUSTODIAN_URL and CUSTODIAN_TOKEN name.
 import cli
 import io
+import settings
 import system
+import web
 import ./assets { Requirement }
 import ./chooser
+import ./custodian { Custodian }
+import ./custodian_api { CustodianApi }
 import ./inputs
-import ./plan_file { AccountId }
+import ./journal { Journal, JournalFile }
+import ./moves
+import ./pacing { Pace }
+import ./plan_file { AccountId, Approved }
 import ./report
+import ./runner { Stop }
 
 // Replaces posted collateral with cheaper assets, and keeps coverage at 102% or more.
 data Options { command: Command }
 
 type Command =
   | propose(positions: cli.File, inventory: cli.File, Propose)  // show a cheaper set, and save it
+  | run(plan: cli.File, Run)                                    // carry out a plan, or resume it
 
 data Propose {
   requirement: Requirement,  // the margin requirement
@@ -22,20 +33,32 @@ data Propose {
   out: cli.File,             // a new file for the plan
 }
 
+data Run {
+  approve: Text,  // the code that propose printed
+  requests: pacing.RequestCount,  // the custodian allows this many requests
+  per: pacing.Period,  // in each period of this length, such as 1s or 1m
+  timeout: Wait = 10s,  // how long to wait for each answer
+  settle_time: Wait = 60s,  // the longest that a request can take to reach the custodian's books
+}
+
+type Wait = Duration where it > 0s, "must be longer than 0s"
+
 Options is cli.Cli { command as "COMMAND" }
 
 Propose is cli.Cli {
   requirement as "--requirement AMOUNT", account as "--account ID"
 }
 
-table Exit  | code: u8 {
-  refused   | 1
-  bad_input | 2
+table Exit   | code: u8 {
+  refused    | 1
+  bad_input  | 2
+  unfinished | 3
 }
 
 data Failure { exit: Exit, message: Text }
 
 fn bad_input(message: Str) -> Failure { Failure { exit: :bad_input, message } }
+fn refused(message: Str) -> Failure { Failure { exit: :refused, message } }
 
 fn propose(positions: cli.File, inventory: cli.File, options: Propose) {
   lines = inputs.read_lines(
@@ -50,7 +73,7 @@ fn propose(positions: cli.File, inventory: cli.File, options: Propose) {
 
   plan = chooser.propose(options.requirement, lines) catch short {
     coverage = report.coverage(short.coverage, options.requirement)
-    fail Failure { exit: :refused, message: "coverage is already under 102%, at {coverage}" }
+    fail refused("coverage is already under 102%, at {coverage}")
   }
 
   if not plan.has_moves() { return Console.print(report.proposal(plan).trim_end()) }
@@ -61,12 +84,79 @@ fn propose(positions: cli.File, inventory: cli.File, options: Propose) {
   Console.print("{report.proposal(plan)}\nApproval code: {plan_file.approval_code(contents)}")
 }
 
+fn run(plan_path: cli.File, options: Run) {
+  contents = io.read(plan_path.path()) catch e { fail bad_input("{e}") }
+  approved = plan_file.open_approved(contents, options.approve) catch refusal {
+    fail match refusal {
+      :not_approved => refused("that isn't this plan's approval code")
+      :damaged(why) => bad_input("the plan can't be used: {why}")
+    }
+  }
+
+  client = web.from_env(url: "CUSTODIAN_URL", bearer: "CUSTODIAN_TOKEN") catch e {
+    fail bad_input("{e}")
+  }
+
+  // Two runs at once could make the same move, and would share the request limit without knowing.
+  folder = state_folder() catch e { fail bad_input("{e}") }
+  _lock = io.lock("{folder}/", 0s) catch e {
+    if e.reason is :busy {
+      fail Failure { exit: :unfinished, message: "another run is under way" }
+    }
+
+    fail bad_input("{e}")
+  }
+
+  journal_path: Path = "{folder}/journal.json"
+  journal_file = JournalFile.open(journal_path) catch e {
+    fail bad_input("can't read {journal_path}: {e}")
+  }
+
+  limit = pacing.Limit { requests: options.requests, per: options.per }
+  api = CustodianApi {
+    client: web.Client { ..client, timeout: options.timeout },
+    account: approved.account,
+    limit,
+  }
+
+  held = with Journal = take journal_file, Pace = pacing.new_limiter(limit), Custodian = api {
+    runner.run(approved, options.settle_time) catch stop { fail explain(stop, approved) }
+  }
+
+  coverage = report.coverage(moves.held_coverage(approved.plan, held), approved.plan.requirement)
+  Console.print("The account holds the proposed set. Coverage is {coverage}.")
+}
+
+fn state_folder() -> Path {
+  folder = settings.path("XDG_STATE_HOME/substitute")
+    else settings.path("HOME/.local/state/substitute")
+    else fail settings.invalid("HOME", "it isn't set")
+  io.make_private_folders(folder)
+  folder
+}
+
+fn explain(stop: Stop, approved: Approved) -> Failure {
+  match stop {
+    :mismatch(:unexpected(asset, quantity)) =>
+      refused("the custodian holds {quantity.with_commas()} {asset}, which the plan doesn't expect")
+    :mismatch(:short(coverage)) => refused(
+      "coverage is already under 102%, at {report.coverage(coverage, approved.plan.requirement)}"
+    )
+    :refused(move, reason) => refused("the custodian refused to {move.describe()}: {reason}")
+    :interrupted(why) => Failure { exit: :unfinished, message: "{why}. Run it again to resume." }
+  }
+}
+
+fn dispatch(command: Command) {
+  match command {
+    :propose(positions, inventory, options) => propose(positions, inventory, options)
+    :run(plan_path, options) => run(plan_path, options)
+  }
+}
+
 fn main() -> u8 {
   options = cli.read<Options>("substitute") catch e { return cli.report(e) }
-  match options.command {
-    :propose(positions, inventory, propose_options) =>
-      propose(positions, inventory, propose_options)
-  } catch failure {
+  dispatch(options.command) catch failure {
     return io.report(failure.exit.code, "substitute: {system.unquoted_line(failure.message)}")
   }
 

@@ -1,13 +1,82 @@
-// These tests run the real main on a simulated machine.
-import server/scenarios { CommandResult, read_file, run_command, write_file }
+// These tests run the real main on a simulated machine, against a fake custodian.
+import json
+import server/scenarios {
+  CommandResult, FakeResponse, PeerRequest, Peers, peer_address, read_file, run_command, set_peer,
+  write_file,
+}
 
 with scenarios
 
 const positions: [u8] = embed "../sample/positions.csv"
 const inventory: [u8] = embed "../sample/inventory.csv"
 
+// What a unit of each sample asset covers, in billionths of a dollar, worked out by hand.
+const unit_coverage: Map<Text, Int> = Map.of_pairs([
+  ("USD", 1_000_000_000),
+  ("CORP-2031", 903_900_000_000),
+  ("UST-2029", 975_253_125_000),
+  ("UST-2036", 922_800_000_000),
+])
+
+// Carries out every move that it gets, with no check for repeats, and tests the rules each time.
+shared type Bank {
+  held: Map<Text, Int> = Map.of_pairs([("USD", 6_000_000), ("CORP-2031", 4700)]),
+  references: Set<Text> = Set(),
+  moved: List<Text> = [],
+  request_count: Int = 0,
+}
+
+fn Bank.make_move(edit self, request: PeerRequest) {
+  reference = request.text_at("reference")
+  asset = request.text_at("asset")
+  expect not @references.has(reference) and not @moved.has(asset)
+  @references.add(reference)
+  @moved.push(asset)
+
+  quantity = request.int_at("quantity")
+  @held.get_or_insert(asset, 0) += if request.text_at("kind") == "post" {
+    quantity
+  } else {
+    -quantity
+  }
+
+  expect @held.map((name, units) => units * unit_coverage[name]).sum() >= 10_200_000_000_000_000
+}
+
+Bank is Peers {
+  fn respond(edit self, request: PeerRequest) -> FakeResponse {
+    @request_count += 1
+    expect request.header("authorization") == "Bearer placeholder-token"
+    confirmed = FakeResponse { body: `{"status":"confirmed"}` }
+    match request.route {
+      ["GET", "accounts", "F-1"] => {
+        rows = @held.map(
+          (asset, units) => json.object().put("asset", asset).put("quantity", units).finish()
+        )
+        FakeResponse {
+          body: json.object().raw_list("positions", rows).raw_list("pending", []).finish(),
+        }
+      }
+      ["POST", "accounts", "F-1", "moves"] => {
+        @make_move(request)
+        confirmed
+      }
+      ["GET", "accounts", "F-1", "moves", reference] if @references.has(reference) => confirmed
+      else => FakeResponse { status: 404 }
+    }
+  }
+}
+
+with Peers = Bank {}
+
 fn with_tool(scene: fn()) {
-  scenarios.run(main, autostart: false, files: [("pos", positions), ("inv", inventory)], scene)
+  variables: [Str] = [
+    "CUSTODIAN_URL={peer_address("custodian")}",
+    "CUSTODIAN_TOKEN=placeholder-token",
+    "XDG_STATE_HOME=/state",
+  ]
+  files: [(Str, [u8])] = [("pos", positions), ("inv", inventory)]
+  scenarios.run(main, autostart: false, settings: variables, files: files, scene)
 }
 
 fn propose_for(requirement: Str) -> CommandResult {
@@ -72,5 +141,76 @@ test "propose refuses bad input, and replaces no file" {
     write_file("pos", "asset,quantity\nGOLD,1\n")
     expect propose_for("1").stderr
       == "substitute: in the inventory, GOLD is posted, so it needs a row here\n"
+  })
+}
+
+// Proposes the sample plan, and returns the command that runs it.
+fn approved_command() -> Text {
+  code = propose_for("10000000").stdout.cut_text("Approval code: ").1 else panic("there's a plan")
+  "run plan --approve {code.trim()} --requests 5 --per 1s"
+}
+
+fn is_substituted() -> Bool {
+  Peers.held
+    == Map.of_pairs([("USD", 91), ("CORP-2031", 1806), ("UST-2029", 5000), ("UST-2036", 4000)])
+}
+
+test "run makes the approved moves, and running it again makes no more" {
+  with_tool(() => {
+    command = approved_command()
+    finished = "The account holds the proposed set. Coverage is 10,200,000.0250 (102.00%).\n"
+    result = run_command(command)
+    expect result.exit_code == 0 and is_substituted()
+    expect result.stdout.contains("-1: post 5,000 UST-2029\n") and result.stdout.ends_with(finished)
+    expect Peers.moved == ["UST-2029", "CORP-2031", "UST-2036", "USD"]
+    expect run_command(command) == CommandResult { stdout: finished }
+  })
+}
+
+test "the custodian hears nothing of a plan that isn't approved" {
+  with_tool(() => {
+    command = approved_command()
+    expect run_command("run plan --requests 5 --per 1s").exit_code == 2
+    expect run_command("run plan --approve yes --requests 5 --per 1s").exit_code == 1
+
+    write_file("plan", (read_file("plan") else panic("there's a plan")).replace(": 91", ": 92"))
+    expect run_command(command) == CommandResult {
+      exit_code: 1,
+      stderr: "substitute: that isn't this plan's approval code\n",
+    }
+
+    expect Peers.request_count == 0
+  })
+}
+
+test "nothing moves if the positions sheet was wrong" {
+  with_tool(() => {
+    write_file("pos", positions.utf8_lossy().replace("4700", "4800"))
+    expect run_command(approved_command()) == CommandResult {
+      exit_code: 1,
+      stderr: "substitute: the custodian holds 4,700 CORP-2031, which the plan doesn't expect\n",
+    }
+
+    expect Peers.moved.is_empty()
+  })
+}
+
+test "a run that can't reach the custodian says to run it again" {
+  with_tool(() => {
+    set_peer("custodian", :down)
+    result = run_command(approved_command())
+    expect result.exit_code == 3 and result.stderr.ends_with("Run it again to resume.\n")
+  })
+}
+
+test "run refuses bad options and a damaged journal" {
+  with_tool(() => {
+    command = approved_command()
+    expect run_command(command.replace("--requests 5", "--requests 0")).exit_code == 2
+    expect run_command("{command} --settle-time 0s").exit_code == 2
+    expect run_command("CUSTODIAN_URL= {command}").exit_code == 2
+
+    write_file("/state/substitute/journal.json", "garbage")
+    expect run_command(command).exit_code == 2 and Peers.request_count == 0
   })
 }
