@@ -1,8 +1,10 @@
 // These tests run the real main on a simulated machine, against a fake custodian.
 import json
+import sim
+import tasks
 import server/scenarios {
   CommandResult, FakeResponse, PeerRequest, Peers, peer_address, read_file, run_command, set_peer,
-  write_file,
+  start_command, wait, write_file,
 }
 
 with scenarios
@@ -19,11 +21,15 @@ const unit_coverage: Map<Text, Int> = Map.of_pairs([
 ])
 
 // Carries out every move that it gets, with no check for repeats, and tests the rules each time.
+// If `retry_after` is set, it throttles the next request. In a simulation, a move may be pending
+// for 90 s.
 shared type Bank {
   held: Map<Text, Int> = Map.of_pairs([("USD", 6_000_000), ("CORP-2031", 4700)]),
   references: Set<Text> = Set(),
   moved: List<Text> = [],
-  request_count: Int = 0,
+  pending: List<PeerRequest> = [],
+  arrivals: List<Moment> = [],
+  retry_after: Int? = none,
 }
 
 fn Bank.make_move(edit self, request: PeerRequest) {
@@ -45,8 +51,17 @@ fn Bank.make_move(edit self, request: PeerRequest) {
 
 Bank is Peers {
   fn respond(edit self, request: PeerRequest) -> FakeResponse {
-    @request_count += 1
+    @arrivals.push(request.at)
+    if @retry_after.take() is some(seconds) {
+      return FakeResponse { status: 429, headers: [("retry-after", "{seconds}")] }
+    }
+
     expect request.header("authorization") == "Bearer placeholder-token"
+    for due in @pending.filter(move => move.at + 90s <= request.at) { @make_move(due) }
+    @pending.retain(move => move.at + 90s > request.at)
+    waiting = @pending.map(move => move.text_at("reference"))
+
+    pending = FakeResponse { status: 202, body: `{"status":"pending"}` }
     confirmed = FakeResponse { body: `{"status":"confirmed"}` }
     match request.route {
       ["GET", "accounts", "F-1"] => {
@@ -54,14 +69,20 @@ Bank is Peers {
           (asset, units) => json.object().put("asset", asset).put("quantity", units).finish()
         )
         FakeResponse {
-          body: json.object().raw_list("positions", rows).raw_list("pending", []).finish(),
+          body: json.object().raw_list("positions", rows).put("pending", waiting).finish(),
         }
       }
       ["POST", "accounts", "F-1", "moves"] => {
+        if sim.should_fail("slow to settle") {
+          @pending.push(request)
+          return pending
+        }
+
         @make_move(request)
         confirmed
       }
       ["GET", "accounts", "F-1", "moves", reference] if @references.has(reference) => confirmed
+      ["GET", "accounts", "F-1", "moves", reference] if waiting.has(reference) => pending
       else => FakeResponse { status: 404 }
     }
   }
@@ -179,7 +200,7 @@ test "the custodian hears nothing of a plan that isn't approved" {
       stderr: "substitute: that isn't this plan's approval code\n",
     }
 
-    expect Peers.request_count == 0
+    expect Peers.arrivals.is_empty()
   })
 }
 
@@ -211,6 +232,61 @@ test "run refuses bad options and a damaged journal" {
     expect run_command("CUSTODIAN_URL= {command}").exit_code == 2
 
     write_file("/state/substitute/journal.json", "garbage")
-    expect run_command(command).exit_code == 2 and Peers.request_count == 0
+    expect run_command(command).exit_code == 2 and Peers.arrivals.is_empty()
+  })
+}
+
+test "whatever fails, coverage holds and a second run finishes with each move made once" {
+  set_time_limit(120s)
+  with_tool(() => {
+    command = approved_command()
+    _ = simulate(() => run_command(command))
+    expect run_command(command).exit_code == 0 and is_substituted()
+  })
+}
+
+test "two runs at once, against a flaky custodian, make each move once" {
+  set_time_limit(120s)
+  with_tool(() => {
+    command = approved_command()
+    set_peer("custodian", :flaky(30))
+    _ = simulate(only: [], () => tasks.map_index(2, _ => run_command(command)))
+
+    set_peer("custodian", :ok)
+    expect run_command(command).exit_code == 0 and is_substituted()
+  })
+}
+
+test "a run that's killed at any point resumes, though its last request lands late" {
+  with_tool(() => {
+    command = approved_command()
+    first = start_command(command)
+    wait(100ms * each(1..20))
+    set_peer("custodian", :late(25s))
+    wait(250ms)
+    first.signal(:kill)
+    _ = first.wait_for_exit(1s)
+
+    set_peer("custodian", :ok)
+    expect run_command(command).exit_code == 0
+    wait(1m)
+    expect is_substituted()
+  })
+}
+
+test "a restart escapes neither the request limit nor a wait" {
+  with_tool(() => {
+    command = approved_command()
+    Peers.retry_after = 600
+    first = start_command(command)
+    wait(5s)
+    expect run_command(command).stderr == "substitute: another run is under way\n"
+    first.signal(:kill)
+    _ = first.wait_for_exit(1s)
+
+    expect run_command(command).exit_code == 0 and run_command(command).exit_code == 0
+    times = Peers.arrivals
+    expect times[1] - times[0] >= 600s
+    for at in 5..times.size { expect times[at] - times[at - 5] >= 1s }
   })
 }

@@ -39,3 +39,9 @@ test "a wait outlasts the run that was asked for it" {
   Http.replies = [asking_for(429, "500")]
   expect send_times(1) == [10] and send_times(1) == [500]
 }
+
+test "a wait is obeyed even if it can't be saved" {
+  Http.replies = [asking_for(429, "500")]
+  Journal.set_quiet_until.answer_next(:failed("disk full"))
+  expect send_times(2) == [10, 510]
+}
