@@ -6,8 +6,8 @@ import ./custodian { Custodian, Reference, Status, View }
 import ./moves { Held, Move }
 import ./pacing { Limit, Pace }
 
-// `client` mustn't retry by itself, since each request has to take its turn.
-pub data CustodianApi { client: web.Client, account: Text, limit: Limit }
+// The client can't retry by itself, since each request needs its own turn and reference.
+pub data CustodianApi { client: web.Client, account: Text, limit: Limit } where client.retry is none
 
 data Position is Json { asset: Text, quantity: Quantity }
 data AccountBody is Json { positions: List<Position>, pending: List<Text> }
@@ -31,6 +31,8 @@ pub CustodianApi is Custodian {
   }
 
   fn send(self, reference: Reference, move: Move) -> Custodian.send {
+    claim web.Client.send.calls.size <= 1
+
     body = json.encode(MoveBody {
       reference: "{reference}",
       kind: move.kind.name,

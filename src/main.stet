@@ -20,6 +20,10 @@ import ./plan_file { AccountId, Approved }
 import ./report
 import ./runner { Stop }
 
+// Only the runner reaches the custodian, and every request goes through the pacing.
+claim never uses network except [runner.run]
+claim never uses network except [pacing.send]
+
 // Replaces posted collateral with cheaper assets, and keeps coverage at 102% or more.
 data Options { command: Command }
 

@@ -22,13 +22,58 @@ const poll_interval = 2s
 // A run gives up once this many of its requests in a row have vanished.
 const max_lost = 3
 
+spec fn is_final(answer: Custodian.send) -> Bool {
+  answer is :answered(:confirmed | :rejected(_)) | :throttled | :refused(_)
+}
+
+spec fn was_looked_up(reference: Reference) -> Bool {
+  any Custodian.look_up(asked) returned answer {
+    asked == reference and answer is :answered(:confirmed | :rejected(_)) | :unknown
+  }
+}
+
 // Returns what the custodian holds at the end. `settle_time` is the longest that a request can take
 // to reach the custodian's books.
 pub fn run(approved: Approved, settle_time: Duration) -> Held {
+  // Each move is one of the plan's, and leaves the account as it was last read at 102% or more.
+  claim before Custodian.send(_, move) {
+    last Custodian.view() returned :seen(view)
+      and moves.is_planned(approved.plan, view.held, move)
+      and moves.is_covered_after(approved.plan, view.held, move)
+  }
+
+  // No reference is sent twice.
+  claim before Custodian.send(reference, _) {
+    every call in Custodian.send.calls { call.args.reference != reference }
+  }
+
+  // Nothing is sent after an unclear answer until that reference has been looked up.
+  claim before Custodian.send(_, _) {
+    after Custodian.send(earlier, _) returned answer { is_final(answer) or was_looked_up(earlier) }
+  }
+
+  // The next run can find any move that this one leaves open.
+  claim before Custodian.send(reference, _) {
+    last Journal.set_open_move(account, entry) returned :saved
+      and account == approved.account
+      and entry is some(open)
+      and open.reference == reference
+  }
+
+  // Success means that the custodian showed the proposed set.
+  claim if succeeds {
+    last Custodian.view() returned :seen(view) and moves.is_finished(approved.plan, view.held)
+  }
+
   plan = approved.plan
   var reference = Reference { run: codec.hex(Random.bytes(12)), number: 0 }
   var confirmed = settle_earlier_run(approved, settle_time), lost = 0
   loop {
+    invariant every call in Custodian.send.calls { call.args.reference.number <= reference.number }
+    invariant after Custodian.send(earlier, _) returned answer {
+      is_final(answer) or was_looked_up(earlier)
+    }
+
     held = settled_holdings(plan, confirmed, settle_time)
     next = moves.next_move(plan, held) catch mismatch { fail Stop.mismatch(mismatch) }
     move = next else {
@@ -102,6 +147,9 @@ fn make_move(
   settle_time: Duration,
 ) -> Outcome {
   loop {
+    invariant reference.number >= old reference.number
+    invariant every call in Custodian.send.calls { call.args.reference.number <= reference.number }
+
     reference.number += 1
     record(approved.account, OpenMove { reference, plan: approved.code, asset: move.asset })
     match Custodian.send(reference, move) {
