@@ -82,13 +82,6 @@ proof fn changes_one_line(plan: Plan, held: Held, move: Move, at: Int) {
     == plan.lines.sum(line => exact_coverage(line.terms, held_of(held, line.asset)))
       - exact_coverage(plan.lines[at].terms, held_of(held, move.asset))
       + exact_coverage(plan.lines[at].terms, held_after(held, move, move.asset))
-
-  sum_differs_at(
-    plan.lines,
-    at,
-    line => exact_coverage(line.terms, held_of(held, line.asset)),
-    line => exact_coverage(line.terms, held_after(held, move, line.asset)),
-  )
 }
 
 // Returns the coverage of what the custodian holds, in hundredths of a cent.

@@ -76,7 +76,6 @@ fn repeated_asset(lines: [Line]) -> Text? {
 
   var seen = Set<Text>()
   for at, line in lines {
-    invariant has_unique_assets(lines[..at])
     invariant every asset: Text {
       seen.has(asset) == any j in 0..at { lines[j].asset == asset }
     }

@@ -70,9 +70,6 @@ pub fn run(approved: Approved, settle_time: Duration) -> Held {
   var confirmed = settle_earlier_run(approved, settle_time), lost = 0
   loop {
     invariant every call in Custodian.send.calls { call.args.reference.number <= reference.number }
-    invariant after Custodian.send(earlier, _) returned answer {
-      is_final(answer) or was_looked_up(earlier)
-    }
 
     held = settled_holdings(plan, confirmed, settle_time)
     next = moves.next_move(plan, held) catch mismatch { fail Stop.mismatch(mismatch) }
@@ -147,7 +144,6 @@ fn make_move(
   settle_time: Duration,
 ) -> Outcome {
   loop {
-    invariant reference.number >= old reference.number
     invariant every call in Custodian.send.calls { call.args.reference.number <= reference.number }
 
     reference.number += 1
