@@ -38,11 +38,11 @@ data Propose {
 }
 
 data Run {
-  approve: Text,  // the code that propose printed
-  requests: pacing.RequestCount,  // the custodian allows this many requests
-  per: pacing.Period,  // in each period of this length, such as 1s or 1m
-  timeout: Wait = 10s,  // how long to wait for each answer
-  settle_time: Wait = 60s,  // the longest that a request can take to reach the custodian's books
+  approve: Text,                  // the code that propose printed
+  requests: pacing.RequestCount,  // the custodian allows this many requests in each period
+  per: pacing.Period,             // the length of that period, such as 1s or 1m
+  timeout: Wait = 10s,            // how long to wait for each answer
+  settle_time: Wait = 60s,        // the longest that a request can take to reach the custodian
 }
 
 type Wait = Duration where it > 0s, "must be longer than 0s"
@@ -52,6 +52,8 @@ Options is cli.Cli { command as "COMMAND" }
 Propose is cli.Cli {
   requirement as "--requirement AMOUNT", account as "--account ID"
 }
+
+Run is cli.Cli { approve as "--approve CODE" }
 
 table Exit   | code: u8 {
   refused    | 1
