@@ -3,8 +3,8 @@ import json
 import sim
 import tasks
 import server/scenarios {
-  CommandResult, FakeResponse, PeerRequest, Peers, peer_address, read_file, run_command, set_peer,
-  start_command, wait, write_file,
+  Behavior, CommandResult, FakeResponse, PeerRequest, Peers, peer_address, read_file, run_command,
+  set_peer, set_peer_behavior, start_command, wait, write_file,
 }
 
 with scenarios
@@ -213,6 +213,20 @@ test "nothing moves if the positions sheet was wrong" {
     }
 
     expect Peers.moved.is_empty()
+  })
+}
+
+test "a move that the custodian refuses stops the run, and can be tried again" {
+  with_tool(() => {
+    command = approved_command()
+    set_peer_behavior("custodian", Behavior { path: "/accounts/F-1/moves", response: :status(422) })
+    expect run_command(command) == CommandResult {
+      exit_code: 1,
+      stderr: "substitute: the custodian refused to post 5,000 UST-2029: status 422\n",
+    }
+
+    set_peer("custodian", :ok)
+    expect run_command(command).exit_code == 0 and is_substituted()
   })
 }
 
