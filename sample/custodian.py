@@ -2,6 +2,7 @@
 
 It throttles the first move, and makes the third without answering in time. It stops after ten minutes.
 """
+import contextlib
 import csv
 import http.server
 import json
@@ -34,7 +35,8 @@ class Handler(http.server.BaseHTTPRequestHandler):
         books.held[move["asset"]] = books.held.get(move["asset"], 0) + change
         books.confirmed[move["reference"]] = (move["asset"], change)
         if len(books.received) == 3:
-            self.rfile.read(1)  # This returns when the runner gives up and closes the connection.
+            with contextlib.suppress(ConnectionResetError):
+                self.rfile.read(1)  # This ends when the runner gives up on the connection.
         else:
             self.reply(201, {"status": "confirmed"})
 
