@@ -14,3 +14,19 @@
 5. Nothing moves unless the analyst approved it.
 6. We stay under the custodian's request limit, and wait whenever it asks us to.
 7. A run that stops halfway can be finished, with no move lost or made twice.
+
+## Other rules
+- Everything is in one currency.
+- A posted asset that has no row in the inventory is an error. One that's marked ineligible counts for nothing, and is recalled in full.
+- The proposal leaves no buffer: coverage above 102% is recalled, unless it's free to fund.
+- When two choices cost the same, what's posted stays. If there's nothing to move, no plan is written.
+- `propose` never replaces an existing file.
+- Each asset moves once, in full. A recall goes as soon as the confirmed posts allow it.
+- The account is read before each move, but not again when that move is throttled and sent once more. A change that someone else makes after the read is noticed only before the next move.
+- A run stops if the account holds an asset that the plan doesn't know, or a quantity that's neither the posted nor the proposed one.
+- While the account lists a pending move, or doesn't yet show a confirmed one, the run waits for up to the settle time and then stops.
+- A refused move stops the run, and the earlier moves stand. Running the plan again tries that move again.
+- A run waits without limit while its own move is pending, or the custodian asks it to wait. It stops after five failures of one read, or three moves in a row that never arrive.
+- Reads and lookups count toward the request limit. Requests are evenly spaced, with no bursts.
+- A 429 with no usable `Retry-After` pauses the run for one whole period of the limit.
+- One run goes at a time for each state folder, whatever its account. Runs with different state folders, as on two machines, don't know of each other.
