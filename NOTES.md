@@ -22,11 +22,11 @@
 - When two choices cost the same, what's posted stays. If there's nothing to move, no plan is written.
 - `propose` never replaces an existing file.
 - Each asset moves once, in full. A recall goes as soon as the confirmed posts allow it.
-- The account is read before each move, but not again when that move is throttled and sent once more. A change that someone else makes after the read is noticed only before the next move.
+- The account is read before each move, and again if that move is throttled and sent once more. A change that someone else makes after the read is noticed only before the next move.
 - A run stops if the account holds an asset that the plan doesn't know, or a quantity that's neither the posted nor the proposed one.
 - While the account lists a pending move, or doesn't yet show a confirmed one, the run waits for up to the settle time and then stops.
 - A refused move stops the run, and the earlier moves stand. Running the plan again tries that move again.
-- A run waits without limit while its own move is pending, or the custodian asks it to wait. It stops after five failures of one read, or three moves in a row that never arrive.
+- A run waits without limit while its own move is pending, or the custodian asks it to wait. It stops after five failures of one read, three moves in a row that never arrive, or ten tries of one move that are throttled.
 - Reads and lookups count toward the request limit. Requests are evenly spaced, with no bursts.
 - A 429 with no usable `Retry-After` pauses the run for one whole period of the limit.
 - One run goes at a time for each state folder, whatever its account. Runs with different state folders, as on two machines, don't know of each other.

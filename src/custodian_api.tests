@@ -17,10 +17,15 @@ data Conversation { heard: List<Heard>, ending: Text? }
 fn Conversation.lines(self) -> List<Text> { @heard.map(heard => heard.line) }
 fn Conversation.ms_before(self, at: Size) -> Int { @heard[at].at_ms - @heard[at - 1].at_ms }
 
-// Replaces CASH with BOND, against a custodian that gives these replies in order. In what it heard,
-// the random part of each reference is "ref".
+// Replaces CASH with BOND.
 fn converse(replies: [List<Step>]) -> Conversation {
   plan = Plan(100, [dollar_line("CASH", 50, posted: 102), dollar_line("BOND", 10, 0, 102, 102)])
+  converse_about(plan, replies)
+}
+
+// Runs a plan against a custodian that gives these replies in order. In what it heard, the random
+// part of each reference is "ref".
+fn converse_about(plan: Plan, replies: [List<Step>]) -> Conversation {
   api = web.Client { site: web.site("http://custodian:80"), timeout: 10s }
   var heard = List<Heard>(), run_id = "no run yet"
   outcome = with_peers(
@@ -60,12 +65,13 @@ fn wait(status: Int, seconds: Int) -> List<Step> {
   [test_peers.send(20, head)]
 }
 
+fn account_body(held: [(Str, Quantity)]) -> Text {
+  positions = held.map(((asset, quantity)) => Position { asset, quantity })
+  json.encode(AccountBody { positions, pending: [] })
+}
+
 fn holding(cash: Quantity, bond: Quantity) -> List<Step> {
-  positions = [
-    Position { asset: "CASH", quantity: cash },
-    Position { asset: "BOND", quantity: bond },
-  ]
-  reply(200, json.encode(AccountBody { positions, pending: [] }))
+  reply(200, account_body([("CASH", cash), ("BOND", bond)]))
 }
 
 // The replies from the moment that the post is confirmed.
@@ -110,13 +116,43 @@ test "a move that timed out and is still unknown after the settle time gets a ne
 
 test "a wait is obeyed after a read, a move and a lookup" {
   talk = converse(
-    [wait(429, 7), holding(102, 0), wait(429, 90), wait(503, 30), wait(429, 5), status("confirmed")]
+    [wait(429, 7), holding(102, 0), wait(429, 90), holding(102, 0)]
+      + [wait(503, 30), wait(429, 5), status("confirmed")]
       + after_post()
   )
   expect talk.ending == "finished"
   expect talk.ms_before(1) >= 7000 and talk.ms_before(3) >= 90_000
-  expect talk.ms_before(4) >= 30_000 and talk.ms_before(5) >= 5000
-  expect talk.heard[3].body.contains("ref-2") and talk.heard[4].line.ends_with("ref-2")
+  expect talk.ms_before(5) >= 30_000 and talk.ms_before(6) >= 5000
+  expect talk.heard[4].body.contains("ref-2") and talk.heard[5].line.ends_with("ref-2")
+}
+
+// Posts 600 T and 420 U, and then recalls 1,020 USD.
+fn two_for_one() -> Plan {
+  Plan(1000, [
+    dollar_line("USD", 50, posted: 1020),
+    dollar_line("T", 10, available: 600, proposed: 600),
+    dollar_line("U", 20, available: 420, proposed: 420),
+  ])
+}
+
+fn holding_bonds(t: Quantity, u: Quantity) -> Text {
+  account_body([("USD", 1020), ("T", t), ("U", u)])
+}
+
+fn two_posts() -> List<List<Step>> {
+  [reply(200, holding_bonds(0, 0)), status("confirmed")]
+    + [reply(200, holding_bonds(600, 0)), status("confirmed")]
+}
+
+test "a throttled recall isn't sent again if its replacement left during the wait" {
+  talk = converse_about(
+    two_for_one(),
+    two_posts()
+      + [reply(200, holding_bonds(600, 420)), wait(429, each(0, 1, 600))]
+      + [reply(200, holding_bonds(500, 420))],
+  )
+  expect talk.lines()[5..] == [post_move, get_account]
+  expect talk.ending == "{runner.Stop.mismatch(:unexpected("T", 500))}"
 }
 
 test "a refused post ends the run, with the custodian's reason" {

@@ -15,12 +15,17 @@ pub type Stop =
   | refused(Move, reason: Text)
   | interrupted(Text)  // Running the plan again may finish it.
 
-type Outcome = confirmed | rejected(Text) | never_arrived
+// A move that's `put_off` wasn't made, and nothing is wrong with it but the timing.
+type Outcome = confirmed | rejected(Text) | never_arrived | put_off
 
 const poll_interval = 2s
 
 // A run gives up once this many of its requests in a row have vanished.
 const max_lost = 3
+
+// Or once a move has been put off this many times. If the custodian allows just one request after
+// each wait, the reads use them all up, and only a lower limit will help.
+const max_put_off = 10
 
 spec fn is_final(answer: Custodian.send) -> Bool {
   answer is :answered(:confirmed | :rejected(_)) | :throttled | :refused(_)
@@ -40,6 +45,11 @@ pub fn run(approved: Approved, settle_time: Duration) -> Held {
     last Custodian.view() returned :seen(view)
       and moves.is_planned(approved.plan, view.held, move)
       and moves.is_covered_after(approved.plan, view.held, move)
+  }
+
+  // That read came after the previous request, so even a move that's sent again gets a new one.
+  claim before Custodian.send(_, _) {
+    after Custodian.send(_, _) returned _ { Custodian.view called }
   }
 
   // No reference is sent twice.
@@ -67,7 +77,7 @@ pub fn run(approved: Approved, settle_time: Duration) -> Held {
 
   plan = approved.plan
   var reference = Reference { run: codec.hex(Random.bytes(12)), number: 0 }
-  var confirmed = settle_earlier_run(approved, settle_time), lost = 0
+  var confirmed = settle_earlier_run(approved, settle_time), lost = 0, put_off = 0
   loop {
     invariant every call in Custodian.send.calls { call.args.reference.number <= reference.number }
 
@@ -78,16 +88,23 @@ pub fn run(approved: Approved, settle_time: Duration) -> Held {
       return held
     }
 
-    match make_move(approved, move, edit reference, settle_time) {
+    reference.number += 1
+    match make_move(approved, move, reference, settle_time) {
       :confirmed => {
         confirmed.add(move.asset)
-        lost = 0
+        (lost, put_off) = (0, 0)
         Console.print("Confirmed {reference}: {printf.replace_control_chars(move.describe())}")
       }
       :rejected(reason) => fail Stop.refused(move, reason)
       :never_arrived => {
         lost += 1
         if lost == max_lost { fail Stop.interrupted("{lost} moves in a row never arrived") }
+      }
+      :put_off => {
+        put_off += 1
+        if put_off == max_put_off {
+          fail Stop.interrupted("a move was put off {put_off} times, so try a lower request limit")
+        }
       }
     }
   }
@@ -136,32 +153,24 @@ fn why_unsettled(plan: Plan, confirmed: Set<Text>, view: View) -> Text? {
   "the account doesn't show the confirmed move of {line.asset}"
 }
 
-// Sends the move, and finds out how it ended. Every request gets the next reference.
+// Sends the move once, and finds out how it ended.
 fn make_move(
   approved: Approved,
   move: Move,
-  edit reference: Reference,
+  reference: Reference,
   settle_time: Duration,
 ) -> Outcome {
-  loop {
-    invariant every call in Custodian.send.calls { call.args.reference.number <= reference.number }
-
-    reference.number += 1
-    record(approved.account, OpenMove { reference, plan: approved.code, asset: move.asset })
-    match Custodian.send(reference, move) {
-      :answered(:confirmed) => return :confirmed
-      :answered(:rejected(reason)) | :refused(reason) => return :rejected(reason)
-
-      // The account isn't read again first. If the custodian allowed just one request after each
-      // wait, the reads would use them all up.
-      :throttled => continue
-      :answered(:pending) => Log.line("{reference} is pending")
-      :in_doubt(why) => Log.line("looking up {reference}, which got no clear answer: {why}")
-      :timed_out | :canceled | :malformed => Log.line("looking up {reference}")
-    }
-
-    return settle(reference, settle_time)
+  record(approved.account, OpenMove { reference, plan: approved.code, asset: move.asset })
+  match Custodian.send(reference, move) {
+    :answered(:confirmed) => return :confirmed
+    :answered(:rejected(reason)) | :refused(reason) => return :rejected(reason)
+    :throttled => return :put_off
+    :answered(:pending) => Log.line("{reference} is pending")
+    :in_doubt(why) => Log.line("looking up {reference}, which got no clear answer: {why}")
+    :timed_out | :canceled | :malformed => Log.line("looking up {reference}")
   }
+
+  settle(reference, settle_time)
 }
 
 // Looks up a move until its outcome is final. A request that timed out may still be on its way, so

@@ -96,6 +96,29 @@ test "a throttled move is sent again under a new reference" {
   expect run_swaps() == at_end() and Custodian.made.map(made => made.number) == [2, 3, 4, 5]
 }
 
+test "a move may be throttled nine times, and the next one gets as many tries" {
+  for _ in 0..2 {
+    for _ in 0..9 { Custodian.send.answer_next(:throttled) }
+    Custodian.send.answer_next(:answered(:confirmed))
+  }
+
+  billed: Held = Map.of_pairs([("CASH", 60), ("GOLD", 42), ("BILL", 42)])
+  for held in List.filled(10, at_start()) + List.filled(10, billed) {
+    Custodian.view.answer_next(:seen(View { held, pending: [] }))
+  }
+
+  Custodian.held = Map.of_pairs([("CASH", 60), ("GOLD", 0), ("BILL", 42)])
+  expect run_swaps() == at_end()
+}
+
+test "a run gives up if a move is always throttled, and the next run can finish" {
+  for _ in 0..10 { Custodian.send.answer_next(:throttled) }
+  expect run_swaps() fails Stop.interrupted(
+    "a move was put off 10 times, so try a lower request limit"
+  )
+  expect run_swaps() == at_end()
+}
+
 test "a post that's pending and then rejected releases nothing" {
   Custodian.send.answer_next(:answered(:pending))
   for _ in 0..100 { Custodian.look_up.answer_next(:answered(:pending)) }
