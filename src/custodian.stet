@@ -11,7 +11,8 @@ pub Reference is Shown {
 }
 
 // `pending` has the reference of each move that's accepted but not yet settled, whoever sent it.
-pub data View { held: Held, pending: List<Text> }
+// `read_at` is when the custodian's answer came.
+pub data View { held: Held, pending: List<Text>, read_at: MonotonicTime }
 
 pub type Status = confirmed | pending | rejected(Text)
 
@@ -19,10 +20,12 @@ pub type Status = confirmed | pending | rejected(Text)
 pub port Custodian {
   view() within forever -> seen(View) | failed(Text)
 
-  // Makes at most one request. After `throttled` or `refused` the move wasn't made, and after
-  // `in_doubt` it may have been, or may yet be.
-  send(reference: Reference, move: Move) within forever
-    -> answered(Status) | throttled | refused(Text) | in_doubt(Text)
+  // Makes at most one request. `read_at` is from the view that the move was chosen by, and if
+  // that's too old when the request's turn comes, it makes none and returns `stale`. After that,
+  // `throttled` or `refused` the move wasn't made, and after `in_doubt` it may have been, or may
+  // yet be.
+  send(reference: Reference, move: Move, read_at: MonotonicTime) within forever
+    -> answered(Status) | stale | throttled | refused(Text) | in_doubt(Text)
 
   look_up(reference: Reference) within forever -> answered(Status) | unknown | failed(Text)
 }

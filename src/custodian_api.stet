@@ -1,5 +1,6 @@
 // The custodian's HTTP API, which README.md describes.
 import json { Json }
+import rate_limit
 import web
 import ./assets { Quantity }
 import ./custodian { Custodian, Reference, Status, View }
@@ -21,17 +22,31 @@ data ReadFailure { why: Text }
 
 const max_read_failures = 5
 
+// A move has to wait one gap after its read. This is how much later than that it may leave, which
+// allows for choosing it and saving the journal.
+const max_delay = 5s
+
 // Room for the largest account. Cutting a body short keeps an error's Retry-After header.
 const read_request = web.Request { max_body: 256 << 20, truncate_body: true }
 
 pub CustodianApi is Custodian {
   fn view(self) -> Custodian.view {
+    claim if result is :seen(view) { last pacing.now() returned now and view.read_at == now }
+
     response = @read("/accounts/{@account}") catch e { return :failed(e.why) }
-    :seen(parse_view(response) catch e { return :failed(e.why) })
+    :seen(parse_view(response, pacing.now()) catch e { return :failed(e.why) })
   }
 
-  fn send(self, reference: Reference, move: Move) -> Custodian.send {
+  fn send(self, reference: Reference, move: Move, read_at: MonotonicTime) -> Custodian.send {
     claim web.Client.send.calls.size <= 1
+    claim if result is :stale { web.Client.send never called }
+
+    // Once all the waiting is over, the read is at most one gap and 5 seconds old.
+    claim before web.Client.send(_, _, _) {
+      after rate_limit.wait_for_turn returned _ {
+        last pacing.now() returned now and now <= read_at + @limit.gap() + 5s
+      }
+    }
 
     body = json.encode(MoveBody {
       reference: "{reference}",
@@ -41,7 +56,9 @@ pub CustodianApi is Custodian {
     })
 
     request = web.Request { method: "POST", body: :json(body), truncate_body: true }
-    result = pacing.send(@client, @limit, "/accounts/{@account}/moves", request)
+    deadline = read_at + @limit.gap() + max_delay
+    result = pacing.send_by(deadline, @client, @limit, "/accounts/{@account}/moves", request)
+      else return :stale
     :response(response) = result else return :in_doubt(result.describe())
     match response.status {
       429 => :throttled
@@ -84,7 +101,7 @@ fn parse_body<T: Json + Owned>(response: web.Response) -> T {
   json.decode<T>(response.body) catch e { fail ReadFailure { why: "its answer is malformed: {e}" } }
 }
 
-fn parse_view(response: web.Response) -> View {
+fn parse_view(response: web.Response, read_at: MonotonicTime) -> View {
   body = parse_body<AccountBody>(response)
   var held = Held()
   for position in body.positions {
@@ -92,7 +109,7 @@ fn parse_view(response: web.Response) -> View {
     held[position.asset] = position.quantity
   }
 
-  View { held, pending: body.pending }
+  View { held, pending: body.pending, read_at }
 }
 
 fn parse_status(response: web.Response) -> Status {

@@ -65,6 +65,11 @@ fn wait(status: Int, seconds: Int) -> List<Step> {
   [test_peers.send(20, head)]
 }
 
+fn reply_then_wait(body: Str, seconds: Int) -> List<Step> {
+  head = "HTTP/1.1 200 OK\r\nretry-after: {seconds}\r\ncontent-length: {body.size}\r\n\r\n"
+  [test_peers.send(20, head + body)]
+}
+
 fn account_body(held: [(Str, Quantity)]) -> Text {
   positions = held.map(((asset, quantity)) => Position { asset, quantity })
   json.encode(AccountBody { positions, pending: [] })
@@ -153,6 +158,24 @@ test "a throttled recall isn't sent again if its replacement left during the wai
   )
   expect talk.lines()[5..] == [post_move, get_account]
   expect talk.ending == "{runner.Stop.mismatch(:unexpected("T", 500))}"
+}
+
+test "a recall isn't sent on a read that came with a long wait" {
+  talk = converse_about(
+    two_for_one(),
+    two_posts()
+      + [reply_then_wait(holding_bonds(600, 420), each(6, 600))]
+      + [reply(200, holding_bonds(500, 420))],
+  )
+  expect talk.lines()[4..] == [get_account, get_account]
+  expect talk.ending == "{runner.Stop.mismatch(:unexpected("T", 500))}"
+}
+
+test "a read that came with a wait is used if that's short, and otherwise made again" {
+  at_start = account_body([("CASH", 102)])
+  rest = [status("confirmed")] + after_post()
+  expect converse([reply_then_wait(at_start, 5)] + rest).ending == "finished"
+  expect converse([reply_then_wait(at_start, 6), holding(102, 0)] + rest).ending == "finished"
 }
 
 test "a refused post ends the run, with the custodian's reason" {

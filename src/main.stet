@@ -22,7 +22,7 @@ import ./runner { Stop }
 
 // Only the runner reaches the custodian, and every request goes through the pacing.
 claim never uses network except [runner.run]
-claim never uses network except [pacing.send]
+claim never uses network except [pacing.send, pacing.send_by]
 
 // Replaces posted collateral with cheaper assets, and keeps coverage at 102% or more.
 data Options { command: Command }

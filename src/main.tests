@@ -188,6 +188,14 @@ test "run makes the approved moves, and running it again makes no more" {
   })
 }
 
+test "however low the request limit is, a read is fresh enough for the move that follows it" {
+  with_tool(() => {
+    command = approved_command().replace("5 --per 1s", each("1 --per 10s", "1 --per 1h"))
+    expect run_command(command).exit_code == 0 and is_substituted()
+    expect Peers.arrivals.size == 9
+  })
+}
+
 test "the custodian hears nothing of a plan that isn't approved" {
   with_tool(() => {
     command = approved_command()

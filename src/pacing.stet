@@ -13,8 +13,8 @@ pub data Limit { requests: RequestCount, per: Period }
 pub locked port Pace = Limiter
 
 // Returns the time to leave between two requests, rounded up to a millisecond.
-fn Limit.gap(self) -> Duration {
-  claim result.micros() * @requests >= @per.micros()
+pub fn Limit.gap(self) -> Duration {
+  claim result.micros() * @requests >= @per.micros() > (result.micros() - 1000) * @requests
 
   Duration.from_ms(@per.micros().ceil_div(@requests * 1000))
 }
@@ -32,9 +32,33 @@ pub fn new_limiter(limit: Limit) -> Limiter {
   limiter
 }
 
+// Claims name this and not the clock, which the HTTP client and the limiter read too.
+pub fn now() -> MonotonicTime {
+  claim last Clock.monotonic() returned time and result == time
+
+  Clock.monotonic()
+}
+
 // Makes one request, when its turn comes.
 pub fn send(api: web.Client, limit: Limit, path: Url, request: web.Request) -> web.SendResult {
   rate_limit.wait_for_turn(Pace) catch _ { return :canceled(none) }
+  send_now(api, limit, path, request)
+}
+
+// Like `send`, but returns none and sends nothing if its turn comes after the deadline.
+pub fn send_by(
+  deadline: MonotonicTime,
+  api: web.Client,
+  limit: Limit,
+  path: Url,
+  request: web.Request,
+) -> web.SendResult? {
+  rate_limit.wait_for_turn(Pace) catch _ { return :canceled(none) }
+  if now() > deadline { return none }
+  send_now(api, limit, path, request)
+}
+
+fn send_now(api: web.Client, limit: Limit, path: Url, request: web.Request) -> web.SendResult {
   result = api.send(path, request)
 
   // The custodian counts a request when it arrives, which may have been only just now.

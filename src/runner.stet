@@ -28,7 +28,7 @@ const max_lost = 3
 const max_put_off = 10
 
 spec fn is_final(answer: Custodian.send) -> Bool {
-  answer is :answered(:confirmed | :rejected(_)) | :throttled | :refused(_)
+  answer is :answered(:confirmed | :rejected(_)) | :stale | :throttled | :refused(_)
 }
 
 spec fn was_looked_up(reference: Reference) -> Bool {
@@ -41,29 +41,32 @@ spec fn was_looked_up(reference: Reference) -> Bool {
 // to reach the custodian's books.
 pub fn run(approved: Approved, settle_time: Duration) -> Held {
   // Each move is one of the plan's, and leaves the account as it was last read at 102% or more.
-  claim before Custodian.send(_, move) {
+  claim before Custodian.send(_, move, read_at) {
     last Custodian.view() returned :seen(view)
+      and read_at == view.read_at
       and moves.is_planned(approved.plan, view.held, move)
       and moves.is_covered_after(approved.plan, view.held, move)
   }
 
   // That read came after the previous request, so even a move that's sent again gets a new one.
-  claim before Custodian.send(_, _) {
-    after Custodian.send(_, _) returned _ { Custodian.view called }
+  claim before Custodian.send(_, _, _) {
+    after Custodian.send(_, _, _) returned _ { Custodian.view called }
   }
 
   // No reference is sent twice.
-  claim before Custodian.send(reference, _) {
+  claim before Custodian.send(reference, _, _) {
     every call in Custodian.send.calls { call.args.reference != reference }
   }
 
   // Nothing is sent after an unclear answer until that reference has been looked up.
-  claim before Custodian.send(_, _) {
-    after Custodian.send(earlier, _) returned answer { is_final(answer) or was_looked_up(earlier) }
+  claim before Custodian.send(_, _, _) {
+    after Custodian.send(earlier, _, _) returned answer {
+      is_final(answer) or was_looked_up(earlier)
+    }
   }
 
   // The next run can find any move that this one leaves open.
-  claim before Custodian.send(reference, _) {
+  claim before Custodian.send(reference, _, _) {
     last Journal.set_open_move(account, entry) returned :saved
       and account == approved.account
       and entry is some(open)
@@ -81,15 +84,15 @@ pub fn run(approved: Approved, settle_time: Duration) -> Held {
   loop {
     invariant every call in Custodian.send.calls { call.args.reference.number <= reference.number }
 
-    held = settled_holdings(plan, confirmed, settle_time)
-    next = moves.next_move(plan, held) catch mismatch { fail Stop.mismatch(mismatch) }
+    view = settled_view(plan, confirmed, settle_time)
+    next = moves.next_move(plan, view.held) catch mismatch { fail Stop.mismatch(mismatch) }
     move = next else {
       record(approved.account, none)
-      return held
+      return view.held
     }
 
     reference.number += 1
-    match make_move(approved, move, reference, settle_time) {
+    match make_move(approved, move, view.read_at, reference, settle_time) {
       :confirmed => {
         confirmed.add(move.asset)
         (lost, put_off) = (0, 0)
@@ -129,7 +132,7 @@ fn record(account: Str, move: OpenMove?) {
 
 // Reads the account, once nothing is pending and it shows the moves of the `confirmed` assets.
 // Going by a view that lags behind would make one of those moves again.
-fn settled_holdings(plan: Plan, confirmed: Set<Text>, settle_time: Duration) -> Held {
+fn settled_view(plan: Plan, confirmed: Set<Text>, settle_time: Duration) -> View {
   deadline = Clock.monotonic() + settle_time
   loop {
     view = match Custodian.view() {
@@ -138,7 +141,7 @@ fn settled_holdings(plan: Plan, confirmed: Set<Text>, settle_time: Duration) -> 
       :timed_out | :canceled | :malformed => fail Stop.interrupted("can't read the account")
     }
 
-    why = why_unsettled(plan, confirmed, view) else return view.held
+    why = why_unsettled(plan, confirmed, view) else return view
     if Clock.monotonic() >= deadline { fail Stop.interrupted(why) }
     pause()
   }
@@ -157,14 +160,15 @@ fn why_unsettled(plan: Plan, confirmed: Set<Text>, view: View) -> Text? {
 fn make_move(
   approved: Approved,
   move: Move,
+  read_at: MonotonicTime,
   reference: Reference,
   settle_time: Duration,
 ) -> Outcome {
   record(approved.account, OpenMove { reference, plan: approved.code, asset: move.asset })
-  match Custodian.send(reference, move) {
+  match Custodian.send(reference, move, read_at) {
     :answered(:confirmed) => return :confirmed
     :answered(:rejected(reason)) | :refused(reason) => return :rejected(reason)
-    :throttled => return :put_off
+    :stale | :throttled => return :put_off
     :answered(:pending) => Log.line("{reference} is pending")
     :in_doubt(why) => Log.line("looking up {reference}, which got no clear answer: {why}")
     :timed_out | :canceled | :malformed => Log.line("looking up {reference}")

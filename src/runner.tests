@@ -35,10 +35,10 @@ fn FakeCustodian.catch_up(edit self) {
 FakeCustodian is Custodian {
   fn view(edit self) -> Custodian.view {
     @catch_up()
-    :seen(View { held: @held, pending: @pending })
+    :seen(View { held: @held, pending: @pending, read_at: Clock.monotonic() })
   }
 
-  fn send(edit self, reference: Reference, move: Move) -> Custodian.send {
+  fn send(edit self, reference: Reference, move: Move, _read_at: MonotonicTime) -> Custodian.send {
     if @delays.pop() is some(delay) {
       @late.push(Late { reference, move, arrives: Clock.monotonic() + delay })
       return :in_doubt("timed out")
@@ -56,6 +56,10 @@ FakeCustodian is Custodian {
 
 with Custodian = FakeCustodian {}, Journal = FakeJournal {}
 
+fn seen(held: Held) -> Custodian.view {
+  :seen(View { held, pending: [], read_at: Clock.monotonic() })
+}
+
 fn run_swaps() -> Held { run(approve(two_swaps()), 60s) }
 fn sent_assets() -> List<Text> { Custodian.send.calls.map(call => call.args.move.asset) }
 
@@ -72,7 +76,7 @@ test "each replacement is confirmed before its recall is sent" {
   Custodian.delays = List.filled(4, each(0s, 59s))[..each(0, 4)]
   expect run_swaps() == at_end()
   expect sent_assets() == ["BILL", "GOLD", "BOND", "CASH"]
-  expect before Custodian.send(_, move) {
+  expect before Custodian.send(_, move, _) {
     (move.asset != "GOLD" or is_post_confirmed("BILL"))
       and (move.asset != "CASH" or is_post_confirmed("BOND"))
   }
@@ -86,13 +90,13 @@ test "a move that never arrived is looked up, and then sent under a new referenc
 
   first = Custodian.send.calls[0].args.reference
   expect Custodian.send(first).calls.size == 1
-  expect before Custodian.send(reference, _) {
+  expect before Custodian.send(reference, _, _) {
     reference == first or Custodian.look_up(first) returned :unknown
   }
 }
 
-test "a throttled move is sent again under a new reference" {
-  Custodian.send.answer_next(:throttled)
+test "a move that's put off is sent again under a new reference" {
+  Custodian.send.answer_next(each(:throttled, :stale))
   expect run_swaps() == at_end() and Custodian.made.map(made => made.number) == [2, 3, 4, 5]
 }
 
@@ -104,7 +108,7 @@ test "a move may be throttled nine times, and the next one gets as many tries" {
 
   billed: Held = Map.of_pairs([("CASH", 60), ("GOLD", 42), ("BILL", 42)])
   for held in List.filled(10, at_start()) + List.filled(10, billed) {
-    Custodian.view.answer_next(:seen(View { held, pending: [] }))
+    Custodian.view.answer_next(seen(held))
   }
 
   Custodian.held = Map.of_pairs([("CASH", 60), ("GOLD", 0), ("BILL", 42)])
@@ -140,9 +144,7 @@ test "a run gives up if its moves keep vanishing" {
 }
 
 test "a view that lags behind a confirmed move doesn't cause it to be made again" {
-  for _ in 0..5 {
-    Custodian.view.answer_next(:seen(View { held: at_start(), pending: [] }))
-  }
+  for _ in 0..5 { Custodian.view.answer_next(seen(at_start())) }
 
   expect run_swaps() == at_end() and sent_assets().size == 4
 }
@@ -173,7 +175,7 @@ test "a resumed run doesn't trust a view that lags behind the move that it looke
   Custodian.look_up.answer_next(:failed("down"))
   expect run_swaps() fails Stop.interrupted(_)
 
-  Custodian.view.answer_next(:seen(View { held: at_start(), pending: [] }))
+  Custodian.view.answer_next(seen(at_start()))
   expect run_swaps() == at_end() and sent_assets().size == 4
 }
 
