@@ -31,9 +31,15 @@ spec fn is_final(answer: Custodian.send) -> Bool {
   answer is :answered(:confirmed | :rejected(_)) | :stale | :throttled | :refused(_)
 }
 
-spec fn was_looked_up(reference: Reference) -> Bool {
-  any Custodian.look_up(asked) returned answer {
-    asked == reference and answer is :answered(:confirmed | :rejected(_)) | :unknown
+// The claims of `settle` say what it takes to return.
+spec fn was_settled(reference: Reference, settle_time: Duration) -> Bool {
+  settle(reference, settle_time) returned _
+}
+
+// No move that an earlier run left open can still be on its way.
+spec fn is_earlier_run_settled(account: Str, settle_time: Duration) -> Bool {
+  any Journal.open_move(asked) returned entry {
+    asked == account and if entry is some(open) { was_settled(open.reference, settle_time) }
   }
 }
 
@@ -58,11 +64,19 @@ pub fn run(approved: Approved, settle_time: Duration) -> Held {
     every call in Custodian.send.calls { call.args.reference != reference }
   }
 
-  // Nothing is sent after an unclear answer until that reference has been looked up.
+  // Nothing is sent after an unclear answer until that reference has been settled, and the same
+  // goes for the move that an earlier run left open.
   claim before Custodian.send(_, _, _) {
     after Custodian.send(earlier, _, _) returned answer {
-      is_final(answer) or was_looked_up(earlier)
+      is_final(answer) or was_settled(earlier, settle_time)
     }
+  }
+
+  claim before Custodian.send(_, _, _) { is_earlier_run_settled(approved.account, settle_time) }
+
+  // The account is read after a move is settled, so the read shows how that move ended.
+  claim before Custodian.send(_, _, _) {
+    after settle(_, _) returned _ { Custodian.view called }
   }
 
   // The next run can find any move that this one leaves open.
@@ -71,6 +85,14 @@ pub fn run(approved: Approved, settle_time: Duration) -> Held {
       and account == approved.account
       and entry is some(open)
       and open.reference == reference
+  }
+
+  // The journal doesn't forget a move that may still be on its way.
+  claim before Journal.set_open_move(_, _) {
+    is_earlier_run_settled(approved.account, settle_time)
+      and after Custodian.send(earlier, _, _) returned answer {
+        is_final(answer) or was_settled(earlier, settle_time)
+      }
   }
 
   // Success means that the custodian showed the proposed set.
@@ -133,7 +155,7 @@ fn record(account: Str, move: OpenMove?) {
 // Reads the account, once nothing is pending and it shows the moves of the `confirmed` assets.
 // Going by a view that lags behind would make one of those moves again.
 fn settled_view(plan: Plan, confirmed: Set<Text>, settle_time: Duration) -> View {
-  deadline = Clock.monotonic() + settle_time
+  deadline = now() + settle_time
   loop {
     view = match Custodian.view() {
       :seen(view) => view
@@ -142,7 +164,7 @@ fn settled_view(plan: Plan, confirmed: Set<Text>, settle_time: Duration) -> View
     }
 
     why = why_unsettled(plan, confirmed, view) else return view
-    if Clock.monotonic() >= deadline { fail Stop.interrupted(why) }
+    if now() >= deadline { fail Stop.interrupted(why) }
     pause()
   }
 }
@@ -180,13 +202,34 @@ fn make_move(
 // Looks up a move until its outcome is final. A request that timed out may still be on its way, so
 // "unknown" is only final if it was asked after `settle_time`.
 fn settle(reference: Reference, settle_time: Duration) -> Outcome {
-  var deadline = Clock.monotonic() + settle_time
+  claim before Custodian.look_up(asked) { asked == reference }
+
+  // The outcome is what the last lookup said.
+  claim if succeeds {
+    last Custodian.look_up(_) returned answer and match result {
+      :confirmed => answer is :answered(:confirmed)
+      :rejected(_) => answer is :answered(:rejected(_))
+      :never_arrived => answer is :unknown
+      :put_off => false
+    }
+  }
+
+  // A move is given up for lost only on a lookup that began after the settle time had passed.
+  claim if succeeds and result is :never_arrived {
+    last now() returned asked_at
+      and any now() returned started { asked_at >= started + settle_time }
+      and after now() returned _ { Custodian.look_up called }
+  }
+
+  var deadline = now() + settle_time
   loop {
-    asked_at = Clock.monotonic()
+    invariant any now() returned started { deadline == started + settle_time }
+
+    asked_at = now()
     match Custodian.look_up(reference) {
       :answered(:confirmed) => return :confirmed
       :answered(:rejected(reason)) => return :rejected(reason)
-      :answered(:pending) => deadline = Clock.monotonic() + settle_time
+      :answered(:pending) => deadline = now() + settle_time
       :unknown => if asked_at >= deadline { return :never_arrived }
       :failed(why) => fail Stop.interrupted("can't look up {reference}: {why}")
       :timed_out | :canceled | :malformed => fail Stop.interrupted("can't look up {reference}")
@@ -194,6 +237,13 @@ fn settle(reference: Reference, settle_time: Duration) -> Outcome {
 
     pause()
   }
+}
+
+// Claims name this and not the clock, which a provider may read too.
+fn now() -> MonotonicTime {
+  claim last Clock.monotonic() returned time and result == time
+
+  Clock.monotonic()
 }
 
 fn pause() {
