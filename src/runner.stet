@@ -36,6 +36,26 @@ spec fn was_settled(reference: Reference, settle_time: Duration) -> Bool {
   settle(reference, settle_time) returned _
 }
 
+// Every request so far for this asset is known to have moved nothing.
+spec fn is_unmoved(asset: Str, settle_time: Duration) -> Bool {
+  after Custodian.send(reference, move, _) returned answer {
+    move.asset != asset
+      or answer is :stale | :throttled
+      or settle(reference, settle_time) returned :never_arrived
+  }
+}
+
+// If an earlier run of the plan left this asset's move open, that request moved nothing either.
+spec fn was_left_unmoved(asset: Str, plan: Str, settle_time: Duration) -> Bool {
+  any Journal.open_move(_) returned entry {
+    if entry is some(open) and open.plan == plan and open.asset == asset {
+      any settle(reference, time) returned outcome {
+        reference == open.reference and time == settle_time and outcome is not :confirmed
+      }
+    }
+  }
+}
+
 // No move that an earlier run left open can still be on its way.
 spec fn is_earlier_run_settled(account: Str, settle_time: Duration) -> Bool {
   any Journal.open_move(asked) returned entry {
@@ -50,6 +70,7 @@ pub fn run(approved: Approved, settle_time: Duration) -> Held {
   claim before Custodian.send(_, move, read_at) {
     last Custodian.view() returned :seen(view)
       and read_at == view.read_at
+      and view.pending.is_empty()
       and moves.is_planned(approved.plan, view.held, move)
       and moves.is_covered_after(approved.plan, view.held, move)
   }
@@ -57,6 +78,14 @@ pub fn run(approved: Approved, settle_time: Duration) -> Held {
   // That read came after the previous request, so even a move that's sent again gets a new one.
   claim before Custodian.send(_, _, _) {
     after Custodian.send(_, _, _) returned _ { Custodian.view called }
+  }
+
+  // No move is made twice, under any reference and whatever the account shows.
+  claim before Custodian.send(_, move, _) { is_unmoved(move.asset, settle_time) }
+
+  // Nor is the move that an earlier run of this plan left open.
+  claim before Custodian.send(_, move, _) {
+    was_left_unmoved(move.asset, approved.code, settle_time)
   }
 
   // No reference is sent twice.
@@ -80,11 +109,10 @@ pub fn run(approved: Approved, settle_time: Duration) -> Held {
   }
 
   // The next run can find any move that this one leaves open.
-  claim before Custodian.send(reference, _, _) {
+  claim before Custodian.send(reference, move, _) {
     last Journal.set_open_move(account, entry) returned :saved
       and account == approved.account
-      and entry is some(open)
-      and open.reference == reference
+      and entry == OpenMove { reference, plan: approved.code, asset: move.asset }
   }
 
   // The journal doesn't forget a move that may still be on its way.
@@ -105,6 +133,10 @@ pub fn run(approved: Approved, settle_time: Duration) -> Held {
   var confirmed = settle_earlier_run(approved, settle_time), lost = 0, put_off = 0
   loop {
     invariant every call in Custodian.send.calls { call.args.reference.number <= reference.number }
+    invariant every asset: Text { confirmed.has(asset) or is_unmoved(asset, settle_time) }
+    invariant every asset: Text {
+      confirmed.has(asset) or was_left_unmoved(asset, approved.code, settle_time)
+    }
 
     view = settled_view(plan, confirmed, settle_time)
     next = moves.next_move(plan, view.held) catch mismatch { fail Stop.mismatch(mismatch) }
@@ -170,6 +202,12 @@ fn settled_view(plan: Plan, confirmed: Set<Text>, settle_time: Duration) -> View
 }
 
 fn why_unsettled(plan: Plan, confirmed: Set<Text>, view: View) -> Text? {
+  claim if result is none {
+    view.pending.is_empty() and every line in plan.lines {
+      not confirmed.has(line.asset) or moves.held_of(view.held, line.asset) != line.posted
+    }
+  }
+
   if view.pending.first() is some(other) { return "the move {other} is still pending" }
   line = try plan.lines.first_where(line => {
     confirmed.has(line.asset) and moves.held_of(view.held, line.asset) == line.posted
