@@ -26,6 +26,7 @@
 - The account is read before each move. It's read again if the move is throttled, or can't leave within 5 seconds more than the usual gap between requests, as when the read came with a wait.
 - A run stops if the account holds an asset that the plan doesn't know, or a quantity that's neither the posted nor the proposed one.
 - While the account lists a pending move, or doesn't yet show a confirmed one, the run waits for up to the settle time and then stops.
+- If a run of another plan stopped after a move that was confirmed, the run waits out the settle time before it reads the account.
 - A refused move stops the run, and the earlier moves stand. Running the plan again tries that move again.
 - A run waits without limit while its own move is pending, or the custodian asks it to wait. It stops after five failures of one read, three moves in a row that never arrive, or ten tries of one move that are throttled or too late for their read.
 - Reads and lookups count toward the request limit. Requests are evenly spaced, with no bursts.

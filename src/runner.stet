@@ -172,8 +172,13 @@ pub fn run(approved: Approved, settle_time: Duration) -> Held {
 fn settle_earlier_run(approved: Approved, settle_time: Duration) -> Set<Text> {
   open = Journal.open_move(approved.account) else return Set()
   Log.line("looking up {open.reference}, which an earlier run left open")
-  outcome = settle(open.reference, settle_time)
-  if outcome is :confirmed and open.plan == approved.code { Set.of([open.asset]) } else { Set() }
+  if settle(open.reference, settle_time) is not :confirmed { return Set() }
+  if open.plan == approved.code { return Set.of([open.asset]) }
+
+  // This plan may or may not start from that move, so it can't tell whether a view lags behind it.
+  Log.line("waiting {settle_time}, for the account to show that move of another plan")
+  pause(settle_time)
+  Set()
 }
 
 fn record(account: Str, move: OpenMove?) {
@@ -197,7 +202,7 @@ fn settled_view(plan: Plan, confirmed: Set<Text>, settle_time: Duration) -> View
 
     why = why_unsettled(plan, confirmed, view) else return view
     if now() >= deadline { fail Stop.interrupted(why) }
-    pause()
+    pause(poll_interval)
   }
 }
 
@@ -273,7 +278,7 @@ fn settle(reference: Reference, settle_time: Duration) -> Outcome {
       :timed_out | :canceled | :malformed => fail Stop.interrupted("can't look up {reference}")
     }
 
-    pause()
+    pause(poll_interval)
   }
 }
 
@@ -284,6 +289,6 @@ fn now() -> MonotonicTime {
   Clock.monotonic()
 }
 
-fn pause() {
-  if tasks.sleep(poll_interval) is not :woke { fail Stop.interrupted("the run was canceled") }
+fn pause(time: Duration) {
+  if tasks.sleep(time) is not :woke { fail Stop.interrupted("the run was canceled") }
 }

@@ -10,13 +10,14 @@ fn at_end() -> Held {
 data Late { reference: Reference, move: Move, arrives: MonotonicTime }
 
 // Makes every move that it's sent. While it has `delays`, it takes one for each move, and makes
-// the move that much later without answering.
+// the move that much later without answering. Until `lags_until`, its view shows no moves.
 type FakeCustodian {
   held: Held = at_start(),
   pending: List<Text> = [],
   made: List<Reference> = [],
   delays: List<Duration> = [],
   late: List<Late> = [],
+  lags_until: MonotonicTime = MonotonicTime.distant_past(),
 }
 
 fn FakeCustodian.make(edit self, reference: Reference, move: Move) {
@@ -35,6 +36,7 @@ fn FakeCustodian.catch_up(edit self) {
 FakeCustodian is Custodian {
   fn view(edit self) -> Custodian.view {
     @catch_up()
+    if Clock.monotonic() < @lags_until { return seen(at_start()) }
     :seen(View { held: @held, pending: @pending, read_at: Clock.monotonic() })
   }
 
@@ -177,6 +179,15 @@ test "a resumed run doesn't trust a view that lags behind the move that it looke
 
   Custodian.view.answer_next(seen(at_start()))
   expect run_swaps() == at_end() and sent_assets().size == 4
+}
+
+test "a new plan doesn't trust a view that lags behind the last move of an old one" {
+  Custodian.delays = [0s]
+  Custodian.look_up.answer_next(:failed("down"))
+  expect run_swaps() fails Stop.interrupted(_)
+
+  Custodian.lags_until = Clock.monotonic() + 59s
+  expect run(approve(Plan(99, two_swaps().lines)), 60s) == at_end() and sent_assets().size == 4
 }
 
 test "a move isn't sent unless the journal has it" {
