@@ -19,19 +19,71 @@ pub data BadSheet { sheet: Sheet, problem: Text }
 
 const options = csv.RecordOptions { trim_cells: true }
 
+spec fn is_from_row(line: Line, row: InventoryRow) -> Bool {
+  line.asset == row.asset
+    and line.terms.price == row.price
+    and line.terms.haircut == row.haircut_percent
+    and line.terms.funding == row.funding_bps
+    and line.terms.is_eligible == row.eligible
+    and line.available == row.available
+}
+
+// What the positions sheet says is posted of an asset.
+spec fn total_posted(positions: [PositionRow], asset: Str) -> Int {
+  positions.sum(position => if position.asset == asset { position.quantity } else { 0 })
+}
+
+// The lines say what the sheets say, and leave out nothing that's posted.
+spec fn is_from_sheets(lines: [Line], positions: [PositionRow], inventory: [InventoryRow]) -> Bool {
+  lines.size == inventory.size
+    and every at, line in lines { is_from_row(line, inventory[at]) }
+    and every line in lines { line.posted == total_posted(positions, line.asset) }
+    and every asset: Text {
+      total_posted(positions, asset) == 0 or any line in lines { line.asset == asset }
+    }
+}
+
 // Returns a line for each row of the inventory, which proposes what's posted now.
 pub fn read_lines(positions_csv: Str, inventory_csv: Str) -> Lines {
-  var positions = read_positions(positions_csv)
+  claim if succeeds {
+    is_from_sheets(
+      result,
+      csv.decode<PositionRow>(positions_csv, ',', options),
+      csv.decode<InventoryRow>(inventory_csv, ',', options),
+    )
+  }
+
+  positions = read_positions(positions_csv)
   rows = csv.decode<InventoryRow>(inventory_csv, ',', options) catch e {
     fail BadSheet { sheet: :inventory, problem: "{e}" }
   }
 
+  join(positions, rows)
+}
+
+fn join(positions: Map<Text, Quantity>, rows: [InventoryRow]) -> Lines {
+  claim if succeeds {
+    result.size == rows.size
+      and every at, line in result { is_from_row(line, rows[at]) }
+      and every line in result { line.posted == (positions.get(line.asset) else 0) }
+      and every asset, quantity in positions {
+        quantity == 0 or any line in result { line.asset == asset }
+      }
+  }
+
   var lines = List<Line>(), listed = Set<Text>()
-  for row in rows {
+  for at, row in rows {
+    invariant lines.size == at
+    invariant every done, line in lines { is_from_row(line, rows[done]) }
+    invariant every line in lines { line.posted == (positions.get(line.asset) else 0) }
+    invariant every asset: Text {
+      listed.has(asset) == any line in lines { line.asset == asset }
+    }
+
     if listed.has(row.asset) { fail bad_row(:inventory, row.asset, "is listed twice") }
     listed.add(row.asset)
 
-    posted = positions.swap_remove(row.asset) else 0
+    posted = positions.get(row.asset) else 0
     if posted + row.available > assets.max_quantity {
       fail bad_row(:inventory, row.asset, "has more than a trillion units, with what's posted")
     }
@@ -48,7 +100,7 @@ pub fn read_lines(positions_csv: Str, inventory_csv: Str) -> Lines {
 
   // Without its terms, neither the coverage nor the cost of what's posted would be known.
   for asset, quantity in positions {
-    if quantity > 0 {
+    if quantity > 0 and not listed.has(asset) {
       fail bad_row(:inventory, asset, "is posted, so it needs a row here")
     }
   }
@@ -57,12 +109,20 @@ pub fn read_lines(positions_csv: Str, inventory_csv: Str) -> Lines {
 }
 
 fn read_positions(text: Str) -> Map<Text, Quantity> {
+  claim if succeeds and csv.decode<PositionRow>(text, ',', options) returns rows {
+    every asset: Text { (result.get(asset) else 0) == total_posted(rows, asset) }
+  }
+
   rows = csv.decode<PositionRow>(text, ',', options) catch e {
     fail BadSheet { sheet: :positions, problem: "{e}" }
   }
 
   var positions = Map<Text, Quantity>()
-  for row in rows {
+  for at, row in rows {
+    invariant every asset: Text {
+      (positions.get(asset) else 0) == total_posted(rows[..at], asset)
+    }
+
     if positions.has(row.asset) { fail bad_row(:positions, row.asset, "is listed twice") }
     positions[row.asset] = row.quantity
   }
