@@ -9,9 +9,28 @@ pub data AlreadyShort { coverage: i128 }
 // Part of one line's units: those that bring its proposed quantity up to `up_to`.
 data Tranche { line: Size, up_to: Quantity }
 
+// Choosing changes nothing in the lines but what they propose.
+spec fn has_same_facts(chosen: [Line], given: [Line]) -> Bool {
+  chosen.size == given.size and every at, line in chosen {
+    line.asset == given[at].asset
+      and line.terms == given[at].terms
+      and line.posted == given[at].posted
+      and line.available == given[at].available
+  }
+}
+
 // Returns a plan for the cheapest set that it finds. The lines have to be for different assets, and
 // their `proposed` is ignored.
 pub fn propose(requirement: Requirement, lines: Lines) -> Plan {
+  claim if succeeds {
+    result.requirement == requirement and has_same_facts(result.lines, lines)
+  }
+
+  claim succeeds == plans.is_enough(
+    lines.sum(line => assets.exact_coverage(line.terms, line.posted)),
+    requirement,
+  )
+
   floor = assets.coverage_floor(requirement)
   coverage = plans.posted_coverage(lines)
   if coverage < floor { fail AlreadyShort { coverage } }
@@ -54,6 +73,8 @@ fn tranches_by_cost(lines: [Line]) -> List<Tranche> {
 // one more unit would reach it. The cheapest of those is the result. So a large unit isn't posted
 // to fill a small gap that some dearer but smaller unit fills for less.
 fn cheapest_first(lines: [Line], floor: i128) -> List<Line> {
+  claim has_same_facts(result, lines)
+
   // Recalling what's free to fund would save nothing.
   var chosen = with_proposed(lines, line => line.terms.is_eligible and line.terms.funding == 0)
   var gap = floor - plans.proposed_coverage(chosen), cost: i128 = 0
@@ -88,6 +109,8 @@ data Finish { tranche_count: Size, cost: i128 }
 
 // Drops the units that aren't needed to reach the floor, the dearest first.
 fn without_excess(take lines: List<Line>, floor: i128) -> List<Line> {
+  claim has_same_facts(result, old lines)
+
   var excess = plans.proposed_coverage(lines) - floor
   var costly = List<Size>()
   for at, edit line in lines {
