@@ -34,10 +34,19 @@ pub fn encode(account: AccountId, plan: Plan) -> Text {
 pub fn approval_code(contents: [u8]) -> Text { codec.hex(sha256.sha256(contents)[..8]) }
 
 pub fn open_approved(contents: [u8], code: Str) -> Approved {
-  claim if succeeds { approval_code(contents) == code }
+  claim if succeeds { approval_code(contents) == code and result.code == code }
 
   if approval_code(contents) != code { fail Refusal.not_approved }
   saved = json.decode_saved<SavedPlan>(contents) catch e { fail Refusal.damaged("{e}") }
   plan = Plan(saved.requirement, saved.lines) catch flaw { fail Refusal.damaged(flaw.message()) }
   Approved { account: saved.account, code, plan }
+}
+
+// The plan that's run is the one that was saved, less the assets that play no part in it.
+pub proof fn reads_back(account: AccountId, plan: Plan, code: Str) {
+  claim if open_approved(encode(account, plan), code) returns approved {
+    approved.account == account
+      and approved.plan.requirement == plan.requirement
+      and approved.plan.lines == plan.lines.filter(line => line.posted != 0 or line.proposed != 0)
+  }
 }
