@@ -20,7 +20,8 @@ import ./plan_file { AccountId, Approved }
 import ./report
 import ./runner { Stop }
 
-// Only the runner reaches the custodian, and every request goes through the pacing.
+// Only the run command reaches the custodian, by way of the runner, and every request is paced.
+claim never uses runner.run except [run]
 claim never uses network except [runner.run]
 claim never uses network except [pacing.send, pacing.send_by]
 
@@ -67,6 +68,25 @@ fn bad_input(message: Str) -> Failure { Failure { exit: :bad_input, message } }
 fn refused(message: Str) -> Failure { Failure { exit: :refused, message } }
 
 fn propose(positions: cli.File, inventory: cli.File, options: Propose) {
+  claim before inputs.read_lines(positions_csv, inventory_csv) {
+    io.read_text(positions.path()) returned positions_csv
+      and io.read_text(inventory.path()) returned inventory_csv
+  }
+
+  claim before chooser.propose(requirement, lines) {
+    requirement == options.requirement and last inputs.read_lines returned read and lines == read
+  }
+
+  // The plan that's shown, and the one that's saved, are the one that was chosen.
+  claim before report.proposal(shown) { last chooser.propose returned plan and shown == plan }
+  claim before io.save_new(_, contents, _) {
+    last chooser.propose returned plan
+      and last plan_file.encode(account, saved) returned encoded
+      and account == options.account
+      and saved == plan
+      and contents == encoded.bytes
+  }
+
   lines = inputs.read_lines(
     io.read_text(positions.path()),
     io.read_text(inventory.path()),
@@ -91,6 +111,22 @@ fn propose(positions: cli.File, inventory: cli.File, options: Propose) {
 }
 
 fn run(plan_path: cli.File, options: Run) {
+  // Nothing is run but what's in the file that the analyst gave the code for.
+  claim before runner.run(approved, settle_time) {
+    settle_time == options.settle_time
+      and last plan_file.open_approved(contents, code) returned opened
+      and io.read(plan_path.path()) returned contents
+      and code == options.approve
+      and approved == opened
+  }
+
+  // Its moves go to that plan's account, under the limit that was given.
+  claim before CustodianApi.send(api, _, _, _) {
+    last plan_file.open_approved returned approved
+      and api.account == approved.account
+      and api.limit == pacing.Limit { requests: options.requests, per: options.per }
+  }
+
   contents = io.read(plan_path.path()) catch e { fail bad_input("{e}") }
   approved = plan_file.open_approved(contents, options.approve) catch refusal {
     fail match refusal {
