@@ -29,9 +29,37 @@ const max_delay = 5s
 // Room for the largest account. Cutting a body short keeps an error's Retry-After header.
 const read_request = web.Request { max_body: 256 << 20, truncate_body: true }
 
+// The latest request got this status.
+spec fn got_status(status: Int) -> Bool {
+  last web.Client.send returned :response(response) and response.status == status
+}
+
+// The latest request got a 2xx whose body says that the move is confirmed.
+spec fn got_confirmation() -> Bool {
+  last web.Client.send returned :response(response)
+    and 200 <= response.status <= 299
+    and any body: StatusBody {
+      json.means(json.unmarked(response.body), body) and body.status is :confirmed
+    }
+}
+
+// The view has the positions and the pending moves that the body lists, and no others.
+spec fn is_view_of(view: View, body: AccountBody) -> Bool {
+  view.pending == body.pending
+    and every position in body.positions { view.held.get(position.asset) == position.quantity }
+    and every asset, _ in view.held {
+      any position in body.positions { position.asset == asset }
+    }
+}
+
 pub CustodianApi is Custodian {
   fn view(self) -> Custodian.view {
     claim if result is :seen(view) { last pacing.now() returned now and view.read_at == now }
+    claim if result is :seen(view) {
+      last web.Client.send returned :response(response) and any body: AccountBody {
+        json.means(json.unmarked(response.body), body) and is_view_of(view, body)
+      }
+    }
 
     response = @read("/accounts/{@account}") catch e { return :failed(e.why) }
     :seen(parse_view(response, pacing.now()) catch e { return :failed(e.why) })
@@ -40,6 +68,19 @@ pub CustodianApi is Custodian {
   fn send(self, reference: Reference, move: Move, read_at: MonotonicTime) -> Custodian.send {
     claim web.Client.send.calls.size <= 1
     claim if result is :stale { web.Client.send never called }
+    claim if result is :throttled { got_status(429) }
+    claim if result is :answered(:confirmed) { got_confirmation() }
+
+    // The request asks for this move and no other.
+    claim before web.Client.send(_, _, request) {
+      request.body is :json(body) and any sent: MoveBody {
+        json.spells(body, sent)
+          and sent.reference == "{reference}"
+          and sent.kind == move.kind.name
+          and sent.asset == move.asset
+          and sent.quantity == move.quantity
+      }
+    }
 
     // Once all the waiting is over, the read is at most one gap and 5 seconds old.
     claim before web.Client.send(_, _, _) {
@@ -68,6 +109,9 @@ pub CustodianApi is Custodian {
   }
 
   fn look_up(self, reference: Reference) -> Custodian.look_up {
+    claim if result is :unknown { got_status(404) }
+    claim if result is :answered(:confirmed) { got_confirmation() }
+
     response = @read("/accounts/{@account}/moves/{reference}") catch e { return :failed(e.why) }
     if response.status == 404 { return :unknown }
     :answered(parse_status(response) catch e { return :failed(e.why) })
@@ -102,9 +146,20 @@ fn parse_body<T: Json + Owned>(response: web.Response) -> T {
 }
 
 fn parse_view(response: web.Response, read_at: MonotonicTime) -> View {
+  claim if succeeds {
+    result.read_at == read_at and any body: AccountBody {
+      json.means(json.unmarked(response.body), body) and is_view_of(result, body)
+    }
+  }
+
   body = parse_body<AccountBody>(response)
   var held = Held()
-  for position in body.positions {
+  for at, position in body.positions {
+    invariant every done in body.positions[..at] { held.get(done.asset) == done.quantity }
+    invariant every asset, _ in held {
+      any done in body.positions[..at] { done.asset == asset }
+    }
+
     if held.has(position.asset) { fail ReadFailure { why: "it lists {position.asset} twice" } }
     held[position.asset] = position.quantity
   }

@@ -41,6 +41,9 @@ pub fn now() -> MonotonicTime {
 
 // Makes one request, when its turn comes.
 pub fn send(api: web.Client, limit: Limit, path: Url, request: web.Request) -> web.SendResult {
+  claim web.Client.send.calls.size <= 1
+  claim before web.Client.send(_, _, _) { rate_limit.wait_for_turn returned _ }
+
   rate_limit.wait_for_turn(Pace) catch _ { return :canceled(none) }
   send_now(api, limit, path, request)
 }
@@ -53,6 +56,9 @@ pub fn send_by(
   path: Url,
   request: web.Request,
 ) -> web.SendResult? {
+  claim web.Client.send.calls.size <= 1
+  claim before web.Client.send(_, _, _) { rate_limit.wait_for_turn returned _ }
+
   rate_limit.wait_for_turn(Pace) catch _ { return :canceled(none) }
   if now() > deadline { return none }
   send_now(api, limit, path, request)
