@@ -6,6 +6,7 @@ import server/scenarios {
   Behavior, CommandResult, FakeResponse, PeerRequest, Peers, peer_address, read_file, run_command,
   set_peer, set_peer_behavior, start_command, wait, write_file,
 }
+import ./desks { Desk }
 
 with scenarios
 
@@ -13,7 +14,7 @@ const positions: [u8] = embed "../sample/positions.csv"
 const inventory: [u8] = embed "../sample/inventory.csv"
 
 // What a unit of each sample asset covers, in billionths of a dollar, worked out by hand.
-const unit_coverage: Map<Text, Int> = Map.of_pairs([
+const sample_coverage: Map<Text, Int> = Map.of_pairs([
   ("USD", 1_000_000_000),
   ("CORP-2031", 903_900_000_000),
   ("UST-2029", 975_253_125_000),
@@ -22,8 +23,10 @@ const unit_coverage: Map<Text, Int> = Map.of_pairs([
 
 // Carries out every move that it gets, with no check for repeats, and tests the rules each time.
 // If `retry_after` is set, it throttles the next request. In a simulation, a move may be pending
-// for 90 s.
+// for 90 s. `unit_coverage` and `floor` are in billionths of a dollar.
 shared type Bank {
+  unit_coverage: Map<Text, Int> = sample_coverage,
+  floor: Int = 10_200_000_000_000_000,
   held: Map<Text, Int> = Map.of_pairs([("USD", 6_000_000), ("CORP-2031", 4700)]),
   references: Set<Text> = Set(),
   moved: List<Text> = [],
@@ -46,7 +49,8 @@ fn Bank.make_move(edit self, request: PeerRequest) {
     -quantity
   }
 
-  expect @held.map((name, units) => units * unit_coverage[name]).sum() >= 10_200_000_000_000_000
+  expect @held[asset] >= 0
+  expect @held.map((name, units) => units * @unit_coverage[name]).sum() >= @floor
 }
 
 Bank is Peers {
@@ -166,8 +170,10 @@ test "propose refuses bad input, and replaces no file" {
 }
 
 // Proposes the sample plan, and returns the command that runs it.
-fn approved_command() -> Text {
-  code = propose_for("10000000").stdout.cut_text("Approval code: ").1 else panic("there's a plan")
+fn approved_command() -> Text { command_for(propose_for("10000000").stdout) }
+
+fn command_for(proposal: Str) -> Text {
+  code = proposal.cut_text("Approval code: ").1 else panic("there's a plan")
   "run plan --approve {code.trim()} --requests 5 --per 1s"
 }
 
@@ -311,4 +317,50 @@ test "a restart escapes neither the request limit nor a wait" {
     expect times[1] - times[0] >= 600s
     for at in 5..times.size { expect times[at] - times[at - 5] >= 1s }
   })
+}
+
+// `proposed` is what the analyst was shown for each asset that moves.
+data Proposal { command: Text, proposed: Map<Text, Int> }
+
+// Puts the desk's account in place of the sample, and proposes a plan for it.
+fn propose_at(desk: Desk) -> Proposal {
+  holdings = desk.holdings()
+  Peers.held = Map.of_pairs(holdings.map((asset, each) => (asset, Int(each.posted))))
+  Peers.unit_coverage =
+    Map.of_pairs(holdings.map((asset, each) => (asset, each.unit_coverage() * 100_000)))
+  Peers.floor = desk.requirement() * 1_020_000_000
+  write_file("pos", desk.positions_sheet())
+  write_file("inv", desk.inventory_sheet())
+
+  shown = propose_for("{desk.requirement()}").stdout
+  var proposed = Map<Text, Int>()
+  for line in shown.lines() {
+    ["post" | "recall", asset, _, _, quantity] = line.words().list() else continue
+    proposed[asset] = quantity.replace(",", "").to_int() else panic("it's a number")
+  }
+
+  Proposal { command: command_for(shown), proposed }
+}
+
+// Runs the plan to its end, and holds the account against the sheets and what the analyst was
+// shown.
+fn expect_to_finish(desk: Desk, proposal: Proposal) {
+  expect run_command(proposal.command).exit_code == 0
+  wait(2m)
+  expect Peers.pending.is_empty() and Peers.moved.sorted() == proposal.proposed.keys().sorted()
+
+  var posted = Map<Text, Int>()
+  for asset, holding in desk.holdings() {
+    held = Peers.held[asset]
+    expect held == (proposal.proposed.get(asset) else holding.posted)
+    expect held <= holding.posted + holding.available and (held == 0 or holding.is_eligible)
+    posted[asset] = holding.posted
+  }
+
+  expect desk.cost(Peers.held) <= desk.cost(posted)
+}
+
+test "any account ends up as the analyst was shown, within what the sheets allow" (desk: Desk) {
+  set_time_limit(120s)
+  with_tool(() => expect_to_finish(desk, propose_at(desk)))
 }
