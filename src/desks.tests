@@ -71,3 +71,44 @@ pub fn Desk.cost(self, held: Map<Text, Int>) -> Int {
   holdings = @holdings()
   held.map((asset, units) => units * holdings[asset].price * holdings[asset].funding).sum()
 }
+
+// Plans that are unlike the sample, and the order in which each moves its assets.
+pub table Shape | moves: Str {
+  recall_first  | "A0 A1 BILL CASH"
+  many_for_one  | "A0 A1 A2 BILL CASH"
+  one_for_many  | "A0 CASH A1 BILL A2"
+}
+
+pub fn Shape.desk(self) -> Desk {
+  match self {
+    // An ineligible bond and an excess can go before anything is posted.
+    :recall_first => Desk {
+      others: [
+        Holding { ..holding(9950, 2, 1, 70, 500), is_eligible: false },
+        holding(9950, 2, 50, 10, 0),
+        holding(101_25, 4, 5, 40, 0),
+      ],
+      spare: 30,
+    }
+
+    // The cash needs every post, and one of those adds to what's already posted.
+    :many_for_one => Desk {
+      others: [
+        holding(97_13, 3, 10, 5, 9),
+        holding(101_07, 7, 12, 0, 8),
+        holding(33, 11, 14, 0, 5000),
+      ],
+      spare: 0,
+    }
+
+    // One post releases several recalls.
+    :one_for_many => Desk {
+      others: [
+        holding(980_50, 2, 5, 0, 40),
+        holding(99_99, 8, 40, 90, 0),
+        holding(12_34, 15, 45, 700, 0),
+      ],
+      spare: 0,
+    }
+  }
+}

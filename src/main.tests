@@ -6,7 +6,7 @@ import server/scenarios {
   Behavior, CommandResult, FakeResponse, PeerRequest, Peers, peer_address, read_file, run_command,
   set_peer, set_peer_behavior, start_command, wait, write_file,
 }
-import ./desks { Desk }
+import ./desks { Desk, Shape }
 
 with scenarios
 
@@ -22,13 +22,15 @@ const sample_coverage: Map<Text, Int> = Map.of_pairs([
 ])
 
 // Carries out every move that it gets, with no check for repeats, and tests the rules each time.
-// If `retry_after` is set, it throttles the next request. In a simulation, a move may be pending
-// for 90 s. `unit_coverage` and `floor` are in billionths of a dollar.
+// If `retry_after` is set, it throttles the next request. In a simulation, a read may come with a
+// wait, and a move may be pending for 90 s, or be rejected at once or when it's looked up.
+// `unit_coverage` and `floor` are in billionths of a dollar.
 shared type Bank {
   unit_coverage: Map<Text, Int> = sample_coverage,
   floor: Int = 10_200_000_000_000_000,
   held: Map<Text, Int> = Map.of_pairs([("USD", 6_000_000), ("CORP-2031", 4700)]),
   references: Set<Text> = Set(),
+  rejected: Set<Text> = Set(),
   moved: List<Text> = [],
   pending: List<PeerRequest> = [],
   arrivals: List<Moment> = [],
@@ -67,16 +69,24 @@ Bank is Peers {
 
     pending = FakeResponse { status: 202, body: `{"status":"pending"}` }
     confirmed = FakeResponse { body: `{"status":"confirmed"}` }
+    rejected = FakeResponse { body: `{"status":"rejected"}` }
     match request.route {
       ["GET", "accounts", "F-1"] => {
         rows = @held.map(
           (asset, units) => json.object().put("asset", asset).put("quantity", units).finish()
         )
         FakeResponse {
+          headers: if sim.should_fail("asks for a wait") { [("retry-after", "30")] } else { [] },
           body: json.object().raw_list("positions", rows).put("pending", waiting).finish(),
         }
       }
       ["POST", "accounts", "F-1", "moves"] => {
+        is_rejected_later = sim.should_fail("rejects it later")
+        if is_rejected_later or sim.should_fail("rejects it") {
+          @rejected.add(request.text_at("reference"))
+          return if is_rejected_later { pending } else { rejected }
+        }
+
         if sim.should_fail("slow to settle") {
           @pending.push(request)
           return pending
@@ -87,6 +97,7 @@ Bank is Peers {
       }
       ["GET", "accounts", "F-1", "moves", reference] if @references.has(reference) => confirmed
       ["GET", "accounts", "F-1", "moves", reference] if waiting.has(reference) => pending
+      ["GET", "accounts", "F-1", "moves", reference] if @rejected.has(reference) => rejected
       else => FakeResponse { status: 404 }
     }
   }
@@ -363,4 +374,69 @@ fn expect_to_finish(desk: Desk, proposal: Proposal) {
 test "any account ends up as the analyst was shown, within what the sheets allow" (desk: Desk) {
   set_time_limit(120s)
   with_tool(() => expect_to_finish(desk, propose_at(desk)))
+}
+
+fn expect_to_survive_faults(desk: Desk) {
+  with_tool(() => {
+    proposal = propose_at(desk)
+    _ = simulate(() => run_command(proposal.command))
+    expect_to_finish(desk, proposal)
+  })
+}
+
+// A generated account gets only a few of the faults, so these few accounts get many.
+test "whatever fails, a plan of each shape is finished by a second run" {
+  set_time_limit(120s)
+  expect_to_survive_faults(each(Shape.all).desk())
+}
+
+test "whatever fails, any account's plan is finished by a second run" (desk: Desk) {
+  set_time_limit(120s)
+  expect_to_survive_faults(desk)
+}
+
+test "two runs at once, against a flaky custodian, make any account's moves once" (desk: Desk) {
+  set_time_limit(120s)
+  with_tool(() => {
+    proposal = propose_at(desk)
+    set_peer("custodian", :flaky(30))
+    _ = simulate(only: [], () => tasks.map_index(2, _ => run_command(proposal.command)))
+
+    set_peer("custodian", :ok)
+    expect_to_finish(desk, proposal)
+  })
+}
+
+// A run is killed this many tenths of a second in, with or without a request on its way.
+data Kill { tenths: Tenths, lands_late: Bool }
+type Tenths = Int where 1 <= it <= 35
+type Kills = List<Kill> where 1 <= it.size <= 3
+
+test "any account's plan is finished, after several runs are killed" (desk: Desk, kills: Kills) {
+  set_time_limit(120s)
+  with_tool(() => {
+    proposal = propose_at(desk)
+    for kill in kills {
+      running = start_command(proposal.command)
+      wait(100ms * kill.tenths)
+      if kill.lands_late {
+        set_peer("custodian", :late(25s))
+        wait(250ms)
+      }
+
+      running.signal(:kill)
+      _ = running.wait_for_exit(1s)
+      set_peer("custodian", :ok)
+    }
+
+    expect_to_finish(desk, proposal)
+  })
+}
+
+test "each shape of plan makes the moves that it's meant to" {
+  with_tool(() => {
+    shape = each(Shape.all)
+    expect_to_finish(shape.desk(), propose_at(shape.desk()))
+    expect Peers.moved.join(" ") == shape.moves
+  })
 }
