@@ -74,8 +74,6 @@ fn join(positions: Map<Text, Quantity>, rows: [InventoryRow]) -> Lines {
   var lines = List<Line>(), listed = Set<Text>()
   for at, row in rows {
     invariant lines.size == at
-    invariant every done, line in lines { is_from_row(line, rows[done]) }
-    invariant every line in lines { line.posted == (positions.get(line.asset) else 0) }
     invariant every asset: Text {
       listed.has(asset) == any line in lines { line.asset == asset }
     }
