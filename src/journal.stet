@@ -30,10 +30,22 @@ pub fn JournalFile.open(path: Path) -> JournalFile {
   JournalFile { path, saved: json.decode_saved<Saved>(contents) }
 }
 
+// The latest save went through, and wrote all that the journal now holds.
+spec fn JournalFile.was_written(self) -> Bool {
+  last io.save(path, contents, _) returned _ and path == @path and json.spells(contents, @saved)
+}
+
 pub JournalFile is Journal {
   fn open_move(self, account: Str) -> OpenMove? { @saved.open_moves.get(account) }
 
   fn set_open_move(edit self, account: Str, move: OpenMove?) -> Journal.set_open_move {
+    claim @saved.open_moves.get(account) == move
+    claim every other: Text {
+      other == account or @saved.open_moves.get(other) == (old @saved).open_moves.get(other)
+    }
+
+    claim if result is :saved { @was_written() }
+
     if move is some(open) {
       @saved.open_moves[account] = open
     } else {
@@ -47,6 +59,9 @@ pub JournalFile is Journal {
   fn quiet_until(self) -> Moment? { @saved.quiet_until }
 
   fn set_quiet_until(edit self, time: Moment) -> Journal.set_quiet_until {
+    claim identical(@saved, Saved { ..old @saved, quiet_until: time })
+    claim if result is :saved { @was_written() }
+
     @saved.quiet_until = time
     @save() catch e { return :failed("{e}") }
     :saved

@@ -133,6 +133,13 @@ test "a post that's pending and then rejected releases nothing" {
   expect sent_assets() == ["BILL"]
 }
 
+test "a move that was pending and then vanishes gets the whole settle time again" {
+  started = Clock.monotonic()
+  Custodian.send.answer_next(:answered(:pending))
+  for _ in 0..=50 { Custodian.look_up.answer_next(:answered(:pending)) }
+  expect run_swaps() == at_end() and Clock.monotonic() - started >= poll_interval * 50 + 60s
+}
+
 test "nothing more is sent while a move can't be looked up" {
   Custodian.send.answer_next(:in_doubt("timed out"))
   Custodian.look_up.answer_next(each(:failed("down"), :timed_out))
