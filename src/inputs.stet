@@ -72,8 +72,7 @@ fn join(positions: Map<Text, Quantity>, rows: [InventoryRow]) -> Lines {
   }
 
   var lines = List<Line>(), listed = Set<Text>()
-  for at, row in rows {
-    invariant lines.size == at
+  for row in rows {
     invariant every asset: Text {
       listed.has(asset) == any line in lines { line.asset == asset }
     }
