@@ -61,8 +61,8 @@ pub CustodianApi is Custodian {
       }
     }
 
-    response = @read("/accounts/{@account}") catch e { return :failed(e.why) }
-    :seen(parse_view(response, pacing.now()) catch e { return :failed(e.why) })
+    (response, read_at) = @read("/accounts/{@account}") catch e { return :failed(e.why) }
+    :seen(parse_view(response, read_at) catch e { return :failed(e.why) })
   }
 
   fn send(self, reference: Reference, move: Move, read_at: MonotonicTime) -> Custodian.send {
@@ -112,25 +112,28 @@ pub CustodianApi is Custodian {
     claim if result is :unknown { got_status(404) }
     claim if result is :answered(:confirmed) { got_confirmation() }
 
-    response = @read("/accounts/{@account}/moves/{reference}") catch e { return :failed(e.why) }
+    (response, _) = @read("/accounts/{@account}/moves/{reference}") catch e {
+      return :failed(e.why)
+    }
+
     if response.status == 404 { return :unknown }
     :answered(parse_status(response) catch e { return :failed(e.why) })
   }
 }
 
 // A read is safe to repeat, so this tries again after a failure that may pass. Being asked to wait
-// doesn't count as one.
-fn CustodianApi.read(self, path: Url) -> web.Response {
+// doesn't count as one. Returns the response, and when it came.
+fn CustodianApi.read(self, path: Url) -> (web.Response, MonotonicTime) {
   var failures = 0
   loop {
-    result = pacing.send(@client, @limit, path, read_request)
-    if result is :response(response) {
+    exchange = pacing.send(@client, @limit, path, read_request)
+    if exchange.result is :response(response) {
       if asks_to_wait(response) { continue }
-      if response.status < 500 and response.status != 408 { return response }
+      if response.status < 500 and response.status != 408 { return (response, exchange.ended_at) }
     }
 
     failures += 1
-    if failures == max_read_failures { fail ReadFailure { why: result.describe() } }
+    if failures == max_read_failures { fail ReadFailure { why: exchange.result.describe() } }
     Pace.pause(1s * failures)
   }
 }

@@ -178,6 +178,13 @@ test "a read that came with a wait is used if that's short, and otherwise made a
   expect converse([reply_then_wait(at_start, 6), holding(102, 0)] + rest).ending == "finished"
 }
 
+test "a read is made again if the journal stalls after it, in saving a move or a wait" {
+  Journal.stall = 1m
+  first = each(holding(102, 0), reply_then_wait(account_body([("CASH", 102)]), 1))
+  talk = converse([first, holding(102, 0), status("confirmed")] + after_post())
+  expect talk.ending == "finished" and talk.lines()[..3] == [get_account, get_account, post_move]
+}
+
 test "a refused post ends the run, with the custodian's reason" {
   refusal = reply(each(200, 422), `{"status":"rejected","reason":"market closed"}`)
   ending = converse([holding(102, 0), refusal]).ending else panic("the run ended")

@@ -39,12 +39,18 @@ pub fn now() -> MonotonicTime {
   Clock.monotonic()
 }
 
+// `ended_at` is when the answer came, however long it then took to save a wait.
+pub data Exchange { result: web.SendResult, ended_at: MonotonicTime }
+
 // Makes one request, when its turn comes.
-pub fn send(api: web.Client, limit: Limit, path: Url, request: web.Request) -> web.SendResult {
+pub fn send(api: web.Client, limit: Limit, path: Url, request: web.Request) -> Exchange {
   claim web.Client.send.calls.size <= 1
   claim before web.Client.send(_, _, _) { rate_limit.wait_for_turn returned _ }
 
-  rate_limit.wait_for_turn(Pace) catch _ { return :canceled(none) }
+  rate_limit.wait_for_turn(Pace) catch _ {
+    return Exchange { result: :canceled(none), ended_at: now() }
+  }
+
   send_now(api, limit, path, request)
 }
 
@@ -61,16 +67,21 @@ pub fn send_by(
 
   rate_limit.wait_for_turn(Pace) catch _ { return :canceled(none) }
   if now() > deadline { return none }
-  send_now(api, limit, path, request)
+  send_now(api, limit, path, request).result
 }
 
-fn send_now(api: web.Client, limit: Limit, path: Url, request: web.Request) -> web.SendResult {
+fn send_now(api: web.Client, limit: Limit, path: Url, request: web.Request) -> Exchange {
+  // The time is taken once, and before the journal is saved.
+  claim before Journal.set_quiet_until(_) { now returned _ }
+  claim now.calls.size == 1
+
   result = api.send(path, request)
+  ended_at = now()
 
   // The custodian counts a request when it arrives, which may have been only just now.
   Pace.pause(limit.gap())
   if result is :response(response) and asked_wait(response, limit) is some(wait) { obey(wait) }
-  result
+  Exchange { result, ended_at }
 }
 
 // A 429 that doesn't say how long to wait gets one whole period of the limit.

@@ -1,4 +1,5 @@
 // Values that several modules' tests share.
+import sim
 import ./assets { BasisPoints, Quantity, Terms }
 import ./journal { Journal, OpenMove }
 import ./plan_file { Approved }
@@ -38,14 +39,23 @@ pub fn approve(plan: Plan) -> Approved {
   }
 }
 
-// A journal for a single account.
-pub shared type FakeJournal { pub open: OpenMove? = none, pub quiet: Moment? = none }
+// A journal for a single account. Its next save takes `stall`.
+pub shared type FakeJournal {
+  pub open: OpenMove? = none,
+  pub quiet: Moment? = none,
+  pub stall: Duration? = none,
+}
+
+fn FakeJournal.save(edit self) {
+  if @stall.take() is some(time) { Sim.delay(time.ms()) }
+}
 
 pub FakeJournal is Journal {
   fn open_move(self, _account: Str) -> OpenMove? { @open }
 
   fn set_open_move(edit self, _account: Str, move: OpenMove?) -> Journal.set_open_move {
     @open = move
+    @save()
     :saved
   }
 
@@ -53,6 +63,7 @@ pub FakeJournal is Journal {
 
   fn set_quiet_until(edit self, time: Moment) -> Journal.set_quiet_until {
     @quiet = time
+    @save()
     :saved
   }
 }
