@@ -28,7 +28,7 @@
 - While the account lists a pending move, or doesn't yet show a confirmed one, the run waits for up to the settle time and then stops.
 - If a run of another plan stopped after a move that was confirmed, the run waits out the settle time before it reads the account.
 - A refused move stops the run, and the earlier moves stand. Running the plan again tries that move again.
-- A run waits without limit while its own move is pending, or the custodian asks it to wait. It stops after five failures of one read, three moves in a row that never arrive, or ten tries of one move that are throttled or too late for their read.
+- A run waits without limit while its own move is pending, and obeys a wait of any length. It stops after five failures of one read, three moves in a row that never arrive, or ten tries of one move that are throttled or too late for their read.
 - Reads and lookups count toward the request limit. Requests are evenly spaced, with no bursts.
 - A 429 with no usable `Retry-After` pauses the run for one whole period of the limit.
 - One run goes at a time for each state folder, whatever its account. Runs with different state folders, as on two machines, don't know of each other.

@@ -17,6 +17,8 @@ This prints the moves, the coverage, the yearly saving and an approval code. The
 
 `--requests` and `--per` are the custodian's published limit. `--timeout` (10s) limits the wait for each answer. `--settle-time` (60s) is how late a request that timed out can still reach the custodian: **check that with yours**, since a move that's still unknown after that long is sent again, under a new reference.
 
+The account is read just before each move, and again if the move has to wait. If that puts one move off ten times, the run stops, and a lower limit may let it finish.
+
 **To resume a run that stopped, give the same command again.** It looks up the move that was under way, reads the account and goes on from there. That move's reference is kept in journal.json, in `$XDG_STATE_HOME/substitute` or `~/.local/state/substitute`.
 
 | Exit code | Meaning |
@@ -53,11 +55,33 @@ Each request carries CUSTODIAN_TOKEN as a bearer token. Any answer may have a `R
 
 ## What's proved
 
+**From the sheets to the plan**
 - Coverage is each position's value after its haircut, rounded down to a hundredth of a cent.
-- Every move that's sent is one of the plan's, and applied to the account as it was last read, leaves the plan's assets covering at least 102%.
-- Within a run, no reference is sent twice, and after a move with no final answer, nothing is sent until that reference has been looked up.
-- A move is sent only after the journal has reported saving its reference.
+- A plan has the terms, the posted quantities and the available quantities of the sheets' rows, and leaves out nothing that's posted. Choosing a set changes none of those, nor the requirement.
+- The plan that's saved is the one that was chosen. If it opens, it has the same account, requirement and assets, less those that are neither posted nor proposed.
+- The custodian hears nothing unless the code that's given is the plan file's own.
+
+**Coverage**
+- Every move that's sent is one of the plan's. Applied to the account as it was last read, with nothing pending, it leaves the plan's assets covering at least 102%.
+- Each request to move has a read of its own. When its turn comes, that read's answer is no older than the gap between two requests (`--per` divided by `--requests`) plus 5 seconds.
 - A run succeeds only if the custodian showed the proposed quantity of each of the plan's assets.
+
+**Each move once**
+- Within a run, no reference is sent twice.
+- After a move with no final answer, nothing is sent until a lookup finds it confirmed or rejected, or one that began after the settle time finds nothing. The same goes for the move that an earlier run left in the journal.
+- A run sends an asset's move again only if each of its earlier requests was throttled, never left or was given up for lost in that way. Nor does it repeat the move that an earlier run of the plan left in the journal, if that was confirmed.
+- A move is sent only after the journal has been saved with its reference, which stays there until the move has a final answer or is given up for lost.
+
+**Over HTTP**
+- A move's body has its reference, kind, asset and quantity, and the account has just the positions that the custodian listed.
+- A move counts as confirmed only on a 2xx that says so, as throttled only on a 429, and as unknown only on a 404.
+- Every request waits for its own turn from the rate limiter.
+
+### Where the proofs stop
+- They start from the rows that the CSV library reads, and end at the calls to the HTTP client and the file system.
+- They can't rule out someone else changing the account between a read and its move.
+- They take the custodian at its word: that no request takes effect after the settle time, and that once the account shows a move, later reads do too.
+- They say what's never done. That a run gets anything done is only tested.
 
 ## What's checked at run time
 
@@ -65,9 +89,10 @@ Each plan is checked when it's proposed, and again when it's run: it costs no mo
 
 ## What's only tested
 
-- Every account that's covered gets a proposal. The choice is greedy, so it may not be the very cheapest. On small cases it's within one unit's cost of the best.
-- Reading the sheets, writing the HTTP requests, reading the custodian's answers and printing the saving.
-- Nothing is sent without the right approval code.
+- Every account that's covered gets a proposal, and its saved plan opens. The choice is greedy, so it may not be the very cheapest. On small cases it's within one unit's cost of the best.
+- Parsing the sheets' cells, printing the moves and the saving, the paths of the requests, and reading a refusal or a pending status.
+- Editing a plan changes its approval code.
 - Requests stay under the limit and obey each wait, even across restarts.
-- A lookup waits out the settle time, and references differ from one run to the next.
-- After timeouts, late requests, kills, power cuts, a failing disk or two runs at once, coverage holds and a second run finishes with each move made once.
+- References differ from one run to the next, and a run finds what the last one saved in the journal.
+- A new plan waits for the account to show the last move of an old one, which it assumes takes no longer than the settle time.
+- After timeouts, late requests, kills, power cuts, a failing disk or two runs at once, coverage holds and a second run finishes with each move made once. That's tried on the sample, and on generated accounts of up to seven assets.
