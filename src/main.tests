@@ -34,6 +34,7 @@ shared type Bank {
   moved: List<Text> = [],
   pending: List<PeerRequest> = [],
   arrivals: List<Moment> = [],
+  reads: Int = 0,
   retry_after: Int? = none,
 }
 
@@ -72,6 +73,7 @@ Bank is Peers {
     rejected = FakeResponse { body: `{"status":"rejected"}` }
     match request.route {
       ["GET", "accounts", "F-1"] => {
+        @reads += 1
         rows = @held.map(
           (asset, units) => json.object().put("asset", asset).put("quantity", units).finish()
         )
@@ -308,6 +310,30 @@ test "a run that's killed at any point resumes, though its last request lands la
 
     set_peer("custodian", :ok)
     expect run_command(command).exit_code == 0
+    wait(1m)
+    expect is_substituted()
+  })
+}
+
+// Returns just after the custodian has answered this many more reads of the account.
+fn wait_for_reads(count: Int) {
+  wanted = Peers.reads + count
+  while Peers.reads < wanted { wait(100ms) }
+}
+
+test "a run that's resumed without its journal doesn't repeat a recall that's on its way" {
+  with_tool(() => {
+    command = approved_command()
+    first = start_command(command)
+    wait_for_reads(4)
+    set_peer("custodian", :late(25s))
+    wait(250ms)
+    first.signal(:kill)
+    _ = first.wait_for_exit(1s)
+    expect Peers.moved == ["UST-2029", "CORP-2031", "UST-2036"]
+
+    set_peer("custodian", :ok)
+    expect run_command("XDG_STATE_HOME=/elsewhere {command}").exit_code == 0
     wait(1m)
     expect is_substituted()
   })
