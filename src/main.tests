@@ -433,8 +433,9 @@ test "two runs at once, against a flaky custodian, make any account's moves once
   })
 }
 
-// A run is killed this many tenths of a second in, with or without a request on its way.
-data Kill { tenths: Tenths, lands_late: Bool }
+// A run is killed this many tenths of a second after it starts or first reads the account, with or
+// without a request on its way. One that `is_elsewhere` has another state folder.
+data Kill { tenths: Tenths, is_after_read: Bool, lands_late: Bool, is_elsewhere: Bool }
 type Tenths = Int where 1 <= it <= 35
 type Kills = List<Kill> where 1 <= it.size <= 3
 
@@ -443,7 +444,9 @@ test "any account's plan is finished, after several runs are killed" (desk: Desk
   with_tool(() => {
     proposal = propose_at(desk)
     for kill in kills {
-      running = start_command(proposal.command)
+      folder = if kill.is_elsewhere { "/elsewhere" } else { "/state" }
+      running = start_command("XDG_STATE_HOME={folder} {proposal.command}")
+      if kill.is_after_read { wait_for_reads(1) }
       wait(100ms * kill.tenths)
       if kill.lands_late {
         set_peer("custodian", :late(25s))

@@ -2,7 +2,6 @@
 // each move.
 import codec
 import printf
-import tasks
 import ./custodian { Custodian, Reference, View }
 import ./journal { Journal, OpenMove }
 import ./moves { Held, Mismatch, Move }
@@ -102,6 +101,10 @@ pub fn run(approved: Approved, settle_time: Duration) -> Held {
   }
 
   claim before Custodian.send(_, _, _) { is_earlier_run_settled(approved.account, settle_time) }
+
+  // The account isn't read until whatever was sent before this run has had time to land, whether or
+  // not the journal knows of it.
+  claim before Custodian.view() { pause(settle_time) returned _ }
 
   // The account is read after a move is settled, so the read shows how that move ended.
   claim before Custodian.send(_, _, _) {
@@ -290,5 +293,7 @@ fn now() -> MonotonicTime {
 }
 
 fn pause(time: Duration) {
-  if tasks.sleep(time) is not :woke { fail Stop.interrupted("the run was canceled") }
+  claim if succeeds { Timer.sleep(time) returned :woke }
+
+  if Timer.sleep(time) is not :woke { fail Stop.interrupted("the run was canceled") }
 }
