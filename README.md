@@ -13,13 +13,13 @@ This prints the moves, the coverage, the yearly saving and an approval code. The
 
     python3 sample/custodian.py 8471 sample/positions.csv &
     CUSTODIAN_URL=http://127.0.0.1:8471 CUSTODIAN_TOKEN=pretend \
-      tmp/main run tmp/plan.json --approve 5ee1eca25a9f75f0 --requests 5 --per 1s
+      tmp/main run tmp/plan.json --approve 5ee1eca25a9f75f0 --requests 5 --per 1s --settle-time 3s
 
-`--requests` and `--per` are the custodian's published limit. `--timeout` (10s) limits the wait for each answer. `--settle-time` (60s) is how late a request that timed out can still reach the custodian: **check that with yours**, since a move that's still unknown after that long is sent again, under a new reference.
+`--requests` and `--per` are the custodian's published limit. `--timeout` (10s) limits the wait for each answer. `--settle-time` (60s) is the longest that a request can take to show in the account, as held or as pending: **check that with your custodian**, since a move that's still unknown after that long is sent again, under a new reference. Every run waits that long before it first reads the account, in case another run has just stopped with a move on its way.
 
 The account is read just before each move, and again if the move has to wait. If that puts one move off ten times, the run stops, and a lower limit may let it finish.
 
-**To resume a run that stopped, give the same command again.** It looks up the move that was under way, reads the account and goes on from there. That move's reference is kept in journal.json, in `$XDG_STATE_HOME/substitute` or `~/.local/state/substitute`.
+**To resume a run that stopped, give the same command again.** It looks up the move that was under way, reads the account and goes on from there. That move's reference is kept in journal.json, in `$XDG_STATE_HOME/substitute` or `~/.local/state/substitute`. A run can be resumed without that file, as on another machine, but **make sure that the first run has stopped**.
 
 | Exit code | Meaning |
 |-|-|
@@ -70,6 +70,7 @@ Each request carries CUSTODIAN_TOKEN as a bearer token. Any answer may have a `R
 - Within a run, no reference is sent twice.
 - After a move with no final answer, nothing is sent until a lookup finds it confirmed or rejected, or one that began after the settle time finds nothing. The same goes for the move that an earlier run left in the journal.
 - A run sends an asset's move again only if each of its earlier requests was throttled, never left or was given up for lost in that way. Nor does it repeat the move that an earlier run of the plan left in the journal, if that was confirmed.
+- The account isn't read until the run has waited for the settle time.
 - A move is sent only after the journal has been saved with its reference, which stays there until the move has a final answer or is given up for lost.
 
 **Over HTTP**
@@ -95,4 +96,4 @@ Each plan is checked when it's proposed, and again when it's run: it costs no mo
 - Requests stay under the limit and obey each wait, even across restarts.
 - References differ from one run to the next, and a run finds what the last one saved in the journal.
 - A new plan waits for the account to show the last move of an old one, which it assumes takes no longer than the settle time.
-- After timeouts, late requests, kills, power cuts, a failing disk or two runs at once, coverage holds and a second run finishes with each move made once. That's tried on the sample, and on generated accounts of up to seven assets.
+- After timeouts, late requests, kills, power cuts, a failing disk, a change of state folder or two runs at once in one folder, coverage holds and a second run finishes with each move made once. That's tried on the sample, and on generated accounts of up to seven assets.

@@ -43,7 +43,7 @@ data Run {
   requests: pacing.RequestCount,  // the custodian allows this many requests in each period
   per: pacing.Period,             // the length of that period, such as 1s or 1m
   timeout: Wait = 10s,            // how long to wait for each answer
-  settle_time: Wait = 60s,        // the longest that a request can take to reach the custodian
+  settle_time: Wait = 60s,        // the longest that a request can take to show in the account
 }
 
 type Wait = Duration where it > 0s, "must be longer than 0s"

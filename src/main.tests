@@ -190,6 +190,9 @@ fn command_for(proposal: Str) -> Text {
   "run plan --approve {code.trim()} --requests 5 --per 1s"
 }
 
+const waiting_notice =
+  "waiting 60s, for the account to show any move that was sent before this run\n"
+
 fn is_substituted() -> Bool {
   Peers.held
     == Map.of_pairs([("USD", 91), ("CORP-2031", 1806), ("UST-2029", 5000), ("UST-2036", 4000)])
@@ -203,7 +206,7 @@ test "run makes the approved moves, and running it again makes no more" {
     expect result.exit_code == 0 and is_substituted()
     expect result.stdout.contains("-1: post 5,000 UST-2029\n") and result.stdout.ends_with(finished)
     expect Peers.moved == ["UST-2029", "CORP-2031", "UST-2036", "USD"]
-    expect run_command(command) == CommandResult { stdout: finished }
+    expect run_command(command) == CommandResult { stdout: finished, stderr: waiting_notice }
   })
 }
 
@@ -236,7 +239,8 @@ test "nothing moves if the positions sheet was wrong" {
     write_file("pos", positions.utf8_lossy().replace("4700", "4800"))
     expect run_command(approved_command()) == CommandResult {
       exit_code: 1,
-      stderr: "substitute: the custodian holds 4,700 CORP-2031, which the plan doesn't expect\n",
+      stderr: waiting_notice
+        + "substitute: the custodian holds 4,700 CORP-2031, which the plan doesn't expect\n",
     }
 
     expect Peers.moved.is_empty()
@@ -249,7 +253,8 @@ test "a move that the custodian refuses stops the run, and can be tried again" {
     set_peer_behavior("custodian", Behavior { path: "/accounts/F-1/moves", response: :status(422) })
     expect run_command(command) == CommandResult {
       exit_code: 1,
-      stderr: "substitute: the custodian refused to post 5,000 UST-2029: status 422\n",
+      stderr: waiting_notice
+        + "substitute: the custodian refused to post 5,000 UST-2029: status 422\n",
     }
 
     set_peer("custodian", :ok)
@@ -302,7 +307,7 @@ test "a run that's killed at any point resumes, though its last request lands la
   with_tool(() => {
     command = approved_command()
     first = start_command(command)
-    wait(100ms * each(1..20))
+    wait(59.8s + 100ms * each(1..20))  // Its first request comes after the settle time.
     set_peer("custodian", :late(25s))
     wait(250ms)
     first.signal(:kill)
@@ -341,7 +346,8 @@ test "a run that's resumed without its journal doesn't repeat a recall that's on
 
 test "a restart escapes neither the request limit nor a wait" {
   with_tool(() => {
-    command = approved_command()
+    // The usual settle time would space the runs out by itself.
+    command = "{approved_command()} --settle-time 1ms"
     Peers.retry_after = 600
     first = start_command(command)
     wait(5s)

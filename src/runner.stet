@@ -63,7 +63,7 @@ spec fn is_earlier_run_settled(account: Str, settle_time: Duration) -> Bool {
 }
 
 // Returns what the custodian holds at the end. `settle_time` is the longest that a request can take
-// to reach the custodian's books.
+// to show in the account.
 pub fn run(approved: Approved, settle_time: Duration) -> Held {
   // Each move is one of the plan's, and leaves the account as it was last read at 102% or more.
   claim before Custodian.send(_, move, read_at) {
@@ -134,6 +134,12 @@ pub fn run(approved: Approved, settle_time: Duration) -> Held {
   plan = approved.plan
   var reference = Reference { run: codec.hex(Random.bytes(12)), number: 0 }
   var confirmed = settle_earlier_run(approved, settle_time), lost = 0, put_off = 0
+
+  // A run with another state folder may have just stopped, with a move on its way that this journal
+  // doesn't have. And the account may not yet show the last move of another plan.
+  Log.line("waiting {settle_time}, for the account to show any move that was sent before this run")
+  pause(settle_time)
+
   loop {
     invariant every call in Custodian.send.calls { call.args.reference.number <= reference.number }
     invariant every asset: Text { confirmed.has(asset) or is_unmoved(asset, settle_time) }
@@ -175,13 +181,8 @@ pub fn run(approved: Approved, settle_time: Duration) -> Held {
 fn settle_earlier_run(approved: Approved, settle_time: Duration) -> Set<Text> {
   open = Journal.open_move(approved.account) else return Set()
   Log.line("looking up {open.reference}, which an earlier run left open")
-  if settle(open.reference, settle_time) is not :confirmed { return Set() }
-  if open.plan == approved.code { return Set.of([open.asset]) }
-
-  // This plan may or may not start from that move, so it can't tell whether a view lags behind it.
-  Log.line("waiting {settle_time}, for the account to show that move of another plan")
-  pause(settle_time)
-  Set()
+  is_confirmed = settle(open.reference, settle_time) is :confirmed
+  if is_confirmed and open.plan == approved.code { Set.of([open.asset]) } else { Set() }
 }
 
 fn record(account: Str, move: OpenMove?) {

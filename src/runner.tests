@@ -87,7 +87,7 @@ test "each replacement is confirmed before its recall is sent" {
 test "a move that never arrived is looked up, and then sent under a new reference" {
   started = Clock.monotonic()
   Custodian.send.answer_next(each(:in_doubt("reset"), :timed_out, :malformed))
-  expect run_swaps() == at_end() and Clock.monotonic() - started >= 60s
+  expect run_swaps() == at_end() and Clock.monotonic() - started >= 60s * 2
   expect sent_assets() == ["BILL", "BILL", "GOLD", "BOND", "CASH"]
 
   first = Custodian.send.calls[0].args.reference
@@ -137,7 +137,7 @@ test "a move that was pending and then vanishes gets the whole settle time again
   started = Clock.monotonic()
   Custodian.send.answer_next(:answered(:pending))
   for _ in 0..=50 { Custodian.look_up.answer_next(:answered(:pending)) }
-  expect run_swaps() == at_end() and Clock.monotonic() - started >= poll_interval * 50 + 60s
+  expect run_swaps() == at_end() and Clock.monotonic() - started >= poll_interval * 50 + 60s * 2
 }
 
 test "nothing more is sent while a move can't be looked up" {

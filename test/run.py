@@ -27,6 +27,7 @@ def substitute(positions, inventory, requirement, per_second):
     held = dict(server.held)
     program(
         "run", plan, "--approve", proposal.split()[-1], "--requests", per_second, "--per", "1s", "--timeout", "3s",
+        "--settle-time", "1s",
         CUSTODIAN_URL=f"http://127.0.0.1:{server.server_port}", CUSTODIAN_TOKEN="placeholder-token",
         XDG_STATE_HOME=os.getcwd(),
     )
