@@ -131,6 +131,12 @@ test "a wait is obeyed after a read, a move and a lookup" {
   expect talk.heard[4].body.contains("ref-2") and talk.heard[5].line.ends_with("ref-2")
 }
 
+test "a read that the custodian hangs up on waits for its turn to be made again" {
+  kept_open = reply_then_wait(`{"status":"confirmed"}`, 0)
+  hang_up = [Step { action: each(:close, :reset) }]
+  expect converse([holding(102, 0), kept_open, hang_up] + after_post()).ending == "finished"
+}
+
 // Posts 600 T and 420 U, and then recalls 1,020 USD.
 fn two_for_one() -> Plan {
   Plan(1000, [
