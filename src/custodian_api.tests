@@ -17,15 +17,28 @@ data Conversation { heard: List<Heard>, ending: Text? }
 fn Conversation.lines(self) -> List<Text> { @heard.map(heard => heard.line) }
 fn Conversation.ms_before(self, at: Size) -> Int { @heard[at].at_ms - @heard[at - 1].at_ms }
 
-// Replaces CASH with BOND.
-fn converse(replies: [List<Step>]) -> Conversation {
-  plan = Plan(100, [dollar_line("CASH", 50, posted: 102), dollar_line("BOND", 10, 0, 102, 102)])
-  converse_about(plan, replies)
+fn one_swap() -> Plan {
+  Plan(100, [dollar_line("CASH", 50, posted: 102), dollar_line("BOND", 10, 0, 102, 102)])
 }
 
-// Runs a plan against a custodian that gives these replies in order. In what it heard, the random
-// part of each reference is "ref".
+fn converse(replies: [List<Step>]) -> Conversation { converse_about(one_swap(), replies) }
+
+// Runs a plan against a custodian that gives these replies in order.
 fn converse_about(plan: Plan, replies: [List<Step>]) -> Conversation {
+  conversation = converse_with(plan, (at, line) => {
+    replies.get(at) else panic("the script has no reply for {line}")
+  })
+
+  expect conversation.heard.size == replies.size
+  conversation
+}
+
+// `reply_to` gets each request's index and first line. In what the custodian heard, the random part
+// of each reference is "ref".
+fn converse_with(
+  plan: Plan,
+  reply_to: concurrent nonblocking fn(Size, Str) -> List<Step>,
+) -> Conversation {
   api = web.Client { site: web.site("http://custodian:80"), timeout: 10s }
   var heard = List<Heard>(), run_id = "no run yet"
   outcome = with_peers(
@@ -38,7 +51,7 @@ fn converse_about(plan: Plan, replies: [List<Step>]) -> Conversation {
       text = message.replace(run_id, "ref")
       line = text.cut_text(" HTTP/1.1").0
       heard.push(Heard { at_ms: event.at_ms, line, body: text.cut_text("\r\n\r\n").1 else "" })
-      replies.get(heard.size - 1) else panic("the script has no reply for {line}")
+      reply_to(heard.size - 1, line)
     },
     () => {
       with Pace = pacing.new_limiter(limit),
@@ -50,7 +63,6 @@ fn converse_about(plan: Plan, replies: [List<Step>]) -> Conversation {
     },
   )
 
-  expect heard.size == replies.size
   conversation = Conversation { heard, ending: outcome.result }
   for at in 1..heard.size { expect conversation.ms_before(at) >= 500 }
   conversation
@@ -207,4 +219,51 @@ test "nothing moves on an account that can't be understood" {
   cash = `{"asset":"CASH","quantity":102}`
   body = each("\{\"positions\":[{cash}]}", "\{\"positions\":[{cash},{cash}],\"pending\":[]}")
   expect converse([reply(200, body)]).ending?.contains("can't read the account") == true
+}
+
+// One way to treat a request. With `wait`, its answer asks for that many seconds.
+data Answer { status: AnswerStatus, wait: Seconds?, delivery: Delivery }
+type Seconds = Int where 0 <= it <= 100
+type Answers = List<Answer> where it.size <= 10
+
+table AnswerStatus | code: Int {
+  ok               | 200
+  missing          | 404
+  throttled        | 429
+  unavailable      | 503
+}
+
+type Delivery = keeps_open | closes | hangs_up | resets
+
+fn Answer.steps(self, line: Str) -> List<Step> {
+  body = if line == get_account { account_body([("CASH", 102)]) } else { `{"status":"pending"}` }
+  var head = "HTTP/1.1 {@status.code} Answer\r\ncontent-length: {body.size}\r\n"
+  if @wait is some(seconds) { head.add("retry-after: {seconds}\r\n") }
+  whole = test_peers.send(20, "{head}\r\n{body}")
+  match @delivery {
+    :keeps_open => [whole]
+    :closes => [whole, Step { action: :close }]
+    :hangs_up => [Step { action: :close }]
+    :resets => [Step { action: :reset }]
+  }
+}
+
+// The least time that has to pass before the next request.
+fn Answer.quiet_ms(self) -> Int {
+  if @delivery is :hangs_up | :resets { return 500 }
+  if @wait is some(seconds) { return max(seconds * 1000, 500) }
+  if @status is :throttled { 1000 } else { 500 }
+}
+
+test "however the custodian answers, each request keeps to its limit and its waits" (
+  answers: Answers,
+) {
+  talk = converse_with(one_swap(), (at, line) => {
+    if answers.get(at) is some(answer) { answer.steps(line) } else { reply(401) }
+  })
+
+  expect talk.ending is not none
+  for at, answer in answers.first_items(talk.heard.size - 1) {
+    expect talk.ms_before(at + 1) >= answer.quiet_ms()
+  }
 }
