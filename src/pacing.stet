@@ -75,7 +75,8 @@ fn send_now(api: web.Client, limit: Limit, path: Url, request: web.Request) -> E
   claim before Journal.set_quiet_until(_) { now returned _ }
   claim now.calls.size == 1
 
-  result = api.send(path, request)
+  // Without `once`, the client repeats a read at once if a kept connection is dropped.
+  result = api.send(path, web.Request { ..request, effect: :once })
   ended_at = now()
 
   // The custodian counts a request when it arrives, which may have been only just now.
