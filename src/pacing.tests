@@ -1,3 +1,4 @@
+import time
 import ./samples { FakeJournal }
 
 with Journal = FakeJournal {}, Http = web.FakeHttp {}
@@ -28,6 +29,17 @@ test "requests are spaced out, even the first of a run" { expect send_times(4) =
 test "a wait is obeyed whatever the status, and however long it is" {
   Http.replies = [asking_for(each(202, 429, 503), "200000")]
   expect send_times(2) == [10, 200_010]
+}
+
+test "a wait until a date is obeyed, though the custodian's clock is behind ours" {
+  custodian_now = Clock.now() - 5m
+  Http.replies = [
+    web.reply(429, headers: [
+      ("date", time.format_http(custodian_now)),
+      ("retry-after", time.format_http(custodian_now + 120s)),
+    ]),
+  ]
+  expect send_times(2) == [10, 130]
 }
 
 test "a 429 with no usable wait pauses for a whole period" {
