@@ -2,6 +2,7 @@
 import client
 import fake_net
 import test_peers { Step, with_peers }
+import time
 import ./plans { Plan }
 import ./runner
 import ./samples { FakeJournal, approve, dollar_line }
@@ -221,8 +222,10 @@ test "nothing moves on an account that can't be understood" {
   expect converse([reply(200, body)]).ending?.contains("can't read the account") == true
 }
 
-// One way to treat a request. With `wait`, its answer asks for that many seconds.
-data Answer { status: AnswerStatus, wait: Seconds?, delivery: Delivery }
+// One way to treat a request. With `wait`, its answer asks for that many seconds. With `skew` too,
+// it gives them as a date, by a clock that's that many seconds ahead of ours.
+data Answer { status: AnswerStatus, wait: Seconds?, skew: Skew?, delivery: Delivery }
+type Skew = Int where -120 <= it <= 120
 type Seconds = Int where 0 <= it <= 100
 type Answers = List<Answer> where it.size <= 10
 
@@ -235,10 +238,15 @@ table AnswerStatus | code: Int {
 
 type Delivery = keeps_open | closes | hangs_up | resets
 
+fn wait_headers(seconds: Seconds, skew: Skew?) -> Text {
+  now = Clock.now() + 1s * (skew else return "retry-after: {seconds}\r\n")
+  "date: {time.format_http(now)}\r\nretry-after: {time.format_http(now + 1s * seconds)}\r\n"
+}
+
 fn Answer.steps(self, line: Str) -> List<Step> {
   body = if line == get_account { account_body([("CASH", 102)]) } else { `{"status":"pending"}` }
   var head = "HTTP/1.1 {@status.code} Answer\r\ncontent-length: {body.size}\r\n"
-  if @wait is some(seconds) { head.add("retry-after: {seconds}\r\n") }
+  if @wait is some(seconds) { head.add(wait_headers(seconds, @skew)) }
   whole = test_peers.send(20, "{head}\r\n{body}")
   match @delivery {
     :keeps_open => [whole]
