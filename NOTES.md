@@ -30,5 +30,6 @@
 - A refused move stops the run, and the earlier moves stand. Running the plan again tries that move again.
 - A run waits without limit while its own move is pending, and obeys a wait of any length. It stops after five failures of one read, three moves in a row that never arrive, or ten tries of one move that are throttled or too late for their read.
 - Reads and lookups count toward the request limit. Requests are evenly spaced, with no bursts.
+- A `Retry-After` that's a date is counted from the answer's `Date`, if that's behind our clock.
 - A 429 with no usable `Retry-After` pauses the run for one whole period of the limit.
 - One run goes at a time for each state folder, whatever its account.

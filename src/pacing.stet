@@ -1,6 +1,7 @@
 // Keeps requests under the custodian's limit, and obeys the waits that it asks for. Requests are
 // evenly spaced, with no bursts, so that a run needn't know how many the one before it made.
 import rate_limit { Limiter, WindowLimit }
+import time
 import web
 import ./journal { Journal }
 
@@ -87,8 +88,16 @@ fn send_now(api: web.Client, limit: Limit, path: Url, request: web.Request) -> E
 
 // A 429 that doesn't say how long to wait gets one whole period of the limit.
 fn asked_wait(response: web.Response, limit: Limit) -> Duration? {
-  stated = response.retry_after(Clock.now(), limit: forever)
+  stated = response.retry_after(earliest_clock(response), limit: forever)
   if stated is none and response.status == 429 { limit.per } else { stated }
+}
+
+// A wait may be given as a date. Counting to it from whichever clock is behind, ours or the
+// custodian's, never cuts it short.
+fn earliest_clock(response: web.Response) -> Moment {
+  ours = Clock.now()
+  date = response.header("date") else return ours
+  min(ours, time.parse_http(date, ours) else ours)
 }
 
 fn obey(wait: Duration) {
