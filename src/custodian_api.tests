@@ -150,6 +150,21 @@ test "a read that the custodian hangs up on waits for its turn to be made again"
   expect converse([holding(102, 0), kept_open, hang_up] + after_post()).ending == "finished"
 }
 
+fn broken_off(text: Str) -> List<Step> { [test_peers.send(20, text), Step { action: :close }] }
+
+test "a wait is obeyed though the move's answer that it came with breaks off" {
+  cut = broken_off("HTTP/1.1 202 OK\r\nretry-after: 30\r\ncontent-length: 50\r\n\r\n\{")
+  talk = converse([holding(102, 0), cut, status("confirmed")] + after_post())
+  expect talk.ending == "finished" and talk.lines()[2] == look_up_first
+  expect talk.ms_before(2) >= 30_000
+}
+
+test "a 429 whose headers break off pauses for a whole period" {
+  cut = broken_off("HTTP/1.1 429 Wait\r\nretry-af")
+  talk = converse([holding(102, 0), cut, holding(102, 0), status("confirmed")] + after_post())
+  expect talk.ending == "finished" and talk.ms_before(2) >= 1000
+}
+
 // Posts 600 T and 420 U, and then recalls 1,020 USD.
 fn two_for_one() -> Plan {
   Plan(1000, [
