@@ -251,7 +251,7 @@ table AnswerStatus | code: Int {
   unavailable      | 503
 }
 
-type Delivery = keeps_open | closes | hangs_up | resets
+type Delivery = keeps_open | closes | breaks_off | hangs_up | resets
 
 fn wait_headers(seconds: Seconds, skew: Skew?) -> Text {
   now = Clock.now() + 1s * (skew else return "retry-after: {seconds}\r\n")
@@ -266,14 +266,18 @@ fn Answer.steps(self, line: Str) -> List<Step> {
   match @delivery {
     :keeps_open => [whole]
     :closes => [whole, Step { action: :close }]
+    :breaks_off => broken_off("{head}\r\n{body[..5]}")
     :hangs_up => [Step { action: :close }]
     :resets => [Step { action: :reset }]
   }
 }
 
 // The least time that has to pass before the next request.
-fn Answer.quiet_ms(self) -> Int {
+fn Answer.quiet_ms(self, line: Str) -> Int {
   if @delivery is :hangs_up | :resets { return 500 }
+
+  // The HTTP client doesn't give the headers of such a read, as NOTES.md says.
+  if @delivery is :breaks_off and @status is :ok and line != post_move { return 500 }
   if @wait is some(seconds) { return max(seconds * 1000, 500) }
   if @status is :throttled { 1000 } else { 500 }
 }
@@ -287,6 +291,6 @@ test "however the custodian answers, each request keeps to its limit and its wai
 
   expect talk.ending is not none
   for at, answer in answers.first_items(talk.heard.size - 1) {
-    expect talk.ms_before(at + 1) >= answer.quiet_ms()
+    expect talk.ms_before(at + 1) >= answer.quiet_ms(talk.heard[at].line)
   }
 }
