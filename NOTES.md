@@ -5,6 +5,7 @@
 - **How late can a move that timed out still take effect?** "No move is sent twice for one reference" is taken literally, so a move that never arrived is sent again under a new reference. That is safe only once the first request can no longer arrive. The runner assumes 60 seconds unless it's told otherwise. Check this with the custodian, since a request that arrives later would be carried out as well as its replacement.
 - **Can two people run a plan at the same time?** Runs with different state folders, as on two machines, can't keep each other out, and would each make the same moves. Only the custodian could prevent that, by a lock or a conditional move. One run after another is safe, at the price of the settle time's wait at the start of every run. If the desk always uses one state folder, that wait could go.
 - **Can anyone else change the account during a run?** The API can't make a recall conditional on what the account holds, so a change between a read and the move that follows it is noticed only afterward. The runner keeps that time short, and stops if it can't. So a custodian that allows fewer requests than `--requests` and `--per` say may stop a run, until it's given the lower limit.
+- **Does the custodian ask for waits on successful reads?** If such an answer's body breaks off, the HTTP client loses its `Retry-After`, and the read is made again after 1 to 4 seconds. Any wait that's asked for then is obeyed.
 - **What if the account is under 102% to begin with?** A first post might leave it still under, so the runner refuses. That is a margin call and not a substitution.
 - **Does a plan go stale?** The spec gives no time limit, so a plan can be run on any day, and coverage is judged at the prices and the requirement that were approved.
 

@@ -96,7 +96,14 @@ pub CustodianApi is Custodian {
       quantity: move.quantity,
     })
 
-    request = web.Request { method: "POST", body: :json(body), truncate_body: true }
+    // These options keep the status and a Retry-After, even if the rest of the answer breaks off.
+    request = web.Request {
+      method: "POST",
+      body: :json(body),
+      status_only: true,
+      truncate_body: true,
+    }
+
     deadline = read_at + @limit.gap() + max_delay
     result = pacing.send_by(deadline, @client, @limit, "/accounts/{@account}/moves", request)
       else return :stale

@@ -82,14 +82,18 @@ fn send_now(api: web.Client, limit: Limit, path: Url, request: web.Request) -> E
 
   // The custodian counts a request when it arrives, which may have been only just now.
   Pace.pause(limit.gap())
-  if result is :response(response) and asked_wait(response, limit) is some(wait) { obey(wait) }
+  if asked_wait(result, limit) is some(wait) { obey(wait) }
   Exchange { result, ended_at }
 }
 
 // A 429 that doesn't say how long to wait gets one whole period of the limit.
-fn asked_wait(response: web.Response, limit: Limit) -> Duration? {
-  stated = response.retry_after(earliest_clock(response), limit: forever)
-  if stated is none and response.status == 429 { limit.per } else { stated }
+fn asked_wait(result: web.SendResult, limit: Limit) -> Duration? {
+  if result is :response(response)
+      and response.retry_after(earliest_clock(response), limit: forever) is some(stated) {
+    return stated
+  }
+
+  if result.status() == 429 { limit.per } else { none }
 }
 
 // A wait may be given as a date. Counting to it from whichever clock is behind, ours or the

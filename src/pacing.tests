@@ -43,7 +43,7 @@ test "a wait until a date is obeyed, though the custodian's clock is behind ours
 }
 
 test "a 429 with no usable wait pauses for a whole period" {
-  Http.replies = [each(web.reply(429), asking_for(429, "soon"))]
+  Http.replies = [each(web.reply(429), asking_for(429, "soon"), :truncated(429, :bad_headers))]
   expect send_times(2) == [10, 40]
 }
 
