@@ -26,6 +26,13 @@ test "a tie moves nothing" {
   expect proposed(100, [idle, dollar_line("CASH", 50, posted: 102)]) == [0, 102]
 }
 
+test "an excess comes out of what would be posted, before what's there at the same cost" {
+  idle = dollar_line("IDLE", 10, available: 2)
+  note = dollar_line("NOTE", 10, posted: 2)
+  bond = priced(dollar_line("BOND", 20, available: 1), 100)
+  expect proposed(100, [dollar_line("CASH", 90, posted: 100), idle, note, bond]) == [0, 0, 2, 1]
+}
+
 test "a small gap is filled with small units, even if they're dearer" {
   bond = priced(dollar_line("BOND", 10, available: 5), 100)
   expect proposed(100, [dollar_line("CASH", 50, posted: 102), bond]) == [2, 1]
