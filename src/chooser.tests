@@ -116,3 +116,25 @@ test "the choice is within one unit's cost of the best" (rows: [Small; 3], perce
   dearest_unit = rows.map(row => row.price * 4 * row.funding).max() else panic("there are rows")
   expect cost == best or best < cost < best + dearest_unit
 }
+
+// Three kinds of asset, so that many rows have the same terms.
+table Grade | price: assets.Price | funding: assets.BasisPoints {
+  cheap     | 1                   | 10
+  large     | 5                   | 11
+  dear      | 1                   | 90
+}
+
+test "no asset is recalled for another on the same terms" (
+  rows: List<(Grade, Few, Few)>,
+  percent: Share,
+) {
+  var lines = List<Line>()
+  for at, (grade, posted, available) in rows {
+    lines.push(priced(dollar_line("A{at}", grade.funding, posted, available), grade.price))
+  }
+
+  chosen = propose(requirement_for(lines, percent), lines).lines
+  for recalled in chosen.filter(line => line.proposed < line.posted) {
+    expect not chosen.any(line => line.proposed > line.posted and line.terms == recalled.terms)
+  }
+}
