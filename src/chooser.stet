@@ -6,8 +6,8 @@ import ./plans { Line, Lines, Plan }
 // What's posted doesn't cover 102% as it is. `coverage` is in hundredths of a cent.
 pub data AlreadyShort { coverage: i128 }
 
-// Part of one line's units: those that bring its proposed quantity up to `up_to`.
-data Tranche { line: Size, up_to: Quantity }
+// Part of one line's units: those that bring its proposed quantity from `above` up to `up_to`.
+data Tranche { line: Size, above: Quantity, up_to: Quantity }
 
 // Choosing changes nothing in the lines but what they propose.
 spec fn has_same_facts(chosen: [Line], given: [Line]) -> Bool {
@@ -62,8 +62,8 @@ fn tranches_by_cost(lines: [Line]) -> List<Tranche> {
   var posted = List<Tranche>(), idle = List<Tranche>()
   for at, line in lines {
     if not counts(line) { continue }
-    posted.push(Tranche { line: at, up_to: line.posted })
-    idle.push(Tranche { line: at, up_to: line.posted + line.available })
+    posted.push(Tranche { line: at, above: 0, up_to: line.posted })
+    idle.push(Tranche { line: at, above: line.posted, up_to: line.posted + line.available })
   }
 
   (posted + idle).sorted_by(tranche => unit_cost(lines[tranche.line]))
@@ -107,21 +107,22 @@ fn cheapest_first(lines: [Line], floor: i128) -> List<Line> {
 // A way to reach the floor: the first tranches that were taken, and one more unit of the last.
 data Finish { tranche_count: Size, cost: i128 }
 
-// Drops the units that aren't needed to reach the floor, the dearest first.
+// Drops the units that aren't needed to reach the floor, the dearest first. Among equally dear
+// units, those that are already posted go last.
 fn without_excess(take lines: List<Line>, floor: i128) -> List<Line> {
   claim has_same_facts(result, old lines)
 
   var excess = plans.proposed_coverage(lines) - floor
-  var costly = List<Size>()
-  for at, edit line in lines {
-    if line.terms.cost(1) == 0 { continue }
-    if counts(line) { costly.push(at) } else { line.proposed = 0 }
+  for edit line in lines {
+    if line.terms.cost(1) > 0 and not counts(line) { line.proposed = 0 }
   }
 
-  for at in reverse costly.sorted_by(at => unit_cost(lines[at])) {
-    edit line = lines[at]
+  for tranche in reverse tranches_by_cost(lines) {
+    edit line = lines[tranche.line]
+    if line.terms.cost(1) == 0 or line.proposed <= tranche.above { continue }
     needed = line.terms.coverage(line.proposed) - excess
-    line.proposed = if needed > 0 { Quantity(line.terms.most_units_under(needed) + 1) } else { 0 }
+    fewest = if needed > 0 { Quantity(line.terms.most_units_under(needed) + 1) } else { 0 }
+    line.proposed = max(fewest, tranche.above)
     excess = line.terms.coverage(line.proposed) - needed
   }
 
