@@ -75,13 +75,14 @@ Each request carries CUSTODIAN_TOKEN as a bearer token. Any answer may have a `R
 
 **Over HTTP**
 - A move's body has its reference, kind, asset and quantity, and the account has just the positions that the custodian listed.
-- A move counts as confirmed only on a 2xx that says so, as throttled only on a 429, and as unknown only on a 404.
-- Every request waits for its own turn from the rate limiter.
+- A move counts as confirmed or rejected only on a 2xx that says so, as refused only on a 400, 401, 403, 404 or 422, as throttled only on a 429, and as unknown only on a 404.
+- Every request waits for its own turn from the rate limiter, and the HTTP client is told not to repeat it or follow a redirect.
 
 ### Where the proofs stop
 - They start from the rows that the CSV library reads, and end at the calls to the HTTP client and the file system.
 - They can't rule out someone else changing the account between a read and its move.
-- They take the custodian at its word: that no request takes effect after the settle time, and that once the account shows a move, later reads do too.
+- They can't rule out a run with another state folder going at the same time.
+- They take the custodian at its word: that no request shows in the account later than the settle time, and that once the account shows a move, later reads do too.
 - They say what's never done. That a run gets anything done is only tested.
 
 ## What's checked at run time
@@ -91,9 +92,9 @@ Each plan is checked when it's proposed, and again when it's run: it costs no mo
 ## What's only tested
 
 - Every account that's covered gets a proposal, and its saved plan opens. The choice is greedy, so it may not be the very cheapest. On small cases it's within one unit's cost of the best.
-- Parsing the sheets' cells, printing the moves and the saving, the paths of the requests, and reading a refusal or a pending status.
+- Parsing the sheets' cells, printing the moves and the saving, the exit codes, the paths of the requests, and reading a pending status or a refusal's reason.
 - Editing a plan changes its approval code.
-- Requests stay under the limit and obey each wait, even across restarts.
+- Requests stay under the limit and obey each wait, even across restarts with the same state folder.
 - References differ from one run to the next, and a run finds what the last one saved in the journal.
 - A new plan waits for the account to show the last move of an old one, which it assumes takes no longer than the settle time.
 - After timeouts, late requests, kills, power cuts, a failing disk, a change of state folder or two runs at once in one folder, coverage holds and a second run finishes with each move made once. That's tried on the sample, and on generated accounts of up to seven assets.

@@ -10,6 +10,11 @@ pub Reference is Shown {
   fn text(self) -> Text { "{@run}-{@number}" }
 }
 
+// The runner's claims are about numbers, and the custodian sees only the text.
+pub proof fn spells_each_number_differently(one: Reference, other: Reference) {
+  claim if one.run == other.run and "{one}" == "{other}" { one.number == other.number }
+}
+
 // `pending` has the reference of each move that's accepted but not yet settled, whoever sent it.
 // `read_at` is when the custodian's answer came.
 pub data View { held: Held, pending: List<Text>, read_at: MonotonicTime }

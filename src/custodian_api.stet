@@ -34,12 +34,12 @@ spec fn got_status(status: Int) -> Bool {
   last web.Client.send returned :response(response) and response.status == status
 }
 
-// The latest request got a 2xx whose body says that the move is confirmed.
-spec fn got_confirmation() -> Bool {
+// The latest request got a 2xx whose body gives the move this status.
+spec fn got_answer(status: StatusName) -> Bool {
   last web.Client.send returned :response(response)
     and 200 <= response.status <= 299
     and any body: StatusBody {
-      json.means(json.unmarked(response.body), body) and body.status is :confirmed
+      json.means(json.unmarked(response.body), body) and body.status == status
     }
 }
 
@@ -69,7 +69,12 @@ pub CustodianApi is Custodian {
     claim web.Client.send.calls.size <= 1
     claim if result is :stale { web.Client.send never called }
     claim if result is :throttled { got_status(429) }
-    claim if result is :answered(:confirmed) { got_confirmation() }
+    claim if result is :refused(_) {
+      got_status(400) or got_status(401) or got_status(403) or got_status(404) or got_status(422)
+    }
+
+    claim if result is :answered(:confirmed) { got_answer(:confirmed) }
+    claim if result is :answered(:rejected(_)) { got_answer(:rejected) }
 
     // The request asks for this move and no other.
     claim before web.Client.send(_, _, request) {
@@ -117,7 +122,8 @@ pub CustodianApi is Custodian {
 
   fn look_up(self, reference: Reference) -> Custodian.look_up {
     claim if result is :unknown { got_status(404) }
-    claim if result is :answered(:confirmed) { got_confirmation() }
+    claim if result is :answered(:confirmed) { got_answer(:confirmed) }
+    claim if result is :answered(:rejected(_)) { got_answer(:rejected) }
 
     (response, _) = @read("/accounts/{@account}/moves/{reference}") catch e {
       return :failed(e.why)

@@ -25,6 +25,11 @@ claim never uses runner.run except [run]
 claim never uses network except [runner.run]
 claim never uses network except [pacing.send, pacing.send_by]
 
+// The HTTP client makes no request of its own, which would have no turn and could repeat a move.
+claim before web.Client.send(_, _, request) {
+  request.effect is :once and request.max_redirects == 0
+}
+
 // Replaces posted collateral with cheaper assets, and keeps coverage at 102% or more.
 data Options { command: Command }
 
@@ -119,6 +124,9 @@ fn run(plan_path: cli.File, options: Run) {
       and code == options.approve
       and approved == opened
   }
+
+  // A run that stopped early isn't reported as done.
+  claim if succeeds { runner.run returned _ }
 
   // Its moves go to that plan's account, under the limit that was given.
   claim before CustodianApi.send(api, _, _, _) {
