@@ -3,8 +3,8 @@ import json
 import sim
 import tasks
 import server/scenarios {
-  Behavior, CommandResult, FakeResponse, PeerRequest, Peers, peer_address, read_file, run_command,
-  set_peer, set_peer_behavior, start_command, wait, write_file,
+  Behavior, CommandResult, FakeResponse, PeerRequest, Peers, main_host, peer_address, read_file,
+  run_command, set_peer, set_peer_behavior, start_command, wait, write_file,
 }
 import ./desks { Desk, Shape }
 
@@ -473,5 +473,57 @@ test "each shape of plan makes the moves that it's meant to" {
     shape = each(Shape.all)
     expect_to_finish(shape.desk(), propose_at(shape.desk()))
     expect Peers.moved.join(" ") == shape.moves
+  })
+}
+
+// Puts an account of 1,020 USD in place of the sample, and returns the command for a plan that
+// posts 600 T, posts 420 U and recalls the USD.
+fn two_for_one() -> Text {
+  Peers.held = Map.of_pairs([("USD", 1020)])
+  Peers.unit_coverage = Map.of(["USD", "T", "U"], asset => (Text(asset), 1_000_000_000))
+  Peers.floor = 1020 * 1_000_000_000
+  write_file("pos", "asset,quantity\nUSD,1020\n")
+  write_file(
+    "inv",
+    """
+      asset,price,haircut_percent,funding_bps,available,eligible
+      USD,1,0,50,0,yes
+      T,1,0,10,600,yes
+      U,1,0,20,420,yes
+      """,
+  )
+
+  command_for(propose_for("1000").stdout)
+}
+
+fn has_made_all_three() -> Bool {
+  Peers.moved == ["T", "U", "USD"]
+    and Peers.held == Map.of_pairs([("USD", 0), ("T", 600), ("U", 420)])
+}
+
+fn folders() -> List<Text> { main_host().edit_disk(disk => disk.folders.keys()) }
+
+test "a state folder that would depend on the working folder is refused at once" {
+  with_tool(() => {
+    command = two_for_one()
+    before = folders()
+    (variables, name) = each(
+      ("XDG_STATE_HOME=state HOME=/home", "XDG_STATE_HOME"),
+      ("XDG_STATE_HOME= HOME=home", "HOME"),
+    )
+
+    expect run_command("{variables} {command}")
+      == CommandResult { exit_code: 2, stderr: "substitute: {name}: it must be an absolute path\n" }
+
+    expect folders() == before and Peers.arrivals.is_empty()
+  })
+}
+
+test "a relative HOME doesn't matter if the state folder doesn't come from it" {
+  with_tool(() => {
+    command = two_for_one()
+    before = folders()
+    expect run_command("HOME=home {command}").exit_code == 0 and has_made_all_three()
+    expect read_file("/state/substitute/journal.json") is not none and folders() != before
   })
 }
