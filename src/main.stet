@@ -178,6 +178,10 @@ fn run(plan_path: cli.File, options: Run) {
 }
 
 fn state_folder() -> Path {
+  // Runs with the same settings share one lock and one journal, whichever folder they start in.
+  claim if succeeds { result.display().starts_with("/") }
+  claim before io.make_private_folders(made, _) { made.display().starts_with("/") }
+
   folder = settings.path("XDG_STATE_HOME/substitute")
     else settings.path("HOME/.local/state/substitute")
     else fail settings.invalid("HOME", "it isn't set")

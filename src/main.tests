@@ -527,3 +527,24 @@ test "a relative HOME doesn't matter if the state folder doesn't come from it" {
     expect read_file("/state/substitute/journal.json") is not none and folders() != before
   })
 }
+
+// Everything in the working folder and below it.
+fn working_folder() -> List<Text> {
+  files = main_host().edit_disk(disk => disk.files.keys())
+  (files + folders()).filter(name => not name.starts_with("/") or name.starts_with("/here"))
+}
+
+test "whatever the settings, a run keeps nothing in its working folder" {
+  with_tool(() => {
+    command = two_for_one()
+    before = working_folder()
+    values = ["", "/", "/a/../b/", "a", "a/b", ".", "./a", "../here", "~/a", " /a"]
+    result = run_command("XDG_STATE_HOME='{each(values)}' HOME='{each(values)}' {command}")
+    expect working_folder() == before
+    if result.exit_code == 0 {
+      expect has_made_all_three()
+    } else {
+      expect result.exit_code == 2 and Peers.arrivals.is_empty()
+    }
+  })
+}
