@@ -19,7 +19,7 @@ This prints the moves, the coverage, the yearly saving and an approval code. The
 
 The account is read just before each move, and again if the move has to wait. If that puts one move off ten times, the run stops, and a lower limit may let it finish.
 
-**To resume a run that stopped, give the same command again.** It looks up the move that was under way, reads the account and goes on from there. That move's reference is kept in journal.json, in `$XDG_STATE_HOME/substitute` or `~/.local/state/substitute`. A run can be resumed without that file, as on another machine, but **make sure that the first run has stopped**.
+**To resume a run that stopped, give the same command again.** It looks up the move that was under way, reads the account and goes on from there. That move's reference is kept in journal.json, in `$XDG_STATE_HOME/substitute` or `~/.local/state/substitute`. Whichever of `XDG_STATE_HOME` and `HOME` is used has to be an absolute path, and an empty `XDG_STATE_HOME` counts as unset. A run can be resumed without that file, as on another machine, but **make sure that the first run has stopped**.
 
 | Exit code | Meaning |
 |-|-|
@@ -72,6 +72,7 @@ Each request carries CUSTODIAN_TOKEN as a bearer token. Any answer may have a `R
 - A run sends an asset's move again only if each of its earlier requests was throttled, never left or was given up for lost in that way. Nor does it repeat the move that an earlier run of the plan left in the journal, if that was confirmed.
 - The account isn't read until the run has waited for the settle time.
 - A move is sent only after the journal has been saved with its reference, which stays there until the move has a final answer or is given up for lost.
+- The state folder is named by an absolute path. That the lock and the journal are kept in it is only tested.
 
 **Over HTTP**
 - A move's body has its reference, kind, asset and quantity, and the account has just the positions that the custodian listed.

@@ -182,11 +182,20 @@ fn state_folder() -> Path {
   claim if succeeds { result.display().starts_with("/") }
   claim before io.make_private_folders(made, _) { made.display().starts_with("/") }
 
-  folder = settings.path("XDG_STATE_HOME/substitute")
-    else settings.path("HOME/.local/state/substitute")
+  folder = absolute("XDG_STATE_HOME", settings.path("XDG_STATE_HOME/substitute"))
+    else absolute("HOME", settings.path("HOME/.local/state/substitute"))
     else fail settings.invalid("HOME", "it isn't set")
   io.make_private_folders(folder)
   folder
+}
+
+// A relative path would give each working folder a lock and a journal of its own.
+fn absolute(setting: Literal, path: Path?) -> Path? {
+  if not (try path).display().starts_with("/") {
+    fail settings.invalid(setting, "it must be an absolute path")
+  }
+
+  path
 }
 
 fn explain(stop: Stop, approved: Approved) -> Failure {
