@@ -24,7 +24,8 @@ const sample_coverage: Map<Text, Int> = Map.of_pairs([
 // Carries out every move that it gets, with no check for repeats, and tests the rules each time.
 // If `retry_after` is set, it throttles the next request. In a simulation, a read may come with a
 // wait, and a move may be pending for 90 s, or be rejected at once or when it's looked up.
-// `unit_coverage` and `floor` are in billionths of a dollar.
+// `unit_coverage` and `floor` are in billionths of a dollar. It takes `move_delay_ms` to say that
+// it has made a move.
 shared type Bank {
   unit_coverage: Map<Text, Int> = sample_coverage,
   floor: Int = 10_200_000_000_000_000,
@@ -36,7 +37,12 @@ shared type Bank {
   arrivals: List<Moment> = [],
   reads: Int = 0,
   retry_after: Int? = none,
+  denial: Denial? = none,
+  move_delay_ms: Int = 0,
 }
+
+// Every request but the first `served` gets this status.
+data Denial { served: Int, status: Int }
 
 fn Bank.make_move(edit self, request: PeerRequest) {
   reference = request.text_at("reference")
@@ -61,6 +67,10 @@ Bank is Peers {
     @arrivals.push(request.at)
     if @retry_after.take() is some(seconds) {
       return FakeResponse { status: 429, headers: [("retry-after", "{seconds}")] }
+    }
+
+    if @denial is some(denial) and @arrivals.size > denial.served {
+      return FakeResponse { status: denial.status }
     }
 
     expect request.header("authorization") == "Bearer placeholder-token"
@@ -95,7 +105,7 @@ Bank is Peers {
         }
 
         @make_move(request)
-        confirmed
+        FakeResponse { ..confirmed, delay_ms: @move_delay_ms }
       }
       ["GET", "accounts", "F-1", "moves", reference] if @references.has(reference) => confirmed
       ["GET", "accounts", "F-1", "moves", reference] if waiting.has(reference) => pending
@@ -546,5 +556,54 @@ test "whatever the settings, a run keeps nothing in its working folder" {
     } else {
       expect result.exit_code == 2 and Peers.arrivals.is_empty()
     }
+  })
+}
+
+test "a wrong token or account is named, and isn't something to run again" {
+  with_tool(() => {
+    command = two_for_one()
+    (status, why) = each(
+      (401, "the custodian won't accept CUSTODIAN_TOKEN: status 401"),
+      (403, "the custodian won't accept CUSTODIAN_TOKEN: status 403"),
+      (404, "the custodian has no account F-1: status 404"),
+    )
+
+    Peers.denial = Denial { served: 0, status }
+    expect run_command(command)
+      == CommandResult { exit_code: 1, stderr: "{waiting_notice}substitute: {why}\n" }
+    expect Peers.arrivals.size == 1
+  })
+}
+
+test "a move stays open if its lookup is turned away, and a run with a good token finishes" {
+  with_tool(() => {
+    command = two_for_one()
+    status = each(401, 403)
+    Peers.move_delay_ms = 20_000
+    Peers.denial = Denial { served: 2, status }
+
+    // The first run looks up its own move, and the second the one that was left open.
+    for _ in 0..2 {
+      result = run_command(command)
+      expect result.exit_code == 1 and Peers.moved == ["T"]
+      expect result.stderr.ends_with("won't accept CUSTODIAN_TOKEN: status {status}\n")
+    }
+
+    Peers.move_delay_ms = 0
+    Peers.denial = none
+    result = run_command(command)
+    expect result.exit_code == 0 and has_made_all_three()
+    expect result.stderr.contains("-1, which an earlier run left open\n")
+  })
+}
+
+test "a read that fails in any other way says to run it again" {
+  with_tool(() => {
+    command = two_for_one()
+    (status, reads) = each((500, 5), (400, 1), (407, 1), (410, 1))
+    Peers.denial = Denial { served: 0, status }
+    result = run_command(command)
+    expect result.exit_code == 3 and result.stderr.ends_with("Run it again to resume.\n")
+    expect Peers.arrivals.size == reads
   })
 }
