@@ -34,6 +34,11 @@ spec fn got_status(status: Int) -> Bool {
   last web.Client.send returned :response(response) and response.status == status
 }
 
+// The latest request got this status, whether or not the rest of its answer came.
+spec fn began_with(status: Int) -> Bool {
+  last web.Client.send returned answer and answer.status() is some(got) and got == status
+}
+
 // The latest request got a 2xx whose body gives the move this status.
 spec fn got_answer(status: StatusName) -> Bool {
   last web.Client.send returned :response(response)
@@ -60,6 +65,9 @@ pub CustodianApi is Custodian {
         json.means(json.unmarked(response.body), body) and is_view_of(view, body)
       }
     }
+
+    // Being turned away is never taken for a failure that may pass.
+    claim if result is :failed(_) { not (began_with(401) or began_with(403) or began_with(404)) }
 
     (response, read_at) = @read("/accounts/{@account}") catch e { return :failed(e.why) }
     :seen(parse_view(response, read_at) catch e { return :failed(e.why) })
@@ -122,6 +130,7 @@ pub CustodianApi is Custodian {
 
   fn look_up(self, reference: Reference) -> Custodian.look_up {
     claim if result is :unknown { got_status(404) }
+    claim if result is :failed(_) { not (began_with(401) or began_with(403)) }
     claim if result is :answered(:confirmed) { got_answer(:confirmed) }
     claim if result is :answered(:rejected(_)) { got_answer(:rejected) }
 

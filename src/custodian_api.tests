@@ -231,6 +231,15 @@ test "a read is tried five times, unless it's refused" {
   expect converse([reply(401)]).ending?.contains("status 401") == true
 }
 
+test "a read or a lookup that's turned away ends the run, however little of the answer comes" {
+  earlier: List<List<Step>> = if each(false, true) { [holding(102, 0), silence()] } else { [] }
+  status = if earlier.is_empty() { each(401, 403, 404) } else { each(401, 403) }
+  rest =
+    each("content-length: 0\r\n\r\n", "content-length: 50\r\n\r\n\{", "content-le", "?\r\n\r\n")
+  talk = converse(earlier + [broken_off("HTTP/1.1 {status} No\r\n{rest}")])
+  expect talk.ending?.starts_with("turned_away") == true
+}
+
 test "nothing moves on an account that can't be understood" {
   cash = `{"asset":"CASH","quantity":102}`
   body = each("\{\"positions\":[{cash}]}", "\{\"positions\":[{cash},{cash}],\"pending\":[]}")

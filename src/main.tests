@@ -607,3 +607,29 @@ test "a read that fails in any other way says to run it again" {
     expect Peers.arrivals.size == reads
   })
 }
+
+type Served = Int where 0 <= it <= 16
+
+test "wherever a run is turned away, it exits 1 and a later one finishes" (
+  desk: Desk,
+  served: Served,
+  do_moves_time_out: Bool,
+) {
+  set_time_limit(120s)
+  with_tool(() => {
+    proposal = propose_at(desk)
+    status = sim.one_of([401, 403, 404])
+    Peers.denial = Denial { served, status }
+    if do_moves_time_out { Peers.move_delay_ms = 20_000 }
+    result = run_command(proposal.command)
+    if Peers.arrivals.size > served {
+      expect result.exit_code == 1 and result.stderr.contains("status {status}")
+      expect not result.stderr.contains("Run it again")
+    } else {
+      expect result.exit_code == 0
+    }
+
+    Peers.denial = none
+    expect_to_finish(desk, proposal)
+  })
+}
