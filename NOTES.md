@@ -17,7 +17,8 @@
 4. Every asset in the proposed set is eligible, and we have it in that quantity.
 5. Nothing moves unless the analyst approved it.
 6. We stay under the custodian's request limit, and wait whenever it asks us to.
-7. A run that stops halfway can be finished, with no move lost or made twice.
+7. A run that stops halfway can be finished, with no move lost or made twice, whatever stopped it.
+8. A run that the custodian turns away for its token or account never exits 3.
 
 ## Other rules
 - Everything is in one currency.
@@ -29,7 +30,7 @@
 - The account is read before each move. It's read again if the move is throttled, or can't leave within 5 seconds more than the usual gap between requests, as when the read came with a wait.
 - A run stops if the account holds an asset that the plan doesn't know, or a quantity that's neither the posted nor the proposed one.
 - While the account lists a pending move, or doesn't yet show a confirmed one, the run waits for up to the settle time and then stops.
-- A read that the custodian refuses, as for a wrong token or account, stops the run with exit code 3.
+- A read or a lookup that's turned away isn't tried again, and the message gives the status and names `CUSTODIAN_TOKEN` or the account. An answer that breaks off within its headers has no status, so it counts as a failed read.
 - A refused move stops the run, and the earlier moves stand. Running the plan again tries that move again.
 - A run waits without limit while its own move is pending, and obeys a wait of any length. It stops after five failures of one read, three moves in a row that never arrive, or ten tries of one move that are throttled or too late for their read.
 - Reads and lookups count toward the request limit. Requests are evenly spaced, with no bursts.

@@ -24,7 +24,7 @@ The account is read just before each move, and again if the move has to wait. If
 | Exit code | Meaning |
 |-|-|
 | 0 | Done |
-| 1 | Refused: the code is wrong, the account is already under 102% or doesn't match the plan, or the custodian refused a move |
+| 1 | Refused: the code is wrong, the account is already under 102% or doesn't match the plan, or the custodian refused the token, the account or a move |
 | 2 | A bad option, setting or file |
 | 3 | Unfinished, so run it again |
 
@@ -45,11 +45,11 @@ So that the arithmetic stays exact, there can be up to a million assets, and a t
 
 ## The custodian's API
 
-Each request carries CUSTODIAN_TOKEN as a bearer token. Any answer may have a `Retry-After`.
+Each request carries CUSTODIAN_TOKEN as a bearer token. Any answer may have a `Retry-After`. A 401 or a 403 to a read or a lookup means that the token isn't accepted. A move that's in doubt then stays open, for a run with a good token to look up.
 
 | Request | Answer |
 |-|-|
-| `GET /accounts/ID` | `{"positions": [{"asset": "USD", "quantity": 91}], "pending": []}`, where `pending` has the references of moves that are accepted but not settled |
+| `GET /accounts/ID` | `{"positions": [{"asset": "USD", "quantity": 91}], "pending": []}`, where `pending` has the references of moves that are accepted but not settled. 404 if it has no such account |
 | `POST /accounts/ID/moves` with `{"reference": "…", "kind": "post", "asset": "USD", "quantity": 5}`, or the kind `recall` | `{"status": "confirmed"}`, `"pending"`, or `"rejected"` with a `"reason"`. 400, 401, 403, 404, 422 and 429 mean that the move wasn't made. After anything else, it's looked up |
 | `GET /accounts/ID/moves/REFERENCE` | The same statuses, or 404 if it has no such move |
 
@@ -77,6 +77,7 @@ Each request carries CUSTODIAN_TOKEN as a bearer token. Any answer may have a `R
 **Over HTTP**
 - A move's body has its reference, kind, asset and quantity, and the account has just the positions that the custodian listed.
 - A move counts as confirmed or rejected only on a 2xx that says so, as refused only on a 400, 401, 403, 404 or 422, as throttled only on a 429, and as unknown only on a 404.
+- A read or a lookup whose last answer is a 401 or a 403, or a read of the account whose last is a 404, is never taken for a failure that may pass. No other status is blamed on the token or the account, and a run that's turned away ends with that reason.
 - Every request waits for its own turn from the rate limiter, and the HTTP client is told not to repeat it or follow a redirect.
 
 ### Where the proofs stop

@@ -22,8 +22,10 @@ pub data View { held: Held, pending: List<Text>, read_at: MonotonicTime }
 pub type Status = confirmed | pending | rejected(Text)
 
 // A provider does its own pacing, so any call may wait for as long as the custodian asks.
+// `turned_away` means that it won't accept the token, or with 404 that it has no such account, so
+// trying again won't help.
 pub port Custodian {
-  view() within forever -> seen(View) | failed(Text)
+  view() within forever -> seen(View) | turned_away(status: Int) | failed(Text)
 
   // Makes at most one request. `read_at` is from the view that the move was chosen by, and if
   // that's too old when the request's turn comes, it makes none and returns `stale`. After that,
@@ -32,5 +34,6 @@ pub port Custodian {
   send(reference: Reference, move: Move, read_at: MonotonicTime) within forever
     -> answered(Status) | stale | throttled | refused(Text) | in_doubt(Text)
 
-  look_up(reference: Reference) within forever -> answered(Status) | unknown | failed(Text)
+  look_up(reference: Reference) within forever
+    -> answered(Status) | unknown | turned_away(status: Int) | failed(Text)
 }

@@ -19,6 +19,7 @@ data StatusBody is Json { status: StatusName, reason: Text? }
 
 // Why a read got no usable answer.
 data ReadFailure { why: Text }
+data TurnedAway { status: Int }
 
 const max_read_failures = 5
 
@@ -68,8 +69,15 @@ pub CustodianApi is Custodian {
 
     // Being turned away is never taken for a failure that may pass.
     claim if result is :failed(_) { not (began_with(401) or began_with(403) or began_with(404)) }
+    claim if result is :turned_away(status) { status is 401 | 403 | 404 and began_with(status) }
 
-    (response, read_at) = @read("/accounts/{@account}") catch e { return :failed(e.why) }
+    (response, read_at) = @read("/accounts/{@account}", [401, 403, 404]) catch e {
+      return match e {
+        TurnedAway(away) => :turned_away(away.status)
+        ReadFailure(failure) => :failed(failure.why)
+      }
+    }
+
     :seen(parse_view(response, read_at) catch e { return :failed(e.why) })
   }
 
@@ -131,11 +139,15 @@ pub CustodianApi is Custodian {
   fn look_up(self, reference: Reference) -> Custodian.look_up {
     claim if result is :unknown { got_status(404) }
     claim if result is :failed(_) { not (began_with(401) or began_with(403)) }
+    claim if result is :turned_away(status) { status is 401 | 403 and began_with(status) }
     claim if result is :answered(:confirmed) { got_answer(:confirmed) }
     claim if result is :answered(:rejected(_)) { got_answer(:rejected) }
 
-    (response, _) = @read("/accounts/{@account}/moves/{reference}") catch e {
-      return :failed(e.why)
+    (response, _) = @read("/accounts/{@account}/moves/{reference}", [401, 403]) catch e {
+      return match e {
+        TurnedAway(away) => :turned_away(away.status)
+        ReadFailure(failure) => :failed(failure.why)
+      }
     }
 
     if response.status == 404 { return :unknown }
@@ -144,11 +156,16 @@ pub CustodianApi is Custodian {
 }
 
 // A read is safe to repeat, so this tries again after a failure that may pass. Being asked to wait
-// doesn't count as one. Returns the response, and when it came.
-fn CustodianApi.read(self, path: Url) -> (web.Response, MonotonicTime) {
+// doesn't count as one. Returns the response, and when it came. A status in `denials` turns it
+// away, even if the rest of that answer is lost.
+fn CustodianApi.read(self, path: Url, denials: [Int]) -> (web.Response, MonotonicTime) {
   var failures = 0
   loop {
     exchange = pacing.send(@client, @limit, path, read_request)
+    if exchange.result.status() is some(status) and denials.has(status) {
+      fail TurnedAway { status }
+    }
+
     if exchange.result is :response(response) {
       if asks_to_wait(response) { continue }
       if response.status < 500 and response.status != 408 { return (response, exchange.ended_at) }

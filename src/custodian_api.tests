@@ -228,16 +228,25 @@ test "a refused post ends the run, with the custodian's reason" {
 test "a read is tried five times, unless it's refused" {
   expect converse(List.filled(4, reply(502)) + [holding(0, 102)]).ending == "finished"
   expect converse(List.filled(5, reply(502))).ending?.contains("502") == true
-  expect converse([reply(401)]).ending?.contains("status 401") == true
+  expect converse([reply(401)]).ending == "{runner.Stop.turned_away(401)}"
 }
 
-test "a read or a lookup that's turned away ends the run, however little of the answer comes" {
+test "a read or a lookup that's turned away ends the run, however its answer is damaged" {
   earlier: List<List<Step>> = if each(false, true) { [holding(102, 0), silence()] } else { [] }
   status = if earlier.is_empty() { each(401, 403, 404) } else { each(401, 403) }
-  rest =
-    each("content-length: 0\r\n\r\n", "content-length: 50\r\n\r\n\{", "content-le", "?\r\n\r\n")
-  talk = converse(earlier + [broken_off("HTTP/1.1 {status} No\r\n{rest}")])
-  expect talk.ending?.starts_with("turned_away") == true
+  rest = each(
+    "content-length: 0\r\n\r\n",
+    "content-length: 50\r\n\r\n\{",
+    "padding: {"x".repeat(200_000)}\r\n\r\n",
+    "content-le",
+    "?\r\n\r\n",
+  )
+
+  var replies = earlier + [broken_off("HTTP/1.1 {status} No\r\n{rest}")]
+
+  // The HTTP client gives no status for a read whose headers break off, so that's made again.
+  if rest == "content-le" { replies.push(reply(status)) }
+  expect converse(replies).ending == "{runner.Stop.turned_away(status)}"
 }
 
 test "nothing moves on an account that can't be understood" {

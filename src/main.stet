@@ -199,6 +199,9 @@ fn absolute(setting: Literal, path: Path?) -> Path? {
 }
 
 fn explain(stop: Stop, approved: Approved) -> Failure {
+  // Only a run that may yet be finished is one to repeat.
+  claim result.exit.code == if stop is :interrupted(_) { 3 } else { 1 }
+
   match stop {
     :mismatch(:unexpected(asset, quantity)) =>
       refused("the custodian holds {quantity.with_commas()} {asset}, which the plan doesn't expect")
@@ -206,6 +209,8 @@ fn explain(stop: Stop, approved: Approved) -> Failure {
       "coverage is already under 102%, at {report.coverage(coverage, approved.plan.requirement)}"
     )
     :refused(move, reason) => refused("the custodian refused to {move.describe()}: {reason}")
+    :turned_away(404) => refused("the custodian has no account {approved.account}: status 404")
+    :turned_away(status) => refused("the custodian won't accept CUSTODIAN_TOKEN: status {status}")
     :interrupted(why) => Failure { exit: :unfinished, message: "{why}. Run it again to resume." }
   }
 }

@@ -12,6 +12,7 @@ import ./plans { Plan }
 pub type Stop =
   | mismatch(Mismatch)
   | refused(Move, reason: Text)
+  | turned_away(status: Int)
   | interrupted(Text)  // Running the plan again may finish it.
 
 // A move that's `put_off` wasn't made, and nothing is wrong with it but the timing.
@@ -126,6 +127,15 @@ pub fn run(approved: Approved, settle_time: Duration) -> Held {
       }
   }
 
+  // A run that's turned away stops, and says so.
+  claim every Custodian.view() returned answer {
+    if answer is :turned_away(status) { fails Stop.turned_away(status) }
+  }
+
+  claim every Custodian.look_up(_) returned answer {
+    if answer is :turned_away(status) { fails Stop.turned_away(status) }
+  }
+
   // Success means that the custodian showed the proposed set.
   claim if succeeds {
     last Custodian.view() returned :seen(view) and moves.is_finished(approved.plan, view.held)
@@ -200,6 +210,7 @@ fn settled_view(plan: Plan, confirmed: Set<Text>, settle_time: Duration) -> View
   loop {
     view = match Custodian.view() {
       :seen(view) => view
+      :turned_away(status) => fail Stop.turned_away(status)
       :failed(why) => fail Stop.interrupted("can't read the account: {why}")
       :timed_out | :canceled | :malformed => fail Stop.interrupted("can't read the account")
     }
@@ -268,6 +279,10 @@ fn settle(reference: Reference, settle_time: Duration) -> Outcome {
       and after now() returned _ { Custodian.look_up called }
   }
 
+  claim every Custodian.look_up(_) returned answer {
+    if answer is :turned_away(status) { fails Stop.turned_away(status) }
+  }
+
   var deadline = now() + settle_time
   loop {
     invariant any now() returned started { deadline == started + settle_time }
@@ -278,6 +293,7 @@ fn settle(reference: Reference, settle_time: Duration) -> Outcome {
       :answered(:rejected(reason)) => return :rejected(reason)
       :answered(:pending) => deadline = now() + settle_time
       :unknown => if asked_at >= deadline { return :never_arrived }
+      :turned_away(status) => fail Stop.turned_away(status)
       :failed(why) => fail Stop.interrupted("can't look up {reference}: {why}")
       :timed_out | :canceled | :malformed => fail Stop.interrupted("can't look up {reference}")
     }
