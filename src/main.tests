@@ -25,7 +25,7 @@ const sample_coverage: Map<Text, Int> = Map.of_pairs([
 // If `retry_after` is set, it throttles the next request. In a simulation, a read may come with a
 // wait, and a move may be pending for 90 s, or be rejected at once or when it's looked up.
 // `unit_coverage` and `floor` are in billionths of a dollar. It takes `move_delay_ms` to say that
-// it has made a move.
+// it has made a move. Once it has `stale_view`, its reads show only that.
 shared type Bank {
   unit_coverage: Map<Text, Int> = sample_coverage,
   floor: Int = 10_200_000_000_000_000,
@@ -39,6 +39,7 @@ shared type Bank {
   retry_after: Int? = none,
   denial: Denial? = none,
   move_delay_ms: Int = 0,
+  stale_view: Map<Text, Int>? = none,
 }
 
 // Every request but the first `served` gets this status.
@@ -60,6 +61,12 @@ fn Bank.make_move(edit self, request: PeerRequest) {
 
   expect @held[asset] >= 0
   expect @held.map((name, units) => units * @unit_coverage[name]).sum() >= @floor
+}
+
+// Reverses the last move by hand. Its reference is still confirmed.
+fn Bank.undo_last(edit self, posted: Int) {
+  asset = @moved.pop() else panic("there was a move")
+  @held[asset] = posted
 }
 
 Bank is Peers {
@@ -84,7 +91,7 @@ Bank is Peers {
     match request.route {
       ["GET", "accounts", "F-1"] => {
         @reads += 1
-        rows = @held.map(
+        rows = (@stale_view else @held).map(
           (asset, units) => json.object().put("asset", asset).put("quantity", units).finish()
         )
         FakeResponse {
@@ -631,5 +638,58 @@ test "wherever a run is turned away, it exits 1 and a later one finishes" (
 
     Peers.denial = none
     expect_to_finish(desk, proposal)
+  })
+}
+
+// Kills a run once the custodian has made this many moves, before it can send the next.
+fn kill_after_moves(command: Str, count: Int) {
+  running = start_command(command)
+  while Peers.moved.size < count { wait(100ms) }
+  wait(50ms)
+  running.signal(:kill)
+  _ = running.wait_for_exit(1s)
+}
+
+const journal_path = "/state/substitute/journal.json"
+
+fn remove_journal() {
+  _ = main_host().edit_disk(disk => disk.files.swap_remove(journal_path))
+}
+
+// The run has to send nothing, and say what to do about the last move that the custodian made.
+fn expect_to_miss_last_move(command: Str, asset: Str) {
+  references = Peers.references.keys()
+  reference = references.last() else panic("there was a move")
+  started = Clock.now()
+  expect run_command(command) == CommandResult {
+    exit_code: 1,
+    stderr: "looking up {reference}, which an earlier run left open\n{waiting_notice}"
+      + "substitute: the account doesn't show {reference}, an earlier run's confirmed move of "
+      + "{asset}. Check with the custodian, and if that move was reversed, remove {journal_path}\n",
+  }
+
+  expect Peers.references.keys() == references and Clock.now() - started >= 60s * 2
+}
+
+test "a move that was undone by hand isn't sent again until the journal is removed" {
+  with_tool(() => {
+    command = two_for_one()
+    kill_after_moves(command, 1)
+    Peers.undo_last(posted: 0)
+    for _ in 0..2 { expect_to_miss_last_move(command, "T") }
+
+    remove_journal()
+    expect run_command(command).exit_code == 0 and has_made_all_three()
+  })
+}
+
+test "a move that never shows stops its own run with 3, and the next with 1" {
+  with_tool(() => {
+    command = two_for_one()
+    Peers.stale_view = Peers.held
+    result = run_command(command)
+    expect result.exit_code == 3 and Peers.moved == ["T"]
+    expect result.stderr.ends_with("confirmed move of T. Run it again to resume.\n")
+    expect_to_miss_last_move(command, "T")
   })
 }
