@@ -693,3 +693,17 @@ test "a move that never shows stops its own run with 3, and the next with 1" {
     expect_to_miss_last_move(command, "T")
   })
 }
+
+test "whichever move is undone by hand, the run says how to go on, and that works" (desk: Desk) {
+  set_time_limit(120s)
+  with_tool(() => {
+    proposal = propose_at(desk)
+    kill_after_moves(proposal.command, 1 + Sim.below(proposal.proposed.size))
+    asset = Peers.moved.last() else panic("there was a move")
+    Peers.undo_last(desk.holdings()[asset].posted)
+    for _ in 0..2 { expect_to_miss_last_move(proposal.command, asset) }
+
+    remove_journal()
+    expect_to_finish(desk, proposal)
+  })
+}
