@@ -21,10 +21,12 @@ The account is read just before each move, and again if the move has to wait. If
 
 **To resume a run that stopped, give the same command again.** It looks up the move that was under way, reads the account and goes on from there. That move's reference is kept in journal.json, in `$XDG_STATE_HOME/substitute` or `~/.local/state/substitute`. Whichever of `XDG_STATE_HOME` and `HOME` is used has to be an absolute path, and an empty `XDG_STATE_HOME` counts as unset. A run can be resumed without that file, as on another machine, but **make sure that the first run has stopped**.
 
+If that move was confirmed, nothing is pending, and the account still doesn't show it after a second settle time, the run sends nothing and exits 1, with the move's reference and the journal's path. Check with the custodian. **Only if the move was reversed, remove the journal,** and the next run makes the move again. The journal also has the open moves of this state folder's other accounts, and any wait that the custodian asked for, so finish those runs and let that wait pass first.
+
 | Exit code | Meaning |
 |-|-|
 | 0 | Done |
-| 1 | Refused: the code is wrong, the account is already under 102% or doesn't match the plan, or the custodian refused the token, the account or a move |
+| 1 | Refused: the code is wrong, the account is already under 102% or doesn't match the plan, the custodian refused the token, the account or a move, or an earlier run's confirmed move doesn't show |
 | 2 | A bad option, setting or file |
 | 3 | Unfinished, so run it again |
 
@@ -72,6 +74,7 @@ Each request carries CUSTODIAN_TOKEN as a bearer token. Any answer may have a `R
 - A run sends an asset's move again only if each of its earlier requests was throttled, never left or was given up for lost in that way. Nor does it repeat the move that an earlier run of the plan left in the journal, if that was confirmed.
 - The account isn't read until the run has waited for the settle time.
 - A move is sent only after the journal has been saved with its reference, which stays there until the move has a final answer or is given up for lost.
+- A run stops over an earlier run's missing move only if that's the one that it found in the journal, a lookup found it confirmed, nothing is pending, and none of its own moves is in doubt.
 - The state folder is named by an absolute path. That the lock and the journal are kept in it is only tested.
 
 **Over HTTP**

@@ -170,7 +170,9 @@ fn run(plan_path: cli.File, options: Run) {
   }
 
   held = with Journal = take journal_file, Pace = pacing.new_limiter(limit), Custodian = api {
-    runner.run(approved, options.settle_time) catch stop { fail explain(stop, approved) }
+    runner.run(approved, options.settle_time) catch stop {
+      fail explain(stop, approved, journal_path)
+    }
   }
 
   coverage = report.coverage(moves.held_coverage(approved.plan, held), approved.plan.requirement)
@@ -198,7 +200,7 @@ fn absolute(setting: Literal, path: Path?) -> Path? {
   path
 }
 
-fn explain(stop: Stop, approved: Approved) -> Failure {
+fn explain(stop: Stop, approved: Approved, journal_path: Path) -> Failure {
   // Only a run that may yet be finished is one to repeat.
   claim result.exit.code == if stop is :interrupted(_) { 3 } else { 1 }
 
@@ -211,6 +213,10 @@ fn explain(stop: Stop, approved: Approved) -> Failure {
     :refused(move, reason) => refused("the custodian refused to {move.describe()}: {reason}")
     :turned_away(404) => refused("the custodian has no account {approved.account}: status 404")
     :turned_away(status) => refused("the custodian won't accept CUSTODIAN_TOKEN: status {status}")
+    :not_shown(move) => refused(
+      "the account doesn't show {move.reference}, an earlier run's confirmed move of {move.asset}. "
+        + "Check with the custodian, and if that move was reversed, remove {journal_path}"
+    )
     :interrupted(why) => Failure { exit: :unfinished, message: "{why}. Run it again to resume." }
   }
 }

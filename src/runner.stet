@@ -13,7 +13,8 @@ pub type Stop =
   | mismatch(Mismatch)
   | refused(Move, reason: Text)
   | turned_away(status: Int)
-  | interrupted(Text)  // Running the plan again may finish it.
+  | not_shown(OpenMove)  // An earlier run's move is confirmed, and may since have been reversed.
+  | interrupted(Text)    // Running the plan again may finish it.
 
 // A move that's `put_off` wasn't made, and nothing is wrong with it but the timing.
 type Outcome = confirmed | rejected(Text) | never_arrived | put_off
@@ -136,6 +137,25 @@ pub fn run(approved: Approved, settle_time: Duration) -> Held {
     if answer is :turned_away(status) { fails Stop.turned_away(status) }
   }
 
+  // The analyst is only sent to remove the journal over an earlier run's move that's confirmed, and
+  // when nothing is pending or may still be on its way.
+  claim if fails Stop.not_shown(open) {
+    any Journal.open_move(_) returned entry { entry == open }
+      and any settle(reference, _) returned outcome {
+        reference == open.reference and outcome is :confirmed
+      }
+  }
+
+  claim if fails Stop.not_shown(_) {
+    last Custodian.view() returned :seen(view) and view.pending.is_empty()
+  }
+
+  claim if fails Stop.not_shown(_) {
+    after Custodian.send(earlier, _, _) returned answer {
+      is_final(answer) or was_settled(earlier, settle_time)
+    }
+  }
+
   // Success means that the custodian showed the proposed set.
   claim if succeeds {
     last Custodian.view() returned :seen(view) and moves.is_finished(approved.plan, view.held)
@@ -143,7 +163,9 @@ pub fn run(approved: Approved, settle_time: Duration) -> Held {
 
   plan = approved.plan
   var reference = Reference { run: codec.hex(Random.bytes(12)), number: 0 }
-  var confirmed = settle_earlier_run(approved, settle_time), lost = 0, put_off = 0
+  var confirmed = Set<Text>(), lost = 0, put_off = 0
+  resumed = settle_earlier_run(approved, settle_time)
+  if resumed is some(open) { confirmed.add(open.asset) }
 
   // A run with another state folder may have just stopped, with a move on its way that this journal
   // doesn't have. And the account may not yet show the last move of another plan.
@@ -157,7 +179,7 @@ pub fn run(approved: Approved, settle_time: Duration) -> Held {
       confirmed.has(asset) or was_left_unmoved(asset, approved.code, settle_time)
     }
 
-    view = settled_view(plan, confirmed, settle_time)
+    view = settled_view(plan, confirmed, resumed, settle_time)
     next = moves.next_move(plan, view.held) catch mismatch { fail Stop.mismatch(mismatch) }
     move = next else {
       record(approved.account, none)
@@ -187,12 +209,12 @@ pub fn run(approved: Approved, settle_time: Duration) -> Held {
 }
 
 // Waits for the outcome of any move that an earlier run left open, even for another plan. Returns
-// the asset that it moved, if it was confirmed and is part of this plan.
-fn settle_earlier_run(approved: Approved, settle_time: Duration) -> Set<Text> {
-  open = Journal.open_move(approved.account) else return Set()
+// that move, if it was confirmed and is part of this plan.
+fn settle_earlier_run(approved: Approved, settle_time: Duration) -> OpenMove? {
+  open = try Journal.open_move(approved.account)
   Log.line("looking up {open.reference}, which an earlier run left open")
   is_confirmed = settle(open.reference, settle_time) is :confirmed
-  if is_confirmed and open.plan == approved.code { Set.of([open.asset]) } else { Set() }
+  if is_confirmed and open.plan == approved.code { open } else { none }
 }
 
 fn record(account: Str, move: OpenMove?) {
@@ -204,8 +226,16 @@ fn record(account: Str, move: OpenMove?) {
 }
 
 // Reads the account, once nothing is pending and it shows the moves of the `confirmed` assets.
-// Going by a view that lags behind would make one of those moves again.
-fn settled_view(plan: Plan, confirmed: Set<Text>, settle_time: Duration) -> View {
+// Going by a view that lags behind would make one of those moves again. `resumed` is the one of
+// them that an earlier run made.
+fn settled_view(
+  plan: Plan,
+  confirmed: Set<Text>,
+  resumed: OpenMove?,
+  settle_time: Duration,
+) -> View {
+  claim if fails Stop.not_shown(open) { resumed == open }
+
   deadline = now() + settle_time
   loop {
     view = match Custodian.view() {
@@ -215,25 +245,42 @@ fn settled_view(plan: Plan, confirmed: Set<Text>, settle_time: Duration) -> View
       :timed_out | :canceled | :malformed => fail Stop.interrupted("can't read the account")
     }
 
-    why = why_unsettled(plan, confirmed, view) else return view
-    if now() >= deadline { fail Stop.interrupted(why) }
+    stop = why_unsettled(plan, confirmed, resumed, view) else return view
+    if now() >= deadline { fail stop }
     pause(poll_interval)
   }
 }
 
-fn why_unsettled(plan: Plan, confirmed: Set<Text>, view: View) -> Text? {
+fn why_unsettled(plan: Plan, confirmed: Set<Text>, resumed: OpenMove?, view: View) -> Stop? {
   claim if result is none {
     view.pending.is_empty() and every line in plan.lines {
       not confirmed.has(line.asset) or moves.held_of(view.held, line.asset) != line.posted
     }
   }
 
-  if view.pending.first() is some(other) { return "the move {other} is still pending" }
-  line = try plan.lines.first_where(line => {
-    confirmed.has(line.asset) and moves.held_of(view.held, line.asset) == line.posted
-  })
+  claim if result is some(:not_shown(open)) { resumed == open and view.pending.is_empty() }
 
-  "the account doesn't show the confirmed move of {line.asset}"
+  if view.pending.first() is some(other) {
+    return Stop.interrupted("the move {other} is still pending")
+  }
+
+  // A move of this run comes first, since the journal has to be kept until that one shows.
+  var stop: Stop? = none
+  for line in plan.lines {
+    invariant if stop is some(:not_shown(open)) { resumed == open }
+
+    if not confirmed.has(line.asset) or moves.held_of(view.held, line.asset) != line.posted {
+      continue
+    }
+
+    if resumed is some(open) and open.asset == line.asset {
+      stop = Stop.not_shown(open)
+    } else {
+      return Stop.interrupted("the account doesn't show the confirmed move of {line.asset}")
+    }
+  }
+
+  stop
 }
 
 // Sends the move once, and finds out how it ended.

@@ -11,7 +11,7 @@ data Late { reference: Reference, move: Move, arrives: MonotonicTime }
 
 // Makes every move that it's sent. While it has `delays`, it takes one for each move, and makes
 // the move that much later without answering. Until `lags_until`, its view shows no moves.
-type FakeCustodian {
+shared type FakeCustodian {
   held: Held = at_start(),
   pending: List<Text> = [],
   made: List<Reference> = [],
@@ -179,20 +179,41 @@ test "a resumed run waits for the move that was on its way" {
   expect sent_assets() == ["BILL", "GOLD", "BOND", "CASH"]
 }
 
-test "a resumed run doesn't trust a view that lags behind the move that it looked up" {
+// Stops a run with its post of BILL made, and still open in the journal.
+fn leave_bill_open() {
   Custodian.delays = [0s]
   Custodian.look_up.answer_next(:failed("down"))
   expect run_swaps() fails Stop.interrupted(_)
+}
 
+test "a resumed run doesn't trust a view that lags behind the move that it looked up" {
+  leave_bill_open()
   Custodian.view.answer_next(seen(at_start()))
   expect run_swaps() == at_end() and sent_assets().size == 4
 }
 
-test "a new plan doesn't trust a view that lags behind the last move of an old one" {
-  Custodian.delays = [0s]
-  Custodian.look_up.answer_next(:failed("down"))
-  expect run_swaps() fails Stop.interrupted(_)
+test "an earlier run's move isn't called missing while another is pending" {
+  leave_bill_open()
+  Custodian.catch_up()
+  Custodian.held = at_start()
+  Custodian.pending = ["x"]
+  expect run_swaps() fails Stop.interrupted("the move x is still pending")
 
+  Custodian.pending = []
+  expect run_swaps() fails Stop.not_shown(OpenMove { asset: "BILL", .. })
+  expect sent_assets() == ["BILL"]
+}
+
+test "an earlier run's move isn't called missing while one of this run's is missing too" {
+  leave_bill_open()
+  Custodian.lags_until = Clock.monotonic() + 1h
+  Custodian.view.answer_next(seen(Map.of_pairs([("CASH", 60), ("GOLD", 0), ("BILL", 42)])))
+  expect run_swaps() fails Stop.interrupted("the account doesn't show the confirmed move of BOND")
+  expect sent_assets() == ["BILL", "BOND"]
+}
+
+test "a new plan doesn't trust a view that lags behind the last move of an old one" {
+  leave_bill_open()
   Custodian.lags_until = Clock.monotonic() + 59s
   expect run(approve(Plan(99, two_swaps().lines)), 60s) == at_end() and sent_assets().size == 4
 }
