@@ -199,6 +199,155 @@ test "propose refuses bad input, and replaces no file" {
   })
 }
 
+// Proposes for a requirement of 10,000, where 11 CORP are posted and 20 cheaper UST are idle.
+// `free_rows` come first in the inventory.
+fn propose_with_free(free_rows: Str, also_posted: Str = "") -> CommandResult {
+  write_file("pos", "asset,quantity\n{also_posted}CORP,11\n")
+  write_file(
+    "inv",
+    "asset,price,haircut_percent,funding_bps,available,eligible\n"
+      + "{free_rows}CORP,1000,0,30,0,yes\nUST,1000,0,12,20,yes\n",
+  )
+
+  propose_for("10000")
+}
+
+test "free cash isn't posted if the bonds are enough" {
+  with_tool(() => {
+    expect propose_with_free("USD,1,0,0,100,yes\n") == CommandResult {
+      stdout: """
+        Move    Asset  Quantity  Posted  Proposed
+        recall  CORP         11      11         0
+        post    UST          11       0        11
+
+        Requirement        10,000.00
+        Coverage now       11,000.00 (110.00%)
+        Coverage after     11,000.00 (110.00%)
+        Yearly cost now    33.00
+        Yearly cost after  13.20
+        Yearly saving      19.80
+
+        Approval code: 4828634176b169eb
+
+        """,
+    }
+  })
+}
+
+test "free cash is posted only as far as it's needed" {
+  with_tool(() => {
+    expect propose_with_free("USD,1,0,0,500,yes\n") == CommandResult {
+      stdout: """
+        Move    Asset  Quantity  Posted  Proposed
+        post    USD         200       0       200
+        recall  CORP         11      11         0
+        post    UST          10       0        10
+
+        Requirement        10,000.00
+        Coverage now       11,000.00 (110.00%)
+        Coverage after     10,200.00 (102.00%)
+        Yearly cost now    33.00
+        Yearly cost after  12.00
+        Yearly saving      21.00
+
+        Approval code: 10d9acd49f7003df
+
+        """,
+    }
+  })
+}
+
+test "free cash that's posted stays, and isn't added to" {
+  with_tool(() => {
+    expect propose_with_free("USD,1,0,0,400,yes\n", also_posted: "USD,300\n") == CommandResult {
+      stdout: """
+        Move    Asset  Quantity  Posted  Proposed
+        recall  CORP         11      11         0
+        post    UST          10       0        10
+
+        Requirement        10,000.00
+        Coverage now       11,300.00 (113.00%)
+        Coverage after     10,300.00 (103.00%)
+        Yearly cost now    33.00
+        Yearly cost after  12.00
+        Yearly saving      21.00
+
+        Approval code: 3542991fd9b69b5d
+
+        """,
+    }
+  })
+}
+
+test "the lowest row gives up its free units first" {
+  with_tool(() => {
+    expect propose_with_free("USD,1,0,0,150,yes\nBILL,100,0,0,4,yes\n") == CommandResult {
+      stdout: """
+        Move    Asset  Quantity  Posted  Proposed
+        post    USD         100       0       100
+        post    BILL          1       0         1
+        recall  CORP         11      11         0
+        post    UST          10       0        10
+
+        Requirement        10,000.00
+        Coverage now       11,000.00 (110.00%)
+        Coverage after     10,200.00 (102.00%)
+        Yearly cost now    33.00
+        Yearly cost after  12.00
+        Yearly saving      21.00
+
+        Approval code: 24e66ab0108fc8fa
+
+        """,
+    }
+  })
+}
+
+test "free cash that's just enough is all posted" {
+  with_tool(() => {
+    expect propose_with_free("USD,1,0,0,200,yes\n") == CommandResult {
+      stdout: """
+        Move    Asset  Quantity  Posted  Proposed
+        post    USD         200       0       200
+        recall  CORP         11      11         0
+        post    UST          10       0        10
+
+        Requirement        10,000.00
+        Coverage now       11,000.00 (110.00%)
+        Coverage after     10,200.00 (102.00%)
+        Yearly cost now    33.00
+        Yearly cost after  12.00
+        Yearly saving      21.00
+
+        Approval code: edc037ca532f2bd5
+
+        """,
+    }
+  })
+}
+
+test "free cash can replace everything" {
+  with_tool(() => {
+    expect propose_with_free("USD,1,0,0,50000,yes\n") == CommandResult {
+      stdout: """
+        Move    Asset  Quantity  Posted  Proposed
+        post    USD      10,200       0    10,200
+        recall  CORP         11      11         0
+
+        Requirement        10,000.00
+        Coverage now       11,000.00 (110.00%)
+        Coverage after     10,200.00 (102.00%)
+        Yearly cost now    33.00
+        Yearly cost after  0.00
+        Yearly saving      33.00
+
+        Approval code: b99ea34da86372b7
+
+        """,
+    }
+  })
+}
+
 // Proposes the sample plan, and returns the command that runs it.
 fn approved_command() -> Text { command_for(propose_for("10000000").stdout) }
 
