@@ -19,6 +19,18 @@ spec fn has_same_facts(chosen: [Line], given: [Line]) -> Bool {
   }
 }
 
+// The line adds nothing to what's posted, or the set can't spare even one of its units.
+spec fn adds_only_needed(line: Line, spare: Int) -> Bool {
+  line.proposed <= line.posted
+    or assets.exact_coverage(line.terms, line.proposed)
+        - assets.exact_coverage(line.terms, line.proposed - 1)
+      > spare
+}
+
+spec fn total_coverage(lines: [Line]) -> Int {
+  lines.sum(line => assets.exact_coverage(line.terms, line.proposed))
+}
+
 // Returns a plan for the cheapest set that it finds. The lines have to be for different assets, and
 // their `proposed` is ignored.
 pub fn propose(requirement: Requirement, lines: Lines) -> Plan {
@@ -30,6 +42,13 @@ pub fn propose(requirement: Requirement, lines: Lines) -> Plan {
     lines.sum(line => assets.exact_coverage(line.terms, line.posted)),
     requirement,
   )
+
+  // Nothing is newly posted that 102% doesn't need.
+  claim if succeeds {
+    every line in result.lines {
+      adds_only_needed(line, total_coverage(result.lines) - assets.coverage_floor(requirement))
+    }
+  }
 
   floor = assets.coverage_floor(requirement)
   coverage = plans.posted_coverage(lines)

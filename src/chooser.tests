@@ -89,7 +89,7 @@ fn least_cost(rows: [Small], needed: Int) -> Int? {
   costs.min()
 }
 
-test "the choice is within one unit's cost of the best" (rows: [Small; 3], percent: Share) {
+fn small_lines(rows: [Small]) -> List<Line> {
   var lines = List<Line>()
   for at, row in rows {
     terms = Terms {
@@ -107,6 +107,11 @@ test "the choice is within one unit's cost of the best" (rows: [Small; 3], perce
     })
   }
 
+  lines
+}
+
+test "the choice is within one unit's cost of the best" (rows: [Small; 3], percent: Share) {
+  lines = small_lines(rows)
   requirement = requirement_for(lines, percent)
   best = least_cost(rows, (requirement.units * 102).ceil_div(1_000_000))
     else panic("what's posted is enough")
@@ -115,6 +120,32 @@ test "the choice is within one unit's cost of the best" (rows: [Small; 3], perce
   for at, row in rows { cost += chosen[at] * row.price * 4 * row.funding }
   dearest_unit = rows.map(row => row.price * 4 * row.funding).max() else panic("there are rows")
   expect cost == best or best < cost < best + dearest_unit
+}
+
+// In dollars.
+fn Small.unit_coverage(self) -> Int { @price * (4 - @haircut) }
+
+test "a unit is posted only if it's needed, and a free one only if the free rows above won't do" (
+  free: [Small; 3],
+  others: [Small; 3],
+  percent: Share,
+) {
+  var rows = List<Small>()
+  for at in 0..3 { rows.extend([Small { ..free[at], funding: 0 }, others[at]]) }
+  lines = small_lines(rows)
+  requirement = requirement_for(lines, percent)
+  chosen = proposed(requirement, lines)
+
+  var spare = -(requirement.units * 102).ceil_div(1_000_000), idle_above = 0
+  for at, row in rows { spare += chosen[at] * row.unit_coverage() }
+  for at, row in rows {
+    is_added = chosen[at] > row.posted
+    expect not is_added or row.unit_coverage() > spare
+    if row.funding > 0 { continue }
+    expect chosen[at] >= row.posted
+    expect not is_added or row.unit_coverage() > spare + idle_above
+    idle_above += (row.posted + row.available - chosen[at]) * row.unit_coverage()
+  }
 }
 
 // Three kinds of asset, so that many rows have the same terms.
