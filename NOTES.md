@@ -18,11 +18,13 @@
 6. We stay under the custodian's request limit, and wait whenever it asks us to.
 7. A run that stops halfway can be finished, with no move lost or made twice, whatever stopped it.
 8. A run that the custodian turns away for its token or account never exits 3.
+9. Nothing is newly posted that 102% doesn't need.
 
 ## Other rules
 - Everything is in one currency.
 - A posted asset that has no row in the inventory is an error. One that's marked ineligible counts for nothing, and is recalled in full.
-- The proposal leaves no buffer: coverage above 102% is recalled, unless it's free to fund.
+- The proposal leaves no buffer: coverage above 102% is recalled, unless it's free to fund, which means a `funding_bps` of 0. The dearest units are left out first, so leaving out a free one never raises the cost.
+- `run` doesn't judge whether a plan's posts are needed, so a plan that an older version saved is carried out as it was approved.
 - When two choices cost the same, what's posted stays. If there's nothing to move, no plan is written.
 - `propose` never replaces an existing file.
 - Each asset moves once, in full. A recall goes as soon as the confirmed posts allow it.

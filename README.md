@@ -60,6 +60,7 @@ Each request carries CUSTODIAN_TOKEN as a bearer token. Any answer may have a `R
 **From the sheets to the plan**
 - Coverage is each position's value after its haircut, rounded down to a hundredth of a cent.
 - A plan has the terms, the posted quantities and the available quantities of the sheets' rows, and leaves out nothing that's posted. Choosing a set changes none of those, nor the requirement.
+- A proposal adds no unit that could be left out with coverage still at 102%.
 - The plan that's saved is the one that was chosen. If it opens, it has the same account, requirement and assets, less those that are neither posted nor proposed.
 - The custodian hears nothing unless the code that's given is the plan file's own.
 
@@ -97,6 +98,7 @@ Each plan is checked when it's proposed, and again when it's run: it costs no mo
 ## What's only tested
 
 - Every account that's covered gets a proposal, and its saved plan opens. The choice is greedy, so it may not be the very cheapest. On small cases it's within one unit's cost of the best.
+- What's posted, eligible and free to fund stays posted. Where several free assets could give up units that aren't needed, the lowest row of the inventory first gives up all that it can.
 - Parsing the sheets' cells, printing the moves and the saving, the exit codes, the paths of the requests, and reading a pending status or a refusal's reason.
 - Editing a plan changes its approval code.
 - Requests stay under the limit and obey each wait, even across restarts with the same state folder.

@@ -78,6 +78,16 @@ fn unit_cost(line: Line) -> Int {
 
 // Among equally cheap units, those that are already posted come first.
 fn tranches_by_cost(lines: [Line]) -> List<Tranche> {
+  claim every tranche in result {
+    tranche.line < lines.size
+      and counts(lines[tranche.line])
+      and tranche.above <= lines[tranche.line].posted
+  }
+
+  claim every at, line in lines {
+    not counts(line) or any tranche in result { tranche.line == at }
+  }
+
   var posted = List<Tranche>(), idle = List<Tranche>()
   for at, line in lines {
     if not counts(line) { continue }
@@ -93,6 +103,7 @@ fn tranches_by_cost(lines: [Line]) -> List<Tranche> {
 // to fill a small gap that some dearer but smaller unit fills for less.
 fn cheapest_first(lines: [Line], floor: i128) -> List<Line> {
   claim has_same_facts(result, lines)
+  claim every line in result { counts(line) or line.proposed <= line.posted }
 
   // Recalling what's free to fund would save nothing.
   var chosen = with_proposed(lines, line => line.terms.is_eligible and line.terms.funding == 0)
@@ -102,6 +113,8 @@ fn cheapest_first(lines: [Line], floor: i128) -> List<Line> {
   var taken = List<Tranche>(), best: Finish? = none
   var quantities = chosen.map(line => line.proposed)
   for tranche in tranches_by_cost(lines) {
+    invariant every done in taken { done.line < lines.size and counts(lines[done.line]) }
+
     terms = lines[tranche.line].terms
     before = quantities[tranche.line]
     most = terms.most_units_under(gap + terms.coverage(before))
@@ -118,7 +131,12 @@ fn cheapest_first(lines: [Line], floor: i128) -> List<Line> {
   }
 
   finish = best else panic("what's posted reaches the floor, so some tranche does")
-  for tranche in taken[..finish.tranche_count] { chosen[tranche.line].proposed = tranche.up_to }
+  for tranche in taken[..finish.tranche_count] {
+    invariant every line in chosen { counts(line) or line.proposed <= line.posted }
+
+    chosen[tranche.line].proposed = tranche.up_to
+  }
+
   chosen[taken[finish.tranche_count - 1].line].proposed += 1
   chosen
 }
@@ -127,21 +145,35 @@ fn cheapest_first(lines: [Line], floor: i128) -> List<Line> {
 data Finish { tranche_count: Size, cost: i128 }
 
 // Drops the units that aren't needed to reach the floor, the dearest first. Among equally dear
-// units, those that are already posted go last.
+// units, the lowest row goes first, and those that are already posted go last.
 fn without_excess(take lines: List<Line>, floor: i128) -> List<Line> {
+  proved require every line in lines { counts(line) or line.proposed <= line.posted }
   claim has_same_facts(result, old lines)
+  claim every line in result { adds_only_needed(line, total_coverage(result) - floor) }
 
   var excess = plans.proposed_coverage(lines) - floor
   for edit line in lines {
     if line.terms.cost(1) > 0 and not counts(line) { line.proposed = 0 }
   }
 
-  for tranche in reverse tranches_by_cost(lines) {
+  tranches = tranches_by_cost(lines)
+  for at, tranche in reverse tranches {
+    invariant has_same_facts(lines, old lines)
+    invariant excess == total_coverage(lines) - floor
+    invariant every line in lines { counts(line) or line.proposed <= line.posted }
+    invariant every done in tranches[at..] {
+      lines[done.line].proposed <= lines[done.line].posted
+        or (excess >= 0 and adds_only_needed(lines[done.line], excess))
+    }
+
     edit line = lines[tranche.line]
-    if line.terms.cost(1) == 0 or line.proposed <= tranche.above { continue }
+
+    // Recalling what's free to fund would save nothing.
+    least = if line.terms.cost(1) == 0 { line.posted } else { tranche.above }
+    if line.proposed <= least { continue }
     needed = line.terms.coverage(line.proposed) - excess
     fewest = if needed > 0 { Quantity(line.terms.most_units_under(needed) + 1) } else { 0 }
-    line.proposed = max(fewest, tranche.above)
+    line.proposed = max(fewest, least)
     excess = line.terms.coverage(line.proposed) - needed
   }
 
