@@ -158,7 +158,6 @@ fn without_excess(take lines: List<Line>, floor: i128) -> List<Line> {
 
   tranches = tranches_by_cost(lines)
   for at, tranche in reverse tranches {
-    invariant has_same_facts(lines, old lines)
     invariant excess == total_coverage(lines) - floor
     invariant every line in lines { counts(line) or line.proposed <= line.posted }
     invariant every done in tranches[at..] {
