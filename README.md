@@ -15,9 +15,9 @@ This prints the moves, the coverage, the yearly saving and an approval code. The
     CUSTODIAN_URL=http://127.0.0.1:8471 CUSTODIAN_TOKEN=pretend \
       tmp/main run tmp/plan.json --approve 5ee1eca25a9f75f0 --requests 5 --per 1s --settle-time 3s
 
-`--requests` and `--per` are the custodian's published limit. `--timeout` (10s) limits the wait for each answer. `--settle-time` (60s) is the longest that a request can take to show in the account, as held or as pending: **check that with your custodian**, since a move that's still unknown after that long is sent again, under a new reference. Every run waits that long before it first reads the account, in case another run has just stopped with a move on its way.
+`--requests` and `--per` are the custodian's published limit. `--timeout` (10s) limits the wait for each answer. `--settle-time` (60s) is the longest that a request can take to show in the account, as held or as pending. A move that's still unknown after that long is sent again, under a new reference. Every run waits that long before it first reads the account, in case another run has just stopped with a move on its way.
 
-The account is read just before each move, and again if the move has to wait. If that puts one move off ten times, the run stops, and a lower limit may let it finish.
+The account is read just before each move, and again if the move has to wait.
 
 **To resume a run that stopped, give the same command again.** It looks up the move that was under way, reads the account and goes on from there. That move's reference is kept in journal.json, in `$XDG_STATE_HOME/substitute` or `~/.local/state/substitute`. Whichever of `XDG_STATE_HOME` and `HOME` is used has to be an absolute path, and an empty `XDG_STATE_HOME` counts as unset. A run can be resumed without that file, as on another machine, but **make sure that the first run has stopped**.
 
@@ -29,6 +29,16 @@ If that move was confirmed, nothing is pending, and the account still doesn't sh
 | 1 | Refused: the code is wrong, the account is already under 102% or doesn't match the plan, the custodian refused the token, the account or a move, or an earlier run's confirmed move doesn't show |
 | 2 | A bad option, setting or file |
 | 3 | Unfinished, so run it again |
+
+## Limits
+
+- **Don't run one account from two state folders at once,** as on two machines. The runs can't keep each other out, and would each make the same moves. One after the other is safe, but the second won't know of a wait that the custodian asked the first for.
+- **Don't change the account by hand during a run.** A change between a read and the move that follows it is noticed only afterward, when coverage may already be under 102%.
+- A request that reaches the account later than the settle time is carried out as well as its replacement.
+- If a successful read's body breaks off, a wait that came with it may be lost. The read is made again after 1 to 4 seconds, and any wait that's asked for then is obeyed.
+- A run stops, with exit code 3, once one move has been put off ten times, by being throttled or too late for its read. A lower request limit may let it finish.
+- An account that's already under 102% is refused, by `propose` and by `run`. That is a margin call and not a substitution.
+- A plan doesn't expire. On whatever day it's run, coverage is judged at the prices and the requirement that were approved.
 
 ## The sheets
 

@@ -294,7 +294,7 @@ fn Answer.steps(self, line: Str) -> List<Step> {
 fn Answer.quiet_ms(self, line: Str) -> Int {
   if @delivery is :hangs_up | :resets { return 500 }
 
-  // The HTTP client doesn't give the headers of such a read, as NOTES.md says.
+  // The HTTP client doesn't give the headers of such a read, as README.md says.
   if @delivery is :breaks_off and @status is :ok and line != post_move { return 500 }
   if @wait is some(seconds) { return max(seconds * 1000, 500) }
   if @status is :throttled { 1000 } else { 500 }
