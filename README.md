@@ -19,7 +19,7 @@ This prints the moves, the coverage, the yearly saving and an approval code. The
 
 The account is read just before each move, and again if the move has to wait.
 
-**To resume a run that stopped, give the same command again.** It looks up the move that was under way, reads the account and goes on from there. That move's reference is kept in journal.json, in `$XDG_STATE_HOME/substitute` or `~/.local/state/substitute`. Whichever of `XDG_STATE_HOME` and `HOME` is used has to be an absolute path, and an empty `XDG_STATE_HOME` counts as unset. A run can be resumed without that file, as on another machine, but **make sure that the first run has stopped**.
+**To resume a run that stopped, give the same command again.** It looks up the move that was under way, reads the account and goes on from there. That move's reference is kept in journal.json, in `$XDG_STATE_HOME/substitute` or `~/.local/state/substitute`. Whichever of `XDG_STATE_HOME` and `HOME` is used has to be an absolute path, and an empty `XDG_STATE_HOME` counts as unset. A run can be resumed without the journal, as on another machine, but **make sure that the first run has stopped**.
 
 If that move was confirmed, nothing is pending, and the account still doesn't show it after a second settle time, the run sends nothing and exits 1, with the move's reference and the journal's path. Check with the custodian. **Only if the move was reversed, remove the journal,** and the next run makes the move again. The journal also has the open moves of this state folder's other accounts, and any wait that the custodian asked for, so finish those runs and let that wait pass first.
 
