@@ -12,16 +12,22 @@ None.
 6. We stay under the custodian's request limit, and wait whenever it asks us to, within the limits that README.md gives.
 7. A run that stops halfway can be finished, with no move lost or made twice, whatever stopped it.
 8. A run that the custodian turns away for its token or account never exits 3.
-9. Nothing is newly posted that 102% doesn't need.
+9. Nothing is newly posted that the plan's aim doesn't need.
+10. Collateral above a group's limit never counts toward coverage, in a proposal or at any step of a run.
+11. No recall leaves coverage below the plan's aim, which is never under 102%.
 
 ## Other rules
 - Everything is in one currency.
 - A posted asset that has no row in the inventory is an error. One that's marked ineligible counts for nothing, and is recalled in full.
-- The proposal leaves no buffer: coverage above 102% is recalled, unless it's free to fund, which means a `funding_bps` of 0. The dearest units are left out first, so leaving out a free one never raises the cost.
+- A group's limit is its `max_percent` of the requirement, rounded down to a hundredth of a cent. Group names are compared exactly, so `corp` isn't `CORP`. With `--limits`, every row's group has to be in the limits, even if the asset is ineligible or there's none of it.
+- The plan's aim is the target's share of the requirement, rounded up to a hundredth of a cent. If no set is found that reaches it at today's cost or less, the aim is the coverage that the account has now. Today's cost includes that of anything ineligible that's posted.
+- Once a group is full, the next cheapest assets are used. The set may miss the very cheapest only through rounding to whole units. A group's last unit may take it over its limit, if that's the cheaper way to cover the rest.
+- Coverage above the aim is recalled, and so is collateral above a limit, unless it's free to fund, which means a `funding_bps` of 0. The dearest units are left out first, so leaving out a free one never raises the cost.
 - `run` doesn't judge whether a plan's posts are needed, so a plan that an older version saved is carried out as it was approved.
-- When two choices cost the same, what's posted stays. If there's nothing to move, no plan is written.
+- When two choices cost the same, what's posted stays. If there's nothing to move, or no `--out`, no plan is written and no approval code is printed.
 - `propose` never replaces an existing file.
-- Each asset moves once, in full. A recall goes as soon as the confirmed posts allow it.
+- Each asset moves once, in full. A recall goes as soon as it would leave coverage at the aim or more, and no sooner, even if what it recalls counts for nothing.
+- Whatever the target, an account is refused only under 102%. A plan whose aim is under 102%, whose set misses its aim, or that has a group with no limit, exits 2.
 - The account is read before each move. It's read again if the move is throttled, or can't leave within 5 seconds more than the usual gap between requests, as when the read came with a wait.
 - A run stops if the account holds an asset that the plan doesn't know, or a quantity that's neither the posted nor the proposed one.
 - While the account lists a pending move, or doesn't yet show a confirmed one, the run waits for up to the settle time and then stops.
