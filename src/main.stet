@@ -1,4 +1,4 @@
-// substitute propose POSITIONS INVENTORY --requirement AMOUNT --account ID --out PLAN
+// substitute propose POSITIONS INVENTORY --requirement AMOUNT --account ID [--out PLAN]
 // substitute run PLAN --approve CODE --requests N --per PERIOD
 //
 // Proposes cheaper collateral for a margin account, and once that's approved, moves it at the
@@ -40,7 +40,7 @@ type Command =
 data Propose {
   requirement: Requirement,  // the margin requirement
   account: AccountId,        // the account at the custodian
-  out: cli.File,             // a new file for the plan
+  out: cli.File?,            // a new file for the plan, which isn't saved otherwise
 }
 
 data Run {
@@ -83,7 +83,7 @@ fn propose(positions: cli.File, inventory: cli.File, options: Propose) {
   }
 
   // The plan that's shown, and the one that's saved, are the one that was chosen.
-  claim before report.proposal(shown) { last chooser.propose returned plan and shown == plan }
+  claim before report.proposal(given) { last chooser.propose returned plan and given == plan }
   claim before io.save_new(_, contents, _) {
     last chooser.propose returned plan
       and last plan_file.encode(account, saved) returned encoded
@@ -91,6 +91,8 @@ fn propose(positions: cli.File, inventory: cli.File, options: Propose) {
       and saved == plan
       and contents == encoded.bytes
   }
+
+  claim if options.out is none { io.save_new never called }
 
   lines = inputs.read_lines(
     io.read_text(positions.path()),
@@ -107,12 +109,14 @@ fn propose(positions: cli.File, inventory: cli.File, options: Propose) {
     fail refused("coverage is already under 102%, at {coverage}")
   }
 
-  if not plan.has_moves() { return Console.print(report.proposal(plan).trim_end()) }
+  shown = report.proposal(plan)
+  out = options.out else return Console.print(shown.trim_end())
+  if not plan.has_moves() { return Console.print(shown.trim_end()) }
 
   // An existing file is never replaced, since it may be an input or a plan that's half done.
   contents = plan_file.encode(options.account, plan)
-  io.save_new(options.out.path(), contents) catch e { fail bad_input("{e}") }
-  Console.print("{report.proposal(plan)}\nApproval code: {plan_file.approval_code(contents)}")
+  io.save_new(out.path(), contents) catch e { fail bad_input("{e}") }
+  Console.print("{shown}\nApproval code: {plan_file.approval_code(contents)}")
 }
 
 fn run(plan_path: cli.File, options: Run) {

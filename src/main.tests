@@ -164,6 +164,16 @@ test "propose shows the moves and the saving, and saves the plan" {
   })
 }
 
+test "without --out, the report ends after the totals, and nothing is written" {
+  with_tool(() => {
+    before = working_folder()
+    result = run_command("propose pos inv --requirement 10000000 --account F-1")
+    expect working_folder() == before
+    expect result
+      == CommandResult { stdout: propose_for("10000000").stdout.cut_text("\nApproval").0 }
+  })
+}
+
 test "with nothing cheaper, there's no plan to approve" {
   with_tool(() => {
     write_file("pos", "asset,quantity\nUST-2029,1000\n")
