@@ -14,6 +14,9 @@ pub type BasisPoints = Decimal(2) where 0 <= it <= 10_000
 // Its four places make its `units` hundredths of a cent.
 pub type Requirement = Decimal(4) where 0 <= it <= 100_000_000_000_000
 
+// A share of a requirement, of up to 200%.
+pub type Amount = Decimal(4) where 0 <= it <= 200_000_000_000_000
+
 // The terms on which an asset can be posted. `funding` is a yearly rate on its market value.
 pub data Terms { price: Price, haircut: Percent, funding: BasisPoints, is_eligible: Bool = true }
 pub Terms is Json

@@ -26,8 +26,10 @@ spec fn coverage_after(plan: Plan, held: Held, move: Move) -> Int {
   plan.lines.sum(line => exact_coverage(line.terms, held_after(held, move, line.asset)))
 }
 
+// Any move leaves 102% or more, and a recall leaves the plan's aim or more.
 pub spec fn is_covered_after(plan: Plan, held: Held, move: Move) -> Bool {
   is_enough(coverage_after(plan, held, move), plan.requirement)
+    and (move.kind is :post or coverage_after(plan, held, move) >= plan.aim.units)
 }
 
 // The move takes one asset from where the plan found it to where the plan wants it.
@@ -43,8 +45,8 @@ pub spec fn is_finished(plan: Plan, held: Held) -> Bool {
   every line in plan.lines { held_of(held, line.asset) == line.proposed }
 }
 
-// Returns none once the plan is finished. A recall goes as soon as enough has been posted to allow
-// it, so that a run which stops halfway has made some of its saving.
+// Returns none once the plan is finished. A recall goes as soon as it would leave the plan's aim
+// covered, so that a run which stops halfway has made some of its saving, and spent no buffer.
 pub fn next_move(plan: Plan, held: Held) -> Move? {
   claim if succeeds and result is some(move) { is_covered_after(plan, held, move) }
   claim if succeeds and result is some(move) { is_planned(plan, held, move) }
@@ -52,9 +54,9 @@ pub fn next_move(plan: Plan, held: Held) -> Move? {
 
   check_belongs_to(plan, held)
   coverage = held_coverage(plan, held)
-  spare = coverage - assets.coverage_floor(plan.requirement)
-  if spare < 0 { fail Mismatch.short(coverage) }
+  if coverage < assets.coverage_floor(plan.requirement) { fail Mismatch.short(coverage) }
 
+  spare = coverage - plan.aim.units
   for at, line in plan.lines {
     if held_of(held, line.asset) <= line.proposed { continue }
     if line.terms.coverage(line.posted) - line.terms.coverage(line.proposed) <= spare {

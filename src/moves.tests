@@ -17,6 +17,7 @@ fn carry_out(plan: Plan) -> List<Text> {
     })
 
     expect coverage * 50 >= i128(plan.requirement.units) * 51
+    expect move.kind is :post or coverage >= plan.aim.units
   }
 
   expect plan.lines.all(line => held_of(held, line.asset) == line.proposed)
@@ -36,6 +37,22 @@ test "a recall waits if it would leave coverage a hundredth of a cent short" {
     Line { asset: "B", terms: bond, posted: 0, available: 1, proposed: 1 },
   ])
   expect carry_out(plan) == ["post 1019999 A", "post 1 B", "recall 102 CASH"]
+}
+
+test "no recall goes before the aim is covered, even of what counts for nothing" {
+  lines: List<Line> = [
+    samples.ineligible(samples.dollar_line("OLD", 10, posted: 7)),
+    samples.dollar_line("CASH", 50, posted: 1),
+    samples.dollar_line("GOLD", 40, posted: 102),
+    samples.dollar_line("BILL", 10, available: 105, proposed: 105),
+  ]
+
+  expect carry_out(Plan(100, lines))
+    == ["recall 7 OLD", "recall 1 CASH", "post 105 BILL", "recall 102 GOLD"]
+  expect carry_out(Plan(100, lines, aim: 103))
+    == ["recall 7 OLD", "post 105 BILL", "recall 1 CASH", "recall 102 GOLD"]
+  expect carry_out(Plan(100, lines, aim: 103.0001))
+    == ["post 105 BILL", "recall 7 OLD", "recall 1 CASH", "recall 102 GOLD"]
 }
 
 test "an account that the plan can't explain is refused" {

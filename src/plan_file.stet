@@ -3,7 +3,7 @@
 import codec
 import json { Json }
 import sha256
-import ./assets { Requirement }
+import ./assets { Amount, Requirement }
 import ./plans { Lines, Plan }
 
 // It goes in the custodian's paths, where a name such as ".." would mean something else.
@@ -13,7 +13,8 @@ fn is_account_id(text: Str) -> Bool {
   not text.is_empty() and text.bytes.all(c => c.is_letter() or c.is_digit() or c is '-' | '_')
 }
 
-data SavedPlan { account: AccountId, requirement: Requirement, lines: Lines }
+// An aim of 102% is left out, so that such a plan has the approval code that it always had.
+data SavedPlan { account: AccountId, requirement: Requirement, aim: Amount? = none, lines: Lines }
 SavedPlan is Json { is_saved = true }
 
 // Only `open_approved` makes one.
@@ -28,7 +29,15 @@ pub type Refusal = not_approved | damaged(Text)
 // Leaves out the assets that are neither posted nor proposed, which are most of an inventory.
 pub fn encode(account: AccountId, plan: Plan) -> Text {
   lines = plan.lines.filter(line => line.posted > 0 or line.proposed > 0)
-  json.pretty(json.encode(SavedPlan { account, requirement: plan.requirement, lines })) + "\n"
+  is_plain = plan.aim.units == assets.coverage_floor(plan.requirement)
+  saved = SavedPlan {
+    account,
+    requirement: plan.requirement,
+    aim: if is_plain { none } else { plan.aim },
+    lines,
+  }
+
+  json.pretty(json.encode(saved)) + "\n"
 }
 
 pub fn approval_code(contents: [u8]) -> Text { codec.hex(sha256.sha256(contents)[..8]) }
@@ -38,7 +47,10 @@ pub fn open_approved(contents: [u8], code: Str) -> Approved {
 
   if approval_code(contents) != code { fail Refusal.not_approved }
   saved = json.decode_saved<SavedPlan>(contents) catch e { fail Refusal.damaged("{e}") }
-  plan = Plan(saved.requirement, saved.lines) catch flaw { fail Refusal.damaged(flaw.message()) }
+  plan = Plan(saved.requirement, saved.lines, saved.aim) catch flaw {
+    fail Refusal.damaged(flaw.message())
+  }
+
   Approved { account: saved.account, code, plan }
 }
 
@@ -47,6 +59,7 @@ pub proof fn reads_back(account: AccountId, plan: Plan, code: Str) {
   claim if open_approved(encode(account, plan), code) returns approved {
     approved.account == account
       and approved.plan.requirement == plan.requirement
+      and approved.plan.aim == plan.aim
       and approved.plan.lines == plan.lines.filter(line => line.posted != 0 or line.proposed != 0)
   }
 }

@@ -30,3 +30,17 @@ test "approval doesn't let a plan break the rules" {
     "it covers less than 102% of the requirement"
   )
 }
+
+test "a plan's aim is saved with it, and checked when it's opened" {
+  contents = encode("F-1", Plan(99, sample().lines, aim: 101.5))
+  expect open_approved(contents, approval_code(contents)).plan.aim == 101.5
+
+  (aim, why) = each(
+    ("100.9799", "its aim is less than 102% of the requirement"),
+    ("102.0001", "it covers less than its aim"),
+  )
+
+  edited = contents.replace("101.5000", aim)
+  expect open_approved(edited, approval_code(contents)) fails Refusal.not_approved
+  expect open_approved(edited, approval_code(edited)) fails Refusal.damaged(why)
+}

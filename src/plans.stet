@@ -1,7 +1,7 @@
 // A plan is a proposed set of collateral that has passed every rule. Whatever chose the set, and
 // whatever file it was read from, `Plan.new` is the only way to make one.
 import json { Json }
-import ./assets { Quantity, Requirement, Terms, exact_cost, exact_coverage }
+import ./assets { Amount, Quantity, Requirement, Terms, exact_cost, exact_coverage }
 
 pub type AssetId = Text where not it.is_blank(), "can't be blank"
 
@@ -22,11 +22,17 @@ pub const max_lines = 1_000_000
 
 pub type Lines = List<Line> where it.size <= max_lines
 
-pub type Plan { pub readonly requirement: Requirement, pub readonly lines: Lines }
+// `aim` is the coverage that the set reaches, and that no recall may go below.
+pub type Plan {
+  pub readonly requirement: Requirement,
+  pub readonly aim: Amount,
+  pub readonly lines: Lines,
+}
   claim has_unique_assets(@lines)
   claim every line in @lines { line.proposed <= line.posted + line.available }
   claim every line in @lines { line.proposed == 0 or line.terms.is_eligible }
-  claim is_enough(@lines.sum(line => exact_coverage(line.terms, line.proposed)), @requirement)
+  claim is_enough(@aim.units, @requirement)
+  claim @lines.sum(line => exact_coverage(line.terms, line.proposed)) >= @aim.units
   claim @lines.sum(line => exact_cost(line.terms, line.proposed))
     <= @lines.sum(line => exact_cost(line.terms, line.posted))
 
@@ -41,21 +47,33 @@ pub spec fn has_unique_assets(lines: [Line]) -> Bool {
 }
 
 // The rule that a proposed set breaks.
-pub type Flaw = repeated(Text) | unavailable(Text) | ineligible(Text) | too_little | costs_more
+pub type Flaw =
+  | repeated(Text)
+  | unavailable(Text)
+  | ineligible(Text)
+  | low_aim
+  | too_little
+  | misses_aim
+  | costs_more
 
 pub fn Flaw.message(self) -> Text {
   match self {
     :repeated(asset) => "{asset} is listed twice"
     :unavailable(asset) => "it needs more {asset} than there is"
     :ineligible(asset) => "{asset} isn't eligible"
+    :low_aim => "its aim is less than 102% of the requirement"
     :too_little => "it covers less than 102% of the requirement"
+    :misses_aim => "it covers less than its aim"
     :costs_more => "it costs more to fund than what's posted"
   }
 }
 
-pub fn Plan.new(requirement: Requirement, take lines: Lines) -> Plan {
+// The aim is 102% of the requirement, unless it's given.
+pub fn Plan.new(requirement: Requirement, take lines: Lines, aim: Amount? = none) -> Plan {
   claim if succeeds {
-    result.requirement == requirement and result.lines == old lines
+    result.requirement == requirement
+      and result.lines == old lines
+      and result.aim.units == (aim?.units else assets.coverage_floor(requirement))
   }
 
   if repeated_asset(lines) is some(asset) { fail Flaw.repeated(asset) }
@@ -64,9 +82,14 @@ pub fn Plan.new(requirement: Requirement, take lines: Lines) -> Plan {
     if line.proposed > 0 and not line.terms.is_eligible { fail Flaw.ineligible(line.asset) }
   }
 
-  if proposed_coverage(lines) < assets.coverage_floor(requirement) { fail Flaw.too_little }
+  floor = assets.coverage_floor(requirement)
+  least = aim else Amount.units(Int(floor))
+  coverage = proposed_coverage(lines)
+  if least.units < floor { fail Flaw.low_aim }
+  if coverage < floor { fail Flaw.too_little }
+  if coverage < least.units { fail Flaw.misses_aim }
   if proposed_cost(lines) > posted_cost(lines) { fail Flaw.costs_more }
-  Plan { requirement, lines }
+  Plan { requirement, aim: least, lines }
 }
 
 pub fn Plan.has_moves(self) -> Bool { @lines.any(line => line.proposed != line.posted) }

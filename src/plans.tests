@@ -9,6 +9,13 @@ test "a set that covers exactly 102% is a plan, and one that covers less isn't" 
   expect Plan(100, [cash(), bond(101)]) fails Flaw.too_little
 }
 
+test "a plan's aim is at least 102%, and its set reaches it" {
+  expect Plan(100, [cash(), bond(105)]).aim == 102
+  expect Plan(100, [cash(), bond(105)], aim: 105).aim == 105
+  expect Plan(100, [cash(), bond(105)], aim: 105.0001) fails Flaw.misses_aim
+  expect Plan(100, [cash(), bond(105)], aim: 101.9999) fails Flaw.low_aim
+}
+
 test "a plan may cost the same, but no more" {
   expect Plan(100, [cash(), bond(510)]).lines.size == 2
   expect Plan(100, [cash(), bond(511)]) fails Flaw.costs_more

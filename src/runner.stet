@@ -68,6 +68,7 @@ spec fn is_earlier_run_settled(account: Str, settle_time: Duration) -> Bool {
 // to show in the account.
 pub fn run(approved: Approved, settle_time: Duration) -> Held {
   // Each move is one of the plan's, and leaves the account as it was last read at 102% or more.
+  // A recall leaves it at the plan's aim or more.
   claim before Custodian.send(_, move, read_at) {
     last Custodian.view() returned :seen(view)
       and read_at == view.read_at
