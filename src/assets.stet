@@ -17,6 +17,9 @@ pub type Requirement = Decimal(4) where 0 <= it <= 100_000_000_000_000
 // A share of a requirement, of up to 200%.
 pub type Amount = Decimal(4) where 0 <= it <= 200_000_000_000_000
 
+// The coverage to aim for, as a percentage of the requirement.
+pub type Target = Decimal(2) where 102 <= it <= 200
+
 // The terms on which an asset can be posted. `funding` is a yearly rate on its market value.
 pub data Terms { price: Price, haircut: Percent, funding: BasisPoints, is_eligible: Bool = true }
 pub Terms is Json
@@ -78,4 +81,11 @@ pub fn coverage_floor(requirement: Requirement) -> i128 {
   claim result * 100 >= requirement.units * 102 > (result - 1) * 100
 
   (i128(requirement.units) * 102 + 99) / 100
+}
+
+// Returns the target's share of the requirement, rounded up to a hundredth of a cent.
+pub fn target_amount(requirement: Requirement, target: Target) -> Amount {
+  claim result.units * 10_000 >= requirement.units * target.units > (result.units - 1) * 10_000
+
+  Amount.units(Int((i128(requirement.units) * target.units + whole - 1) / whole))
 }

@@ -22,6 +22,11 @@ test "the floor is 102% of the requirement, rounded up" {
   expect coverage_floor(0.0001) == 2
 }
 
+test "a target is rounded up" {
+  expect target_amount(1000.0001, 102.5) == 1025.0002
+  expect target_amount(100_000_000_000_000, 200) == 200_000_000_000_000
+}
+
 test "the largest position doesn't overflow" {
   largest = Terms { price: 1_000_000, haircut: 0, funding: 10_000 }
   expect largest.coverage(max_quantity) == i128(max_quantity) * 1_000_000_0000

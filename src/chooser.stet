@@ -1,6 +1,6 @@
 // Chooses the set to propose. Finding the very cheapest is a knapsack problem, so this fills the
 // requirement greedily, and `Plan.new` checks the result.
-import ./assets { Quantity, Requirement }
+import ./assets { Amount, Quantity, Requirement, Target }
 import ./plans { Line, Lines, Plan }
 
 // What's posted doesn't cover 102% as it is. `coverage` is in hundredths of a cent.
@@ -33,7 +33,7 @@ spec fn total_coverage(lines: [Line]) -> Int {
 
 // Returns a plan for the cheapest set that it finds. The lines have to be for different assets, and
 // their `proposed` is ignored.
-pub fn propose(requirement: Requirement, lines: Lines) -> Plan {
+pub fn propose(requirement: Requirement, lines: Lines, target: Target = 102) -> Plan {
   claim if succeeds {
     result.requirement == requirement and has_same_facts(result.lines, lines)
   }
@@ -43,22 +43,52 @@ pub fn propose(requirement: Requirement, lines: Lines) -> Plan {
     requirement,
   )
 
-  // Nothing is newly posted that 102% doesn't need.
+  // The aim is the target, unless both what's posted and what's proposed fall short of that. Then
+  // it's the coverage that the account has now.
+  spec now = lines.sum(line => assets.exact_coverage(line.terms, line.posted))
+  spec asked = assets.target_amount(requirement, target).units
+  claim if succeeds {
+    result.aim.units == if max(now, total_coverage(result.lines)) >= asked { asked } else { now }
+  }
+
+  // Nothing is newly posted that the aim doesn't need.
   claim if succeeds {
     every line in result.lines {
-      adds_only_needed(line, total_coverage(result.lines) - assets.coverage_floor(requirement))
+      adds_only_needed(line, total_coverage(result.lines) - result.aim.units)
     }
   }
 
-  floor = assets.coverage_floor(requirement)
   coverage = plans.posted_coverage(lines)
-  if coverage < floor { fail AlreadyShort { coverage } }
+  if coverage < assets.coverage_floor(requirement) { fail AlreadyShort { coverage } }
 
-  // The eligible part of what's posted always makes a plan. It wins a tie, to save needless moves.
-  kept = without_excess(with_proposed(lines, line => line.terms.is_eligible), floor)
-  filled = without_excess(cheapest_first(lines, floor), floor)
+  wanted = assets.target_amount(requirement, target)
+  chosen = cheapest_set(lines, wanted.units)
+    else cheapest_set(lines, coverage)
+    else panic("what's posted covers as much as it does now, for no more")
+
+  // A set that was chosen for today's coverage may reach the target anyway, with a large unit.
+  is_reached = plans.proposed_coverage(chosen) >= wanted.units
+  aim = if is_reached { wanted } else { Amount.units(Int(coverage)) }
+  Plan(requirement, chosen, aim) catch flaw { panic("the chosen set is wrong: {flaw.message()}") }
+}
+
+// Returns none if it finds no set that reaches the aim at today's cost or less.
+fn cheapest_set(lines: [Line], aim: i128) -> List<Line>? {
+  claim if result is some(set) { has_same_facts(set, lines) and total_coverage(set) >= aim }
+  claim if result is some(set) {
+    every line in set { adds_only_needed(line, total_coverage(set) - aim) }
+  }
+
+  // One set starts from the eligible part of what's posted. It wins a tie, to save needless moves.
+  eligible = with_proposed(lines, line => line.terms.is_eligible)
+  kept = without_excess(try cheapest_first(eligible, aim), aim)
+
+  // The other starts from what's free to fund, since recalling that would save nothing.
+  free = with_proposed(lines, line => line.terms.is_eligible and line.terms.funding == 0)
+  filled = without_excess(try cheapest_first(free, aim), aim)
+
   chosen = if plans.proposed_cost(filled) < plans.proposed_cost(kept) { filled } else { kept }
-  Plan(requirement, chosen) catch flaw { panic("the chosen set is wrong: {flaw.message()}") }
+  if plans.proposed_cost(chosen) <= plans.posted_cost(lines) { chosen } else { none }
 }
 
 // Proposes what's posted for the lines that `is_kept` accepts, and nothing for the others.
@@ -98,20 +128,22 @@ fn tranches_by_cost(lines: [Line]) -> List<Tranche> {
   (posted + idle).sorted_by(tranche => unit_cost(lines[tranche.line]))
 }
 
-// Takes units from the cheapest up, always stopping short of the floor, and notes each place where
-// one more unit would reach it. The cheapest of those is the result. So a large unit isn't posted
-// to fill a small gap that some dearer but smaller unit fills for less.
-fn cheapest_first(lines: [Line], floor: i128) -> List<Line> {
-  claim has_same_facts(result, lines)
-  claim every line in result { counts(line) or line.proposed <= line.posted }
+// Adds to what the lines propose. It takes units from the cheapest up, always stopping short of the
+// aim, and notes each place where one more unit would reach it. The cheapest of those is the
+// result. So a large unit isn't posted to fill a small gap that some dearer but smaller unit fills
+// for less. Returns none if all the units together fall short.
+fn cheapest_first(take lines: List<Line>, aim: i128) -> List<Line>? {
+  proved require every line in lines { line.proposed <= line.posted }
+  claim if result is some(set) {
+    has_same_facts(set, old lines)
+      and every line in set { counts(line) or line.proposed <= line.posted }
+  }
 
-  // Recalling what's free to fund would save nothing.
-  var chosen = with_proposed(lines, line => line.terms.is_eligible and line.terms.funding == 0)
-  var gap = floor - plans.proposed_coverage(chosen), cost: i128 = 0
-  if gap <= 0 { return chosen }
+  var gap = aim - plans.proposed_coverage(lines), cost: i128 = 0
+  if gap <= 0 { return lines }
 
   var taken = List<Tranche>(), best: Finish? = none
-  var quantities = chosen.map(line => line.proposed)
+  var quantities = lines.map(line => line.proposed)
   for tranche in tranches_by_cost(lines) {
     invariant every done in taken { done.line < lines.size and counts(lines[done.line]) }
 
@@ -130,35 +162,35 @@ fn cheapest_first(lines: [Line], floor: i128) -> List<Line> {
     }
   }
 
-  finish = best else panic("what's posted reaches the floor, so some tranche does")
+  finish = try best
   for tranche in taken[..finish.tranche_count] {
-    invariant every line in chosen { counts(line) or line.proposed <= line.posted }
+    invariant every line in lines { counts(line) or line.proposed <= line.posted }
 
-    chosen[tranche.line].proposed = tranche.up_to
+    lines[tranche.line].proposed = tranche.up_to
   }
 
-  chosen[taken[finish.tranche_count - 1].line].proposed += 1
-  chosen
+  lines[taken[finish.tranche_count - 1].line].proposed += 1
+  lines
 }
 
-// A way to reach the floor: the first tranches that were taken, and one more unit of the last.
+// A way to reach the aim: the first tranches that were taken, and one more unit of the last.
 data Finish { tranche_count: Size, cost: i128 }
 
-// Drops the units that aren't needed to reach the floor, the dearest first. Among equally dear
+// Drops the units that aren't needed to reach the aim, the dearest first. Among equally dear
 // units, the lowest row goes first, and those that are already posted go last.
-fn without_excess(take lines: List<Line>, floor: i128) -> List<Line> {
+fn without_excess(take lines: List<Line>, aim: i128) -> List<Line> {
   proved require every line in lines { counts(line) or line.proposed <= line.posted }
   claim has_same_facts(result, old lines)
-  claim every line in result { adds_only_needed(line, total_coverage(result) - floor) }
+  claim every line in result { adds_only_needed(line, total_coverage(result) - aim) }
 
-  var excess = plans.proposed_coverage(lines) - floor
+  var excess = plans.proposed_coverage(lines) - aim
   for edit line in lines {
     if line.terms.cost(1) > 0 and not counts(line) { line.proposed = 0 }
   }
 
   tranches = tranches_by_cost(lines)
   for at, tranche in reverse tranches {
-    invariant excess == total_coverage(lines) - floor
+    invariant excess == total_coverage(lines) - aim
     invariant every line in lines { counts(line) or line.proposed <= line.posted }
     invariant every done in tranches[at..] {
       lines[done.line].proposed <= lines[done.line].posted

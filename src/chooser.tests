@@ -1,8 +1,8 @@
 import ./assets { Terms }
 import ./samples { dollar_line, ineligible }
 
-fn proposed(requirement: Requirement, lines: Lines) -> List<Int> {
-  propose(requirement, lines).lines.map(line => Int(line.proposed))
+fn proposed(requirement: Requirement, lines: Lines, target: Target = 102) -> List<Int> {
+  propose(requirement, lines, target).lines.map(line => Int(line.proposed))
 }
 
 fn priced(line: Line, price: assets.Price, haircut: assets.Percent = 0) -> Line {
@@ -52,6 +52,27 @@ test "an ineligible asset is never posted, and is recalled even if it's free" {
 
 test "an account that's already short is refused, however much is idle" {
   expect propose(100, [dollar_line("CASH", 50, 101, 500)]) fails AlreadyShort { coverage: 101_0000 }
+}
+
+test "a target doesn't change which accounts are refused" {
+  expect propose(100, [dollar_line("CASH", 0, 101, 500)], 105) fails AlreadyShort { .. }
+  expect proposed(100, [dollar_line("CASH", 0, 102, 500)], 200) == [200]
+}
+
+test "a target is reached at today's cost, but not for more" {
+  lines: Lines = [dollar_line("CASH", 20, posted: 103), dollar_line("BOND", 10, available: 6)]
+  expect proposed(100, lines, 106) == [100, 6] and propose(100, lines, 106).aim == 106
+  expect proposed(100, lines, 106.01) == [97, 6] and propose(100, lines, 106.01).aim == 103
+}
+
+test "what's posted is topped up, if choosing afresh would round to a dearer set" {
+  lines: Lines = [
+    priced(dollar_line("BOND", 11, posted: 2), 51),
+    priced(dollar_line("BLOCK", 10, available: 1), 80),
+    dollar_line("FREE", 0, available: 3),
+  ]
+
+  expect proposed(100, lines, 105) == [2, 0, 3]
 }
 
 type Few = Int where 0 <= it <= 4

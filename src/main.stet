@@ -1,4 +1,5 @@
-// substitute propose POSITIONS INVENTORY --requirement AMOUNT --account ID [--out PLAN]
+// substitute propose POSITIONS INVENTORY --requirement AMOUNT --account ID
+//   [--target PERCENT] [--out PLAN]
 // substitute run PLAN --approve CODE --requests N --per PERIOD
 //
 // Proposes cheaper collateral for a margin account, and once that's approved, moves it at the
@@ -8,7 +9,7 @@ import io
 import settings
 import system
 import web
-import ./assets { Requirement }
+import ./assets { Requirement, Target }
 import ./chooser
 import ./custodian { Custodian }
 import ./custodian_api { CustodianApi }
@@ -40,6 +41,7 @@ type Command =
 data Propose {
   requirement: Requirement,  // the margin requirement
   account: AccountId,        // the account at the custodian
+  target: Target?,           // the coverage to aim for, from 102 (the default) to 200
   out: cli.File?,            // a new file for the plan, which isn't saved otherwise
 }
 
@@ -56,7 +58,7 @@ type Wait = Duration where it > 0s, "must be longer than 0s"
 Options is cli.Cli { command as "COMMAND" }
 
 Propose is cli.Cli {
-  requirement as "--requirement AMOUNT", account as "--account ID"
+  requirement as "--requirement AMOUNT", account as "--account ID", target as "--target PERCENT"
 }
 
 Run is cli.Cli { approve as "--approve CODE" }
@@ -78,12 +80,15 @@ fn propose(positions: cli.File, inventory: cli.File, options: Propose) {
       and io.read_text(inventory.path()) returned inventory_csv
   }
 
-  claim before chooser.propose(requirement, lines) {
-    requirement == options.requirement and last inputs.read_lines returned read and lines == read
+  claim before chooser.propose(requirement, lines, target) {
+    requirement == options.requirement
+      and target == (options.target else 102)
+      and last inputs.read_lines returned read
+      and lines == read
   }
 
   // The plan that's shown, and the one that's saved, are the one that was chosen.
-  claim before report.proposal(given) { last chooser.propose returned plan and given == plan }
+  claim before report.proposal(given, _) { last chooser.propose returned plan and given == plan }
   claim before io.save_new(_, contents, _) {
     last chooser.propose returned plan
       and last plan_file.encode(account, saved) returned encoded
@@ -104,12 +109,12 @@ fn propose(positions: cli.File, inventory: cli.File, options: Propose) {
     }
   }
 
-  plan = chooser.propose(options.requirement, lines) catch short {
+  plan = chooser.propose(options.requirement, lines, options.target else 102) catch short {
     coverage = report.coverage(short.coverage, options.requirement)
     fail refused("coverage is already under 102%, at {coverage}")
   }
 
-  shown = report.proposal(plan)
+  shown = report.proposal(plan, options.target)
   out = options.out else return Console.print(shown.trim_end())
   if not plan.has_moves() { return Console.print(shown.trim_end()) }
 

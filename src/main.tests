@@ -866,3 +866,124 @@ test "whichever move is undone by hand, the run says how to go on, and that work
     expect_to_finish(desk, proposal)
   })
 }
+
+const columns = "asset,price,haircut_percent,funding_bps,available,eligible"
+
+// Proposes for these rows of the positions and the inventory.
+fn propose_from(posted: Str, rows: Str, options: Str) -> CommandResult {
+  write_file("pos", "asset,quantity\n{posted}")
+  write_file("inv", "{columns}\n{rows}")
+  run_command("propose pos inv --account F-1 {options}")
+}
+
+test "a target leaves a buffer" {
+  with_tool(() => {
+    rows = "USD,1,0,40,0,yes\nUST,100,2,10,200,yes\n"
+    expect propose_from("USD,10300\n", rows, "--requirement 10000 --target 105") == CommandResult {
+      stdout: """
+        Move    Asset  Quantity  Posted  Proposed
+        recall  USD      10,286  10,300        14
+        post    UST         107       0       107
+
+        Requirement        10,000.00
+        Target             10,500.00 (105.00%)
+        Coverage now       10,300.00 (103.00%)
+        Coverage after     10,500.00 (105.00%)
+        Yearly cost now    41.20
+        Yearly cost after  10.7560
+        Yearly saving      30.4440
+
+        """,
+    }
+  })
+}
+
+test "if the target would cost more, the account keeps the coverage that it has" {
+  with_tool(() => {
+    rows = "T,1,0,10,0,yes\nU,1,0,20,30,yes\nUSD,1,0,40,500,yes\n"
+    result = propose_from("T,1000\nUSD,30\n", rows, "--requirement 1000 --target 110")
+    expect result == CommandResult {
+      stdout: """
+        Move    Asset  Quantity  Posted  Proposed
+        post    U            30       0        30
+        recall  USD          30      30         0
+
+        Requirement        1,000.00
+        Target             1,100.00 (110.00%)
+        Coverage now       1,030.00 (103.00%)
+        Coverage after     1,030.00 (103.00%)
+        Short of target    70.00
+        Yearly cost now    1.12
+        Yearly cost after  1.06
+        Yearly saving      0.06
+
+        """,
+    }
+  })
+}
+
+test "a set that reaches the target is proposed, though it saves nothing" {
+  with_tool(() => {
+    options = "--requirement 1000.0001 --target 102.5"
+    expect propose_from("USD,1021\n", "USD,1,0,0,100,yes\n", options) == CommandResult {
+      stdout: """
+        Move  Asset  Quantity  Posted  Proposed
+        post  USD           5   1,021     1,026
+
+        Requirement        1,000.0001
+        Target             1,025.0002 (102.50%)
+        Coverage now       1,021.00 (102.09%)
+        Coverage after     1,026.00 (102.59%)
+        Yearly cost now    0.00
+        Yearly cost after  0.00
+        Yearly saving      0.00
+
+        """,
+    }
+  })
+}
+
+test "a target is from 102 to 200, with up to 2 places" {
+  with_tool(() => {
+    result = propose_for("10000000 --target {each("101.99", "200.01", "105.001", "105%")}")
+    expect result.exit_code == 2 and result.stderr.contains("--target")
+    expect result.stdout == "" and read_file("plan") is none
+  })
+}
+
+// Puts an account in place of the sample, against a requirement of 1,000. Each unit covers a
+// dollar.
+fn open_account(held: [(Text, Int)], idle: [Str]) {
+  Peers.held = Map.of_pairs(held)
+  Peers.unit_coverage = Map.of(held, ((asset, _)) => (asset, 1_000_000_000))
+  for asset in idle { Peers.unit_coverage[asset] = 1_000_000_000 }
+  Peers.floor = 1020 * 1_000_000_000
+}
+
+// Returns the command for a plan that replaces 10 USD and 1,020 G with T.
+fn two_for_bills(options: Str) -> Text {
+  open_account([("USD", 10), ("G", 1020)], idle: ["T"])
+  rows = "USD,1,0,40,0,yes\nG,1,0,30,0,yes\nT,1,0,10,2000,yes\n"
+  result = propose_from("USD,10\nG,1020\n", rows, "--requirement 1000 --out plan {options}")
+  command_for(result.stdout)
+}
+
+test "a run builds the buffer before it recalls anything" {
+  with_tool(() => {
+    command = two_for_bills("--target 105")
+    set_peer_behavior("custodian", Behavior { path: "/accounts/F-1/moves", response: :status(422) })
+    refused = run_command(command)
+    expect refused.exit_code == 1 and refused.stderr.contains("refused to post 1,050 T")
+    expect Peers.held == Map.of_pairs([("USD", 10), ("G", 1020)])
+
+    set_peer("custodian", :ok)
+    expect run_command(command).stdout.ends_with("Coverage is 1,050.00 (105.00%).\n")
+    expect Peers.moved == ["T", "USD", "G"]
+  })
+}
+
+test "with no target, a run recalls what's above 102% first" {
+  with_tool(() => {
+    expect run_command(two_for_bills("")).exit_code == 0 and Peers.moved == ["USD", "T", "G"]
+  })
+}

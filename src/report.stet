@@ -1,6 +1,6 @@
 // What the analyst reads.
 import unicode
-import ./assets { Requirement }
+import ./assets { Requirement, Target }
 import ./plans { Plan }
 
 // Formats an amount in hundredths of a cent, as in 1,250.50 or 1,250.5025. Nothing is rounded.
@@ -24,7 +24,8 @@ pub fn coverage(amount: i128, requirement: Requirement) -> Text {
   "{money(amount)} ({hundredths / 100}.{Int(hundredths % 100).zero_pad(2)}%)"
 }
 
-pub fn proposal(plan: Plan) -> Text {
+// `target` is the one that the analyst gave, if any.
+pub fn proposal(plan: Plan, target: Target?) -> Text {
   var changes: List<List<Text>> = [["Move", "Asset", "Quantity", "Posted", "Proposed"]]
   for line in plan.lines {
     if line.proposed == line.posted { continue }
@@ -37,24 +38,33 @@ pub fn proposal(plan: Plan) -> Text {
     ])
   }
 
-  cost_now = assets.cost_as_money(plans.posted_cost(plan.lines))
-  cost_after = assets.cost_as_money(plans.proposed_cost(plan.lines))
-  totals: List<List<Text>> = [
-    ["Requirement", money(plan.requirement.units)],
-    ["Coverage now", coverage(plans.posted_coverage(plan.lines), plan.requirement)],
-    ["Coverage after", coverage(plans.proposed_coverage(plan.lines), plan.requirement)],
-    ["Yearly cost now", money(cost_now)],
-    ["Yearly cost after", money(cost_after)],
-    ["Yearly saving", money(cost_now - cost_after)],
-  ]
-
   moves = if plan.has_moves() {
     unicode.format_table(changes, [:left, :left, :right, :right, :right])
   } else {
     "No cheaper set was found.\n"
   }
 
-  "{moves}\n{unicode.format_table(totals, [])}"
+  "{moves}\n{totals(plan, target)}"
+}
+
+fn totals(plan: Plan, target: Target?) -> Text {
+  wanted = target.map(percent => assets.target_amount(plan.requirement, percent).units)
+  after = plans.proposed_coverage(plan.lines)
+  cost_now = assets.cost_as_money(plans.posted_cost(plan.lines))
+  cost_after = assets.cost_as_money(plans.proposed_cost(plan.lines))
+
+  var rows: List<List<Text>> = [["Requirement", money(plan.requirement.units)]]
+  if wanted is some(amount) { rows.push(["Target", coverage(amount, plan.requirement)]) }
+  rows.push(["Coverage now", coverage(plans.posted_coverage(plan.lines), plan.requirement)])
+  rows.push(["Coverage after", coverage(after, plan.requirement)])
+  if wanted is some(amount) and after < amount {
+    rows.push(["Short of target", money(amount - after)])
+  }
+
+  rows.push(["Yearly cost now", money(cost_now)])
+  rows.push(["Yearly cost after", money(cost_after)])
+  rows.push(["Yearly saving", money(cost_now - cost_after)])
+  unicode.format_table(rows, [])
 }
 
 expect money(0) == "0.00"
