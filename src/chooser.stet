@@ -58,7 +58,7 @@ pub fn propose(requirement: Requirement, lines: Lines, target: Target = 102) -> 
     }
   }
 
-  coverage = plans.posted_coverage(lines)
+  coverage = plans.posted_tally(lines, Map()).coverage
   if coverage < assets.coverage_floor(requirement) { fail AlreadyShort { coverage } }
 
   wanted = assets.target_amount(requirement, target)
@@ -67,7 +67,7 @@ pub fn propose(requirement: Requirement, lines: Lines, target: Target = 102) -> 
     else panic("what's posted covers as much as it does now, for no more")
 
   // A set that was chosen for today's coverage may reach the target anyway, with a large unit.
-  is_reached = plans.proposed_coverage(chosen) >= wanted.units
+  is_reached = plans.proposed_tally(chosen, Map()).coverage >= wanted.units
   aim = if is_reached { wanted } else { Amount.units(Int(coverage)) }
   Plan(requirement, chosen, aim) catch flaw { panic("the chosen set is wrong: {flaw.message()}") }
 }
@@ -139,7 +139,7 @@ fn cheapest_first(take lines: List<Line>, aim: i128) -> List<Line>? {
       and every line in set { counts(line) or line.proposed <= line.posted }
   }
 
-  var gap = aim - plans.proposed_coverage(lines), cost: i128 = 0
+  var gap = aim - plans.proposed_tally(lines, Map()).coverage, cost: i128 = 0
   if gap <= 0 { return lines }
 
   var taken = List<Tranche>(), best: Finish? = none
@@ -183,7 +183,7 @@ fn without_excess(take lines: List<Line>, aim: i128) -> List<Line> {
   claim has_same_facts(result, old lines)
   claim every line in result { adds_only_needed(line, total_coverage(result) - aim) }
 
-  var excess = plans.proposed_coverage(lines) - aim
+  var excess = plans.proposed_tally(lines, Map()).coverage - aim
   for edit line in lines {
     if line.terms.cost(1) > 0 and not counts(line) { line.proposed = 0 }
   }

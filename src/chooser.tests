@@ -80,7 +80,7 @@ type Share = Int where 0 <= it <= 100
 
 // `percent` of the most that what's posted could cover.
 fn requirement_for(lines: [Line], percent: Share) -> Requirement {
-  most = min(plans.posted_coverage(lines) * 100 / 102, 1_000_000_000_000_000_000)
+  most = min(plans.posted_tally(lines, Map()).coverage * 100 / 102, 1_000_000_000_000_000_000)
   Requirement.units(Int(most * percent / 100))
 }
 

@@ -184,7 +184,8 @@ fn run(plan_path: cli.File, options: Run) {
     }
   }
 
-  coverage = report.coverage(moves.held_coverage(approved.plan, held), approved.plan.requirement)
+  tally = moves.held_tally(approved.plan, held)
+  coverage = report.coverage(tally.coverage, approved.plan.requirement)
   Console.print("The account holds the proposed set. Coverage is {coverage}.")
 }
 

@@ -1,7 +1,8 @@
 // Decides the next move from what the custodian holds. It remembers nothing, so resuming a run is
 // no different from continuing one.
 import ./assets { Quantity, exact_coverage }
-import ./plans { Line, Plan, is_enough }
+import ./groups { Tally }
+import ./plans { Line, Plan, counted_coverage, is_enough }
 
 pub type Kind = post | recall
 pub data Move { kind: Kind, asset: Text, quantity: Quantity }
@@ -23,7 +24,7 @@ pub spec fn held_after(held: Held, move: Move, asset: Str) -> Int {
 }
 
 spec fn coverage_after(plan: Plan, held: Held, move: Move) -> Int {
-  plan.lines.sum(line => exact_coverage(line.terms, held_after(held, move, line.asset)))
+  counted_coverage(plan.lines, plan.limits, line => held_after(held, move, line.asset))
 }
 
 // Any move leaves 102% or more, and a recall leaves the plan's aim or more.
@@ -53,12 +54,14 @@ pub fn next_move(plan: Plan, held: Held) -> Move? {
   claim if succeeds { (result is none) == is_finished(plan, held) }
 
   check_belongs_to(plan, held)
-  coverage = held_coverage(plan, held)
-  if coverage < assets.coverage_floor(plan.requirement) { fail Mismatch.short(coverage) }
+  tally = held_tally(plan, held)
+  if tally.coverage < assets.coverage_floor(plan.requirement) {
+    fail Mismatch.short(tally.coverage)
+  }
 
-  spare = coverage - plan.aim.units
   for at, line in plan.lines {
     if held_of(held, line.asset) <= line.proposed { continue }
+    spare = tally.spare(line.group, plan.aim.units)
     if line.terms.coverage(line.posted) - line.terms.coverage(line.proposed) <= spare {
       move = Move { kind: :recall, asset: line.asset, quantity: line.posted - line.proposed }
       proof changes_one_line(plan, held, move, at)
@@ -77,20 +80,26 @@ pub fn next_move(plan: Plan, held: Held) -> Move? {
   none
 }
 
-// No two lines are for the same asset, so a move changes only one term of the total.
+// No two lines are for the same asset, so a move changes only one term of one group's value.
 proof fn changes_one_line(plan: Plan, held: Held, move: Move, at: Int) {
   require 0 <= at < plan.lines.size and plan.lines[at].asset == move.asset
-  claim coverage_after(plan, held, move)
-    == plan.lines.sum(line => exact_coverage(line.terms, held_of(held, line.asset)))
-      - exact_coverage(plan.lines[at].terms, held_of(held, move.asset))
-      + exact_coverage(plan.lines[at].terms, held_after(held, move, move.asset))
+
+  spec moved = plan.lines[at]
+  spec change = exact_coverage(moved.terms, held_after(held, move, move.asset))
+    - exact_coverage(moved.terms, held_of(held, move.asset))
+  claim every group: groups.Group? {
+    plans.group_value(plan.lines, group, line => held_after(held, move, line.asset))
+      == plans.group_value(plan.lines, group, line => held_of(held, line.asset))
+        + if group == moved.group { change } else { 0 }
+  }
 }
 
-// Returns the coverage of what the custodian holds, in hundredths of a cent.
-pub fn held_coverage(plan: Plan, held: Held) -> i128 {
-  claim result == plan.lines.sum(line => exact_coverage(line.terms, held_of(held, line.asset)))
+// Adds up the coverage of what the custodian holds.
+pub fn held_tally(plan: Plan, held: Held) -> Tally {
+  claim result.coverage
+    == counted_coverage(plan.lines, plan.limits, line => held_of(held, line.asset))
 
-  plan.lines.sum(line => line.terms.coverage(held_of(held, line.asset)))
+  plans.tally(plan.lines, plan.limits, line => held_of(held, line.asset))
 }
 
 // Fails if the account holds anything that the plan's own moves can't explain.

@@ -2,6 +2,22 @@ import ./assets { Requirement, Terms }
 import ./chooser
 import ./samples { two_swaps }
 
+fn own_value(plan: Plan, held: Held, group: groups.Group?) -> i128 {
+  plan.lines.filter(line => line.terms.is_eligible and line.group == group).sum(line => {
+    worth = i128(held_of(held, line.asset)) * line.terms.price.units
+    (worth * 10_000 - worth * line.terms.haircut.units) / 100_000_000
+  })
+}
+
+fn own_coverage(plan: Plan, held: Held) -> i128 {
+  var coverage = own_value(plan, held, none)
+  for group, limit in plan.limits {
+    coverage += min(own_value(plan, held, group), i128(limit.units))
+  }
+
+  coverage
+}
+
 // Makes the plan's moves one at a time, and checks the coverage after each with its own arithmetic.
 fn carry_out(plan: Plan) -> List<Text> {
   var held = Held(), made = List<Text>()
@@ -11,11 +27,7 @@ fn carry_out(plan: Plan) -> List<Text> {
     held[move.asset] = held_of(held, move.asset) + change
     made.push("{move.kind} {move.quantity} {move.asset}")
 
-    coverage = plan.lines.filter(line => line.terms.is_eligible).sum(line => {
-      worth = i128(held_of(held, line.asset)) * line.terms.price.units
-      (worth * 10_000 - worth * line.terms.haircut.units) / 100_000_000
-    })
-
+    coverage = own_coverage(plan, held)
     expect coverage * 50 >= i128(plan.requirement.units) * 51
     expect move.kind is :post or coverage >= plan.aim.units
   }
@@ -55,6 +67,16 @@ test "no recall goes before the aim is covered, even of what counts for nothing"
     == ["post 105 BILL", "recall 7 OLD", "recall 1 CASH", "recall 102 GOLD"]
 }
 
+test "a post to a full group releases only a recall from that group" {
+  expect carry_out(samples.swap_in_full_group())
+    == ["post 30 C2", "recall 30 C1", "post 30 BILL", "recall 30 CASH"]
+}
+
+test "an account isn't covered by what's above a limit" {
+  held: Held = Map.of_pairs([("CASH", 42), ("C1", 30), ("C2", 30)])
+  expect next_move(samples.swap_in_full_group(), held) fails Mismatch.short(72_0000)
+}
+
 test "an account that the plan can't explain is refused" {
   expect next_move(
     two_swaps(),
@@ -79,7 +101,7 @@ test "any proposal is finished, with one move for each asset that changes" (
     lines.push(Line { asset: "A{at}", terms, posted, available, proposed: 0 })
   }
 
-  requirement = Requirement.units(Int(plans.posted_coverage(lines) * percent / 102))
+  requirement = Requirement.units(Int(plans.posted_tally(lines, Map()).coverage * percent / 102))
   plan = chooser.propose(requirement, lines)
   expect carry_out(plan).size == plan.lines.count(line => line.posted != line.proposed)
 }

@@ -4,6 +4,7 @@ import codec
 import json { Json }
 import sha256
 import ./assets { Amount, Requirement }
+import ./groups { Limits }
 import ./plans { Lines, Plan }
 
 // It goes in the custodian's paths, where a name such as ".." would mean something else.
@@ -13,8 +14,16 @@ fn is_account_id(text: Str) -> Bool {
   not text.is_empty() and text.bytes.all(c => c.is_letter() or c.is_digit() or c is '-' | '_')
 }
 
-// An aim of 102% is left out, so that such a plan has the approval code that it always had.
-data SavedPlan { account: AccountId, requirement: Requirement, aim: Amount? = none, lines: Lines }
+// A plan with no limits and an aim of 102% leaves both out, so it has the approval code that it
+// always had.
+data SavedPlan {
+  account: AccountId,
+  requirement: Requirement,
+  aim: Amount? = none,
+  limits: Limits? = none,
+  lines: Lines,
+}
+
 SavedPlan is Json { is_saved = true }
 
 // Only `open_approved` makes one.
@@ -29,11 +38,12 @@ pub type Refusal = not_approved | damaged(Text)
 // Leaves out the assets that are neither posted nor proposed, which are most of an inventory.
 pub fn encode(account: AccountId, plan: Plan) -> Text {
   lines = plan.lines.filter(line => line.posted > 0 or line.proposed > 0)
-  is_plain = plan.aim.units == assets.coverage_floor(plan.requirement)
+  is_plain = plan.limits.is_empty() and plan.aim.units == assets.coverage_floor(plan.requirement)
   saved = SavedPlan {
     account,
     requirement: plan.requirement,
     aim: if is_plain { none } else { plan.aim },
+    limits: if is_plain { none } else { plan.limits },
     lines,
   }
 
@@ -47,7 +57,7 @@ pub fn open_approved(contents: [u8], code: Str) -> Approved {
 
   if approval_code(contents) != code { fail Refusal.not_approved }
   saved = json.decode_saved<SavedPlan>(contents) catch e { fail Refusal.damaged("{e}") }
-  plan = Plan(saved.requirement, saved.lines, saved.aim) catch flaw {
+  plan = Plan(saved.requirement, saved.lines, saved.aim, saved.limits else Map()) catch flaw {
     fail Refusal.damaged(flaw.message())
   }
 
@@ -59,6 +69,7 @@ pub proof fn reads_back(account: AccountId, plan: Plan, code: Str) {
   claim if open_approved(encode(account, plan), code) returns approved {
     approved.account == account
       and approved.plan.requirement == plan.requirement
+      and approved.plan.limits == plan.limits
       and approved.plan.aim == plan.aim
       and approved.plan.lines == plan.lines.filter(line => line.posted != 0 or line.proposed != 0)
   }

@@ -44,3 +44,19 @@ test "a plan's aim is saved with it, and checked when it's opened" {
   expect open_approved(edited, approval_code(contents)) fails Refusal.not_approved
   expect open_approved(edited, approval_code(edited)) fails Refusal.damaged(why)
 }
+
+test "a plan's groups and limits are saved with it, and checked when it's opened" {
+  plan = samples.swap_in_full_group()
+  contents = encode("F-1", plan)
+  opened = open_approved(contents, approval_code(contents)).plan
+  expect opened.limits == plan.limits and opened.lines == plan.lines
+
+  (from, to, why) = each(
+    (`"CORP": 30.0000`, `"CORP": 29.9999`, "it covers less than 102% of the requirement"),
+    (`"group": "CORP"`, `"group": "GOV"`, "the group GOV has no limit"),
+  )
+
+  edited = contents.replace(from, to)
+  expect open_approved(edited, approval_code(contents)) fails Refusal.not_approved
+  expect open_approved(edited, approval_code(edited)) fails Refusal.damaged(why)
+}

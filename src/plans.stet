@@ -2,6 +2,7 @@
 // whatever file it was read from, `Plan.new` is the only way to make one.
 import json { Json }
 import ./assets { Amount, Quantity, Requirement, Terms, exact_cost, exact_coverage }
+import ./groups { Group, Limits, Tally }
 
 pub type AssetId = Text where not it.is_blank(), "can't be blank"
 
@@ -9,6 +10,7 @@ pub type AssetId = Text where not it.is_blank(), "can't be blank"
 // be at the custodian afterward.
 pub data Line {
   asset: AssetId,
+  group: Group? = none,
   terms: Terms,
   posted: Quantity,
   available: Quantity,
@@ -26,15 +28,32 @@ pub type Lines = List<Line> where it.size <= max_lines
 pub type Plan {
   pub readonly requirement: Requirement,
   pub readonly aim: Amount,
+  pub readonly limits: Limits,
   pub readonly lines: Lines,
 }
   claim has_unique_assets(@lines)
   claim every line in @lines { line.proposed <= line.posted + line.available }
   claim every line in @lines { line.proposed == 0 or line.terms.is_eligible }
   claim is_enough(@aim.units, @requirement)
-  claim @lines.sum(line => exact_coverage(line.terms, line.proposed)) >= @aim.units
+  claim counted_coverage(@lines, @limits, line => line.proposed) >= @aim.units
   claim @lines.sum(line => exact_cost(line.terms, line.proposed))
     <= @lines.sum(line => exact_cost(line.terms, line.posted))
+
+// The whole value of a group, or of the assets that are in none, at these quantities.
+pub spec fn group_value(lines: [Line], group: Group?, quantity: fn(Line) -> Int) -> Int {
+  lines.sum(line => if line.group == group {
+    exact_coverage(line.terms, quantity(line))
+  } else {
+    0
+  })
+}
+
+// What every rule means by coverage: each group counts only up to its limit.
+pub spec fn counted_coverage(lines: [Line], limits: Limits, quantity: fn(Line) -> Int) -> Int {
+  group_value(lines, none, quantity) + limits.entry_list().sum(limit => {
+    min(group_value(lines, limit.key, quantity), limit.value.units)
+  })
+}
 
 pub spec fn is_enough(coverage: Int, requirement: Requirement) -> Bool {
   coverage * 100 >= requirement.units * 102
@@ -51,6 +70,7 @@ pub type Flaw =
   | repeated(Text)
   | unavailable(Text)
   | ineligible(Text)
+  | no_limit(Text)
   | low_aim
   | too_little
   | misses_aim
@@ -61,6 +81,7 @@ pub fn Flaw.message(self) -> Text {
     :repeated(asset) => "{asset} is listed twice"
     :unavailable(asset) => "it needs more {asset} than there is"
     :ineligible(asset) => "{asset} isn't eligible"
+    :no_limit(group) => "the group {group} has no limit"
     :low_aim => "its aim is less than 102% of the requirement"
     :too_little => "it covers less than 102% of the requirement"
     :misses_aim => "it covers less than its aim"
@@ -69,10 +90,16 @@ pub fn Flaw.message(self) -> Text {
 }
 
 // The aim is 102% of the requirement, unless it's given.
-pub fn Plan.new(requirement: Requirement, take lines: Lines, aim: Amount? = none) -> Plan {
+pub fn Plan.new(
+  requirement: Requirement,
+  take lines: Lines,
+  aim: Amount? = none,
+  limits: Limits = Map(),
+) -> Plan {
   claim if succeeds {
     result.requirement == requirement
       and result.lines == old lines
+      and identical(result.limits, limits)
       and result.aim.units == (aim?.units else assets.coverage_floor(requirement))
   }
 
@@ -80,16 +107,17 @@ pub fn Plan.new(requirement: Requirement, take lines: Lines, aim: Amount? = none
   for line in lines {
     if line.proposed > line.posted + line.available { fail Flaw.unavailable(line.asset) }
     if line.proposed > 0 and not line.terms.is_eligible { fail Flaw.ineligible(line.asset) }
+    if line.group is some(group) and not limits.has(group) { fail Flaw.no_limit(group) }
   }
 
   floor = assets.coverage_floor(requirement)
   least = aim else Amount.units(Int(floor))
-  coverage = proposed_coverage(lines)
+  coverage = proposed_tally(lines, limits).coverage
   if least.units < floor { fail Flaw.low_aim }
   if coverage < floor { fail Flaw.too_little }
   if coverage < least.units { fail Flaw.misses_aim }
   if proposed_cost(lines) > posted_cost(lines) { fail Flaw.costs_more }
-  Plan { requirement, aim: least, lines }
+  Plan { requirement, aim: least, limits, lines }
 }
 
 pub fn Plan.has_moves(self) -> Bool { @lines.any(line => line.proposed != line.posted) }
@@ -110,16 +138,21 @@ fn repeated_asset(lines: [Line]) -> Text? {
   none
 }
 
-pub fn posted_coverage(lines: [Line]) -> i128 {
-  claim result == lines.sum(line => exact_coverage(line.terms, line.posted))
+// Adds up the lines' coverage at these quantities.
+pub fn tally(lines: [Line], limits: Limits, quantity: fn(Line) -> Quantity) -> Tally {
+  claim result.coverage == counted_coverage(lines, limits, line => quantity(line))
 
-  lines.sum(line => line.terms.coverage(line.posted))
+  var total = Tally(limits)
+  for line in lines { total.add(line.group, line.terms.coverage(quantity(line))) }
+  total
 }
 
-pub fn proposed_coverage(lines: [Line]) -> i128 {
-  claim result == lines.sum(line => exact_coverage(line.terms, line.proposed))
+pub fn posted_tally(lines: [Line], limits: Limits) -> Tally {
+  tally(lines, limits, line => line.posted)
+}
 
-  lines.sum(line => line.terms.coverage(line.proposed))
+pub fn proposed_tally(lines: [Line], limits: Limits) -> Tally {
+  tally(lines, limits, line => line.proposed)
 }
 
 pub fn posted_cost(lines: [Line]) -> i128 {

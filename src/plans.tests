@@ -1,4 +1,4 @@
-import ./samples { dollar_line, ineligible }
+import ./samples { corp_limit, dollar_line, in_group, ineligible }
 
 fn cash() -> Line { dollar_line("CASH", 50, posted: 102) }
 fn bond(proposed: Quantity) -> Line { dollar_line("BOND", 10, available: 600, proposed: proposed) }
@@ -14,6 +14,14 @@ test "a plan's aim is at least 102%, and its set reaches it" {
   expect Plan(100, [cash(), bond(105)], aim: 105).aim == 105
   expect Plan(100, [cash(), bond(105)], aim: 105.0001) fails Flaw.misses_aim
   expect Plan(100, [cash(), bond(105)], aim: 101.9999) fails Flaw.low_aim
+}
+
+test "a plan counts a group only up to its limit, which it has to have" {
+  lines: Lines = [cash(), in_group("CORP", bond(200))]
+  expect Plan(100, lines, limits: corp_limit(102)).lines.size == 2
+  expect Plan(100, lines, limits: corp_limit(101.9999)) fails Flaw.too_little
+  expect Plan(100, lines, aim: 105, limits: corp_limit(104)) fails Flaw.misses_aim
+  expect Plan(100, lines) fails Flaw.no_limit("CORP")
 }
 
 test "a plan may cost the same, but no more" {

@@ -49,13 +49,14 @@ pub fn proposal(plan: Plan, target: Target?) -> Text {
 
 fn totals(plan: Plan, target: Target?) -> Text {
   wanted = target.map(percent => assets.target_amount(plan.requirement, percent).units)
-  after = plans.proposed_coverage(plan.lines)
+  now = plans.posted_tally(plan.lines, plan.limits).coverage
+  after = plans.proposed_tally(plan.lines, plan.limits).coverage
   cost_now = assets.cost_as_money(plans.posted_cost(plan.lines))
   cost_after = assets.cost_as_money(plans.proposed_cost(plan.lines))
 
   var rows: List<List<Text>> = [["Requirement", money(plan.requirement.units)]]
   if wanted is some(amount) { rows.push(["Target", coverage(amount, plan.requirement)]) }
-  rows.push(["Coverage now", coverage(plans.posted_coverage(plan.lines), plan.requirement)])
+  rows.push(["Coverage now", coverage(now, plan.requirement)])
   rows.push(["Coverage after", coverage(after, plan.requirement)])
   if wanted is some(amount) and after < amount {
     rows.push(["Short of target", money(amount - after)])

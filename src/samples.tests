@@ -1,6 +1,7 @@
 // Values that several modules' tests share.
 import sim
 import ./assets { BasisPoints, Quantity, Terms }
+import ./groups { Group, Limits }
 import ./journal { Journal, OpenMove }
 import ./plan_file { Approved }
 import ./plans { AssetId, Line, Plan }
@@ -18,6 +19,22 @@ pub fn dollar_line(
 
 pub fn ineligible(line: Line) -> Line {
   Line { ..line, terms: Terms { ..line.terms, is_eligible: false } }
+}
+
+pub fn in_group(group: Group, line: Line) -> Line { Line { ..line, group } }
+
+pub fn corp_limit(limit: assets.Amount) -> Limits { Map.of_pairs([("CORP", limit)]) }
+
+// Replaces C1 with C2 in a group that's full, and then 30 of the cash with BILL.
+pub fn swap_in_full_group() -> Plan {
+  lines: List<Line> = [
+    dollar_line("CASH", 40, posted: 72, proposed: 42),
+    in_group("CORP", dollar_line("C1", 30, posted: 30)),
+    in_group("CORP", dollar_line("C2", 5, available: 30, proposed: 30)),
+    dollar_line("BILL", 10, available: 30, proposed: 30),
+  ]
+
+  Plan(100, lines, limits: corp_limit(30)) catch _ { panic("it's a valid plan") }
 }
 
 // Replaces GOLD with BILL, and then CASH with BOND. Coverage starts at exactly 102%.
