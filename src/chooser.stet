@@ -1,91 +1,104 @@
 // Chooses the set to propose. Finding the very cheapest is a knapsack problem, so this fills the
 // requirement greedily, and `Plan.new` checks the result.
 import ./assets { Amount, Quantity, Requirement, Target }
-import ./plans { Line, Lines, Plan }
+import ./groups { Group, Limits, Tally }
+import ./plans { Line, Lines, Plan, counted_coverage }
 
 // What's posted doesn't cover 102% as it is. `coverage` is in hundredths of a cent.
 pub data AlreadyShort { coverage: i128 }
 
 // Part of one line's units: those that bring its proposed quantity from `above` up to `up_to`.
-data Tranche { line: Size, above: Quantity, up_to: Quantity }
+// `rate` is the cost of the coverage that they add. Only a last unit may go over a group's limit.
+data Tranche {
+  line: Size,
+  above: Quantity,
+  up_to: Quantity,
+  rate: i128,
+  is_last_unit: Bool = false,
+}
 
 // Choosing changes nothing in the lines but what they propose.
 spec fn has_same_facts(chosen: [Line], given: [Line]) -> Bool {
   chosen.size == given.size and every at, line in chosen {
     line.asset == given[at].asset
+      and line.group == given[at].group
       and line.terms == given[at].terms
       and line.posted == given[at].posted
       and line.available == given[at].available
   }
 }
 
-// The line adds nothing to what's posted, or the set can't spare even one of its units.
-spec fn adds_only_needed(line: Line, spare: Int) -> Bool {
-  line.proposed <= line.posted
-    or assets.exact_coverage(line.terms, line.proposed)
-        - assets.exact_coverage(line.terms, line.proposed - 1)
-      > spare
+spec fn total_coverage(lines: [Line], limits: Limits) -> Int {
+  counted_coverage(lines, limits, line => line.proposed)
 }
 
-spec fn total_coverage(lines: [Line]) -> Int {
-  lines.sum(line => assets.exact_coverage(line.terms, line.proposed))
+// Leaving out even one unit of anything that's newly posted would miss the aim.
+spec fn adds_only_needed(lines: [Line], limits: Limits, aim: Int) -> Bool {
+  every at, line in lines {
+    if line.proposed > line.posted {
+      total_coverage(lines.with_item_at(at, Line { ..line, proposed: line.proposed - 1 }), limits)
+        < aim
+    }
+  }
 }
 
-// Returns a plan for the cheapest set that it finds. The lines have to be for different assets, and
-// their `proposed` is ignored.
-pub fn propose(requirement: Requirement, lines: Lines, target: Target = 102) -> Plan {
+// Returns a plan for the cheapest set that it finds. The lines have to be for different assets,
+// their groups have to be in the limits, and their `proposed` is ignored.
+pub fn propose(
+  requirement: Requirement,
+  lines: Lines,
+  target: Target = 102,
+  limits: Limits = Map(),
+) -> Plan {
   claim if succeeds {
-    result.requirement == requirement and has_same_facts(result.lines, lines)
+    result.requirement == requirement
+      and identical(result.limits, limits)
+      and has_same_facts(result.lines, lines)
   }
 
-  claim succeeds == plans.is_enough(
-    lines.sum(line => assets.exact_coverage(line.terms, line.posted)),
-    requirement,
-  )
+  spec now = counted_coverage(lines, limits, line => line.posted)
+  claim succeeds == plans.is_enough(now, requirement)
 
   // The aim is the target, unless both what's posted and what's proposed fall short of that. Then
   // it's the coverage that the account has now.
-  spec now = lines.sum(line => assets.exact_coverage(line.terms, line.posted))
   spec asked = assets.target_amount(requirement, target).units
   claim if succeeds {
-    result.aim.units == if max(now, total_coverage(result.lines)) >= asked { asked } else { now }
+    result.aim.units
+      == if max(now, total_coverage(result.lines, limits)) >= asked { asked } else { now }
   }
 
   // Nothing is newly posted that the aim doesn't need.
-  claim if succeeds {
-    every line in result.lines {
-      adds_only_needed(line, total_coverage(result.lines) - result.aim.units)
-    }
-  }
+  claim if succeeds { adds_only_needed(result.lines, limits, result.aim.units) }
 
-  coverage = plans.posted_tally(lines, Map()).coverage
+  coverage = plans.posted_tally(lines, limits).coverage
   if coverage < assets.coverage_floor(requirement) { fail AlreadyShort { coverage } }
 
   wanted = assets.target_amount(requirement, target)
-  chosen = cheapest_set(lines, wanted.units)
-    else cheapest_set(lines, coverage)
+  chosen = cheapest_set(lines, limits, wanted.units)
+    else cheapest_set(lines, limits, coverage)
     else panic("what's posted covers as much as it does now, for no more")
 
   // A set that was chosen for today's coverage may reach the target anyway, with a large unit.
-  is_reached = plans.proposed_tally(chosen, Map()).coverage >= wanted.units
+  is_reached = plans.proposed_tally(chosen, limits).coverage >= wanted.units
   aim = if is_reached { wanted } else { Amount.units(Int(coverage)) }
-  Plan(requirement, chosen, aim) catch flaw { panic("the chosen set is wrong: {flaw.message()}") }
+  Plan(requirement, chosen, aim, limits) catch flaw {
+    panic("the chosen set is wrong: {flaw.message()}")
+  }
 }
 
 // Returns none if it finds no set that reaches the aim at today's cost or less.
-fn cheapest_set(lines: [Line], aim: i128) -> List<Line>? {
-  claim if result is some(set) { has_same_facts(set, lines) and total_coverage(set) >= aim }
+fn cheapest_set(lines: [Line], limits: Limits, aim: i128) -> List<Line>? {
   claim if result is some(set) {
-    every line in set { adds_only_needed(line, total_coverage(set) - aim) }
+    has_same_facts(set, lines) and adds_only_needed(set, limits, aim)
   }
 
   // One set starts from the eligible part of what's posted. It wins a tie, to save needless moves.
   eligible = with_proposed(lines, line => line.terms.is_eligible)
-  kept = without_excess(try cheapest_first(eligible, aim), aim)
+  kept = without_excess(try cheapest_first(eligible, limits, aim), limits, aim)
 
   // The other starts from what's free to fund, since recalling that would save nothing.
   free = with_proposed(lines, line => line.terms.is_eligible and line.terms.funding == 0)
-  filled = without_excess(try cheapest_first(free, aim), aim)
+  filled = without_excess(try cheapest_first(free, limits, aim), limits, aim)
 
   chosen = if plans.proposed_cost(filled) < plans.proposed_cost(kept) { filled } else { kept }
   if plans.proposed_cost(chosen) <= plans.posted_cost(lines) { chosen } else { none }
@@ -121,42 +134,97 @@ fn tranches_by_cost(lines: [Line]) -> List<Tranche> {
   var posted = List<Tranche>(), idle = List<Tranche>()
   for at, line in lines {
     if not counts(line) { continue }
-    posted.push(Tranche { line: at, above: 0, up_to: line.posted })
-    idle.push(Tranche { line: at, above: line.posted, up_to: line.posted + line.available })
+    rate = unit_cost(line)
+    posted.push(Tranche { line: at, above: 0, up_to: line.posted, rate })
+    idle.push(Tranche { line: at, above: line.posted, up_to: line.posted + line.available, rate })
   }
 
-  (posted + idle).sorted_by(tranche => unit_cost(lines[tranche.line]))
+  (posted + idle).sorted_by(tranche => tranche.rate)
+}
+
+// `cost` is less that of the smaller units that were taken after it, which it would make needless.
+data LastUnit { line: Size, cost: i128, rate: i128 }
+
+// Whole units seldom fill a group exactly. So this fills each from the cheapest up, and adds a
+// tranche for the cheapest unit that would take it over its limit. Only part of that unit counts,
+// so it has a higher rate than the rest of its line, and is used only if that's still worth it.
+fn with_last_units(
+  take tranches: List<Tranche>,
+  lines: [Line],
+  take tally: Tally,
+) -> List<Tranche> {
+  if tally.limits.is_empty() { return tranches }
+
+  var last_units = Map<Group, LastUnit>(), quantities = lines.map(line => line.proposed)
+  for tranche in tranches {
+    group = lines[tranche.line].group else continue
+    var last = copy last_units.get(group)
+    room = tally.room(group)
+    if room <= 0 or (last is some(unit) and unit.rate <= tranche.rate) { continue }
+
+    terms = lines[tranche.line].terms
+    before = quantities[tranche.line]
+    most = terms.most_units_under(room + 1 + terms.coverage(before))
+    after = Quantity(min(most, i128(tranche.up_to)))
+    tally.add(group, terms.coverage(after) - terms.coverage(before))
+    quantities[tranche.line] = after
+
+    if edit last is some(unit) { unit.cost -= terms.cost(after) - terms.cost(before) }
+    if after < tranche.up_to and not (last is some(unit) and unit.cost <= terms.cost(1)) {
+      last = LastUnit { line: tranche.line, cost: terms.cost(1), rate: tranche.rate }
+    }
+
+    left = tally.room(group)
+    if left > 0 and last is some(unit) {
+      last_units[group] = LastUnit { ..unit, rate: max(unit.cost / left, tranche.rate) }
+    }
+  }
+
+  for _, unit in last_units {
+    line = lines[unit.line]
+    up_to = line.posted + line.available
+    tranches.push(Tranche { line: unit.line, above: 0, up_to, rate: unit.rate, is_last_unit: true })
+  }
+
+  tranches.sort_by(tranche => tranche.rate)
+  tranches
 }
 
 // Adds to what the lines propose. It takes units from the cheapest up, always stopping short of the
 // aim, and notes each place where one more unit would reach it. The cheapest of those is the
 // result. So a large unit isn't posted to fill a small gap that some dearer but smaller unit fills
-// for less. Returns none if all the units together fall short.
-fn cheapest_first(take lines: List<Line>, aim: i128) -> List<Line>? {
+// for less. A group that's full is passed over. Returns none if all the units together fall short.
+fn cheapest_first(take lines: List<Line>, limits: Limits, aim: i128) -> List<Line>? {
   proved require every line in lines { line.proposed <= line.posted }
   claim if result is some(set) {
     has_same_facts(set, old lines)
       and every line in set { counts(line) or line.proposed <= line.posted }
   }
 
-  var gap = aim - plans.proposed_tally(lines, Map()).coverage, cost: i128 = 0
-  if gap <= 0 { return lines }
+  var tally = plans.proposed_tally(lines, limits), cost: i128 = 0
+  if tally.coverage >= aim { return lines }
 
   var taken = List<Tranche>(), best: Finish? = none
   var quantities = lines.map(line => line.proposed)
-  for tranche in tranches_by_cost(lines) {
+  for tranche in with_last_units(tranches_by_cost(lines), lines, tally) {
     invariant every done in taken { done.line < lines.size and counts(lines[done.line]) }
+
+    group = lines[tranche.line].group
+    gap = aim - tally.coverage
+    room = if group is some(name) { tally.room(name) } else { gap }
+    if room <= 0 { continue }
 
     terms = lines[tranche.line].terms
     before = quantities[tranche.line]
-    most = terms.most_units_under(gap + terms.coverage(before))
+    var most = terms.most_units_under(min(gap, room + 1) + terms.coverage(before))
+    if tranche.is_last_unit and room < gap { most += 1 }
     after = Quantity(min(most, i128(tranche.up_to)))
-    gap -= terms.coverage(after) - terms.coverage(before)
+    tally.add(group, terms.coverage(after) - terms.coverage(before))
     cost += terms.cost(after) - terms.cost(before)
     quantities[tranche.line] = after
     taken.push(Tranche { ..tranche, up_to: after })
 
-    if after < tranche.up_to {
+    if after < tranche.up_to and room >= gap {
       finish = Finish { tranche_count: taken.size, cost: cost + terms.cost(1) }
       if not (best is some(earlier) and earlier.cost <= finish.cost) { best = finish }
     }
@@ -178,34 +246,30 @@ data Finish { tranche_count: Size, cost: i128 }
 
 // Drops the units that aren't needed to reach the aim, the dearest first. Among equally dear
 // units, the lowest row goes first, and those that are already posted go last.
-fn without_excess(take lines: List<Line>, aim: i128) -> List<Line> {
+fn without_excess(take lines: List<Line>, limits: Limits, aim: i128) -> List<Line> {
   proved require every line in lines { counts(line) or line.proposed <= line.posted }
   claim has_same_facts(result, old lines)
-  claim every line in result { adds_only_needed(line, total_coverage(result) - aim) }
+  claim adds_only_needed(result, limits, aim)
 
-  var excess = plans.proposed_tally(lines, Map()).coverage - aim
   for edit line in lines {
     if line.terms.cost(1) > 0 and not counts(line) { line.proposed = 0 }
   }
 
-  tranches = tranches_by_cost(lines)
-  for at, tranche in reverse tranches {
-    invariant excess == total_coverage(lines) - aim
-    invariant every line in lines { counts(line) or line.proposed <= line.posted }
-    invariant every done in tranches[at..] {
-      lines[done.line].proposed <= lines[done.line].posted
-        or (excess >= 0 and adds_only_needed(lines[done.line], excess))
-    }
+  var tally = plans.proposed_tally(lines, limits)
+  if tally.coverage < aim { panic("the set reaches the aim") }
 
+  tranches = tranches_by_cost(lines)
+  for tranche in reverse tranches {
     edit line = lines[tranche.line]
 
     // Recalling what's free to fund would save nothing.
     least = if line.terms.cost(1) == 0 { line.posted } else { tranche.above }
     if line.proposed <= least { continue }
-    needed = line.terms.coverage(line.proposed) - excess
+    before = line.terms.coverage(line.proposed)
+    needed = before - tally.spare(line.group, aim)
     fewest = if needed > 0 { Quantity(line.terms.most_units_under(needed) + 1) } else { 0 }
     line.proposed = max(fewest, least)
-    excess = line.terms.coverage(line.proposed) - needed
+    tally.add(line.group, line.terms.coverage(line.proposed) - before)
   }
 
   lines

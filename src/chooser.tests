@@ -1,5 +1,5 @@
 import ./assets { Terms }
-import ./samples { dollar_line, ineligible }
+import ./samples { corp_limit, dollar_line, in_group, ineligible }
 
 fn proposed(requirement: Requirement, lines: Lines, target: Target = 102) -> List<Int> {
   propose(requirement, lines, target).lines.map(line => Int(line.proposed))
@@ -75,12 +75,51 @@ test "what's posted is topped up, if choosing afresh would round to a dearer set
   expect proposed(100, lines, 105) == [2, 0, 3]
 }
 
+// What's proposed against a requirement of 100, with CORP limited to 30.
+fn limited(lines: Lines) -> List<Int> {
+  propose(100, lines, limits: corp_limit(30)).lines.map(line => Int(line.proposed))
+}
+
+fn corp(asset: Str, price: assets.Price, funding: assets.BasisPoints, idle: Quantity) -> Line {
+  in_group("CORP", priced(dollar_line(asset, funding, available: idle), price))
+}
+
+test "once a group is full, the next cheapest assets are used" {
+  cash = dollar_line("CASH", 50, posted: 102)
+  bill = dollar_line("BILL", 20, available: 50)
+  expect limited([cash, corp("A", 1, 5, 20), corp("B", 1, 6, 99), bill]) == [22, 20, 10, 50]
+}
+
+test "a unit goes over its group's limit only if the part that counts is worth it" {
+  cash = dollar_line("CASH", 50, posted: 102)
+  expect limited([cash, corp("A", 20, 24, 9)]) == [72, 2]
+  expect limited([cash, corp("A", 20, 26, 9)]) == [82, 1]
+  expect limited([cash, corp("A", 20, 5, 9), corp("B", 3, 6, 9)]) == [72, 1, 4]
+  expect limited([cash, corp("A", 20, 5, 9), corp("B", 3, 9, 9)]) == [72, 2, 0]
+}
+
+test "a group goes over its limit if nothing else can reach the aim" {
+  posted = in_group("CORP", priced(dollar_line("OLD", 90, posted: 1), 30))
+  expect limited([dollar_line("CASH", 1, posted: 72), posted, corp("A", 29, 5, 9)]) == [72, 0, 2]
+}
+
+test "what's above a limit is recalled, unless it's free" {
+  cash = dollar_line("CASH", 50, posted: 72)
+  expect limited([cash, in_group("CORP", dollar_line("A", 5, 90, 9))]) == [72, 30]
+  expect limited([cash, in_group("CORP", dollar_line("A", 0, 90, 9))]) == [72, 90]
+}
+
+test "an account isn't covered by what's above a limit" {
+  lines: Lines = [dollar_line("CASH", 50, 71, 9), in_group("CORP", dollar_line("A", 5, 90))]
+  expect limited(lines) fails AlreadyShort { coverage: 101_0000 }
+}
+
 type Few = Int where 0 <= it <= 4
 type Share = Int where 0 <= it <= 100
 
 // `percent` of the most that what's posted could cover.
-fn requirement_for(lines: [Line], percent: Share) -> Requirement {
-  most = min(plans.posted_tally(lines, Map()).coverage * 100 / 102, 1_000_000_000_000_000_000)
+fn requirement_for(lines: [Line], percent: Share, limits: Limits = Map()) -> Requirement {
+  most = min(plans.posted_tally(lines, limits).coverage * 100 / 102, 1_000_000_000_000_000_000)
   Requirement.units(Int(most * percent / 100))
 }
 
@@ -189,4 +228,105 @@ test "no asset is recalled for another on the same terms" (
   for recalled in chosen.filter(line => line.proposed < line.posted) {
     expect not chosen.any(line => line.proposed > line.posted and line.terms == recalled.terms)
   }
+}
+
+// An asset's group. The limits of the first two are generated.
+type Kind = corp | equity | ungrouped
+
+fn with_groups(lines: [Line], kinds: [Kind]) -> List<Line> {
+  List.filled_by(lines.size, at => {
+    if kinds[at] is :ungrouped { lines[at] } else { in_group(kinds[at].name, lines[at]) }
+  })
+}
+
+type Dollars = Int where 0 <= it <= 60
+
+// A small account with limits, and arithmetic of its own, in dollars and dollar-points.
+data Book { rows: [Small; 4], kinds: [Kind; 4], limits: [Dollars; 2] }
+
+fn Book.coverage(self, set: [Int]) -> Int {
+  var values = [0; 3]
+  for at, row in @rows { values[Int(@kinds[at])] += set[at] * row.unit_coverage() }
+  min(values[0], @limits[0]) + min(values[1], @limits[1]) + values[2]
+}
+
+fn Book.cost(self, set: [Int]) -> Int {
+  var cost = 0
+  for at, row in @rows { cost += set[at] * row.price * 4 * row.funding }
+  cost
+}
+
+// Tries every set that starts with `set`. `aim` is in hundredths of a cent.
+fn Book.least_cost(self, aim: Int, set: List<Int> = []) -> Int? {
+  row = @rows.get(set.size)
+    else return if @coverage(set) * 1_0000 >= aim { @cost(set) } else { none }
+  var costs = List<Int>()
+  for quantity in 0..=row.posted + row.available {
+    costs.push(@least_cost(aim, set + [quantity]) else continue)
+  }
+
+  costs.min()
+}
+
+// Rounding may waste the dearest unit of all, and the dearest of each group.
+fn Book.rounding(self) -> Int {
+  var dearest = [0; 3]
+  for at, row in @rows {
+    for place in [Int(@kinds[at]), 2] {
+      dearest[place] = max(dearest[place], row.price * 4 * row.funding)
+    }
+  }
+
+  dearest.sum()
+}
+
+test "with limits and a target, only rounding keeps the choice from the best" (
+  book: Book,
+  percent: Share,
+  target: Target,
+) {
+  lines = with_groups(small_lines(book.rows), book.kinds)
+  limits: Limits = Map.of_pairs([
+    ("corp", Amount.units(book.limits[0] * 1_0000)),
+    ("equity", Amount.units(book.limits[1] * 1_0000)),
+  ])
+
+  requirement = requirement_for(lines, percent, limits)
+  plan = propose(requirement, lines, target, limits)
+  posted = book.rows.map(row => Int(row.posted))
+  chosen = plan.lines.map(line => Int(line.proposed))
+  aim = plan.aim.units
+  best = book.least_cost(aim) else panic("the chosen set reaches the aim")
+  expect book.coverage(chosen) * 1_0000 >= aim and book.cost(chosen) <= book.cost(posted)
+  expect book.cost(chosen) == best or best < book.cost(chosen) < best + book.rounding()
+
+  wanted = (requirement.units * target.units).ceil_div(100_00)
+  if aim != wanted {
+    expect aim == book.coverage(posted) * 1_0000 and book.coverage(chosen) * 1_0000 < wanted
+    if book.least_cost(wanted) is some(cost) { expect cost + book.rounding() > book.cost(posted) }
+  }
+
+  for at, row in book.rows {
+    expect row.funding > 0 or chosen[at] >= row.posted
+    var fewer = copy chosen
+    fewer[at] -= 1
+    expect chosen[at] <= row.posted or book.coverage(fewer) * 1_0000 < aim
+  }
+}
+
+test "any account that's covered gets a plan, whatever its limits and target" (
+  rows: List<(Terms, Half, Half, Kind)>,
+  amounts: [Amount; 2],
+  percent: Share,
+  target: Target,
+) {
+  var plain = List<Line>()
+  for at, (terms, posted, available, _) in rows {
+    plain.push(Line { asset: "A{at}", terms, posted, available, proposed: 0 })
+  }
+
+  lines = with_groups(plain, rows.map(row => row.3))
+  limits: Limits = Map.of_pairs([("corp", amounts[0]), ("equity", amounts[1])])
+  plan = propose(requirement_for(lines, percent, limits), lines, target, limits)
+  expect plan.lines.size == rows.size
 }

@@ -23,15 +23,14 @@ pub fn Tally.value(self, group: Group?) -> i128 {
   @values.get(name) else 0
 }
 
+// Returns how much more of a group would count. It's negative if the group is over its limit.
+pub fn Tally.room(self, group: Group) -> i128 { @limits[group].units - @value(group) }
+
 // Returns how much value could leave a group, with coverage still at the aim or more. It's negative
 // if coverage is under the aim already.
 pub fn Tally.spare(self, group: Group?, aim: i128) -> i128 {
   excess = @coverage - aim
-  if excess >= 0 and group is some(name) {
-    return excess + max(@value(name) - @limits[name].units, 0)
-  }
-
-  excess
+  if excess >= 0 and group is some(name) { excess + max(-@room(name), 0) } else { excess }
 }
 
 pub fn Tally.add(edit self, group: Group?, change: i128) {
