@@ -20,6 +20,9 @@ pub type Amount = Decimal(4) where 0 <= it <= 200_000_000_000_000
 // The coverage to aim for, as a percentage of the requirement.
 pub type Target = Decimal(2) where 102 <= it <= 200
 
+// The most that a group of assets counts for, as a percentage of the requirement.
+pub type MaxPercent = Decimal(2) where 0 <= it <= 200
+
 // The terms on which an asset can be posted. `funding` is a yearly rate on its market value.
 pub data Terms { price: Price, haircut: Percent, funding: BasisPoints, is_eligible: Bool = true }
 pub Terms is Json
@@ -88,4 +91,11 @@ pub fn target_amount(requirement: Requirement, target: Target) -> Amount {
   claim result.units * 10_000 >= requirement.units * target.units > (result.units - 1) * 10_000
 
   Amount.units(Int((i128(requirement.units) * target.units + whole - 1) / whole))
+}
+
+// Returns a group's share of the requirement, rounded down to a hundredth of a cent.
+pub fn limit_amount(requirement: Requirement, percent: MaxPercent) -> Amount {
+  claim result.units * 10_000 <= requirement.units * percent.units < (result.units + 1) * 10_000
+
+  Amount.units(Int(i128(requirement.units) * percent.units / whole))
 }

@@ -1,6 +1,8 @@
-// Reads the analyst's two sheets, and joins them into the lines that a plan is chosen from.
+// Reads the analyst's sheets, and joins the positions and the inventory into the lines that a plan
+// is chosen from.
 import csv
-import ./assets { BasisPoints, Percent, Price, Quantity, Terms }
+import ./assets { BasisPoints, MaxPercent, Percent, Price, Quantity, Requirement, Terms }
+import ./groups { Group, Limits }
 import ./plans { AssetId, Line, Lines }
 
 data PositionRow is csv.Csv { asset: AssetId, quantity: Quantity }
@@ -12,15 +14,26 @@ data InventoryRow is csv.Csv {
   funding_bps: BasisPoints,
   available: Quantity,
   eligible: Bool,
+  group: Text?,
 }
 
-pub type Sheet = positions | inventory
+data LimitRow is csv.Csv { group: Group, max_percent: MaxPercent }
+
+pub type Sheet = positions | inventory | limits
 pub data BadSheet { sheet: Sheet, problem: Text }
 
 const options = csv.RecordOptions { trim_cells: true }
 
-spec fn is_from_row(line: Line, row: InventoryRow) -> Bool {
+const ungrouped_options = csv.RecordOptions { ..options, allow_missing: ["group"] }
+
+// Without limits, the group column is ignored.
+fn inventory_options(has_limits: Bool) -> csv.RecordOptions {
+  if has_limits { options } else { ungrouped_options }
+}
+
+spec fn is_from_row(line: Line, row: InventoryRow, has_limits: Bool) -> Bool {
   line.asset == row.asset
+    and (if has_limits { line.group == row.group } else { line.group is none })
     and line.terms.price == row.price
     and line.terms.haircut == row.haircut_percent
     and line.terms.funding == row.funding_bps
@@ -34,9 +47,14 @@ spec fn total_posted(positions: [PositionRow], asset: Str) -> Int {
 }
 
 // The lines say what the sheets say, and leave out nothing that's posted.
-spec fn is_from_sheets(lines: [Line], positions: [PositionRow], inventory: [InventoryRow]) -> Bool {
+spec fn is_from_sheets(
+  lines: [Line],
+  positions: [PositionRow],
+  inventory: [InventoryRow],
+  has_limits: Bool,
+) -> Bool {
   lines.size == inventory.size
-    and every at, line in lines { is_from_row(line, inventory[at]) }
+    and every at, line in lines { is_from_row(line, inventory[at], has_limits) }
     and every line in lines { line.posted == total_posted(positions, line.asset) }
     and every asset: Text {
       total_posted(positions, asset) == 0 or any line in lines { line.asset == asset }
@@ -44,27 +62,32 @@ spec fn is_from_sheets(lines: [Line], positions: [PositionRow], inventory: [Inve
 }
 
 // Returns a line for each row of the inventory, which proposes what's posted now.
-pub fn read_lines(positions_csv: Str, inventory_csv: Str) -> Lines {
+pub fn read_lines(positions_csv: Str, inventory_csv: Str, limits: Limits? = none) -> Lines {
   claim if succeeds {
     is_from_sheets(
       result,
       csv.decode<PositionRow>(positions_csv, ',', options),
-      csv.decode<InventoryRow>(inventory_csv, ',', options),
+      csv.decode<InventoryRow>(inventory_csv, ',', inventory_options(limits is not none)),
+      limits is not none,
     )
   }
 
   positions = read_positions(positions_csv)
-  rows = csv.decode<InventoryRow>(inventory_csv, ',', options) catch e {
+  rows = csv.decode<InventoryRow>(
+    inventory_csv,
+    ',',
+    inventory_options(limits is not none),
+  ) catch e {
     fail BadSheet { sheet: :inventory, problem: "{e}" }
   }
 
-  join(positions, rows)
+  join(positions, rows, limits)
 }
 
-fn join(positions: Map<Text, Quantity>, rows: [InventoryRow]) -> Lines {
+fn join(positions: Map<Text, Quantity>, rows: [InventoryRow], limits: Limits?) -> Lines {
   claim if succeeds {
     result.size == rows.size
-      and every at, line in result { is_from_row(line, rows[at]) }
+      and every at, line in result { is_from_row(line, rows[at], limits is not none) }
       and every line in result { line.posted == (positions.get(line.asset) else 0) }
       and every asset, quantity in positions {
         quantity == 0 or any line in result { line.asset == asset }
@@ -92,7 +115,15 @@ fn join(positions: Map<Text, Quantity>, rows: [InventoryRow]) -> Lines {
       is_eligible: row.eligible,
     }
 
-    lines.push(Line { asset: row.asset, terms, posted, available: row.available, proposed: posted })
+    group = if limits is some(known) { group_of(row, known) } else { none }
+    lines.push(Line {
+      asset: row.asset,
+      group,
+      terms,
+      posted,
+      available: row.available,
+      proposed: posted,
+    })
   }
 
   // Without its terms, neither the coverage nor the cost of what's posted would be known.
@@ -103,6 +134,33 @@ fn join(positions: Map<Text, Quantity>, rows: [InventoryRow]) -> Lines {
   }
 
   Lines.of(lines) else fail BadSheet { sheet: :inventory, problem: "it has over a million rows" }
+}
+
+fn group_of(row: InventoryRow, limits: Limits) -> Group? {
+  name = try row.group
+  if Group.of(name) is some(group) and limits.has(group) { return group }
+  fail bad_row(:inventory, row.asset, "is in the group {name}, which the limits lack")
+}
+
+// Returns each group's limit as an amount, in the sheet's order.
+pub fn read_limits(text: Str, requirement: Requirement) -> Limits {
+  claim if succeeds and csv.decode<LimitRow>(text, ',', options) returns rows {
+    result.size == rows.size and every row in rows {
+      result.get(row.group) == assets.limit_amount(requirement, row.max_percent)
+    }
+  }
+
+  rows = csv.decode<LimitRow>(text, ',', options) catch e {
+    fail BadSheet { sheet: :limits, problem: "{e}" }
+  }
+
+  var limits = Limits()
+  for row in rows {
+    if limits.has(row.group) { fail bad_row(:limits, row.group, "is listed twice") }
+    limits[row.group] = assets.limit_amount(requirement, row.max_percent)
+  }
+
+  limits
 }
 
 fn read_positions(text: Str) -> Map<Text, Quantity> {
@@ -127,6 +185,6 @@ fn read_positions(text: Str) -> Map<Text, Quantity> {
   positions
 }
 
-fn bad_row(sheet: Sheet, asset: Str, problem: Str) -> BadSheet {
-  BadSheet { sheet, problem: "{asset} {problem}" }
+fn bad_row(sheet: Sheet, name: Str, problem: Str) -> BadSheet {
+  BadSheet { sheet, problem: "{name} {problem}" }
 }

@@ -49,3 +49,47 @@ test "every column is required" {
     "asset,price,haircut_percent,funding_bps,available\n",
   ) fails BadSheet { sheet: :inventory, .. }
 }
+
+fn limits_problem(sheet: Str) -> Text {
+  _ = read_limits(sheet, 100) catch e { return "{e.sheet}: {e.problem}" }
+  "none"
+}
+
+test "limits are amounts, rounded down, in the sheet's order" {
+  limits = read_limits("max_percent,group\n200, GOV\n12.5,CORP\n0,HY\n", 1000.0007)
+  expect limits.keys() == ["GOV", "CORP", "HY"] and limits.values() == [2000.0014, 125, 0]
+}
+
+test "a repeated or blank group, or a bad percentage, is named" {
+  header = "group,max_percent\n"
+  expect limits_problem("{header}A,1\nB,1\nA,1\n") == "limits: A is listed twice"
+  expect limits_problem("{header} ,1\n").starts_with("limits: group: ")
+  percent = each("", "-0.01", "200.01", "30.001", "30%")
+  expect limits_problem("{header}A,{percent}\n").starts_with("limits: max_percent: ")
+  expect limits_problem("group\n").contains("max_percent")
+  expect limits_problem("max_percent\n").contains("group")
+}
+
+fn groups_in(inventory: Str, limits: Limits?) -> List<Group?> {
+  read_lines("asset,quantity\n", inventory, limits).map(line => line.group)
+}
+
+test "the inventory's groups are read only with limits, which have to list them" {
+  header = "asset,price,haircut_percent,funding_bps,available,eligible"
+  sheet = "{header},group\nA,1,0,5,9,yes, CORP\nB,1,0,5,9,yes, \nC,1,0,5,0,no,GOV\n"
+  expect groups_in(sheet, none) == [none, none, none]
+  expect groups_in(sheet, Map.of_pairs([("GOV", 1), ("HY", 1), ("CORP", 1)]))
+    == ["CORP", none, "GOV"]
+  expect groups_in(sheet, Map.of_pairs([("CORP", 1), ("gov", 1)])) fails BadSheet {
+    sheet: :inventory,
+    problem: "C is in the group GOV, which the limits lack",
+  }
+
+  rows = each("", "A,1,0,5,9,yes\n")
+  _ = groups_in("{header}\n{rows}", Limits()) catch e {
+    expect e.sheet is :inventory and e.problem.contains("group")
+    return
+  }
+
+  panic("the column is required")
+}
