@@ -1,5 +1,5 @@
 // substitute propose POSITIONS INVENTORY --requirement AMOUNT --account ID
-//   [--target PERCENT] [--out PLAN]
+//   [--target PERCENT] [--limits LIMITS] [--out PLAN]
 // substitute run PLAN --approve CODE --requests N --per PERIOD
 //
 // Proposes cheaper collateral for a margin account, and once that's approved, moves it at the
@@ -13,11 +13,13 @@ import ./assets { Requirement, Target }
 import ./chooser
 import ./custodian { Custodian }
 import ./custodian_api { CustodianApi }
+import ./groups { Limits }
 import ./inputs
 import ./journal { Journal, JournalFile }
 import ./moves
 import ./pacing { Pace }
 import ./plan_file { AccountId, Approved }
+import ./plans { Lines }
 import ./report
 import ./runner { Stop }
 
@@ -42,6 +44,7 @@ data Propose {
   requirement: Requirement,  // the margin requirement
   account: AccountId,        // the account at the custodian
   target: Target?,           // the coverage to aim for, from 102 (the default) to 200
+  limits: cli.File?,         // a sheet of how much each group of assets may count for
   out: cli.File?,            // a new file for the plan, which isn't saved otherwise
 }
 
@@ -75,20 +78,35 @@ fn bad_input(message: Str) -> Failure { Failure { exit: :bad_input, message } }
 fn refused(message: Str) -> Failure { Failure { exit: :refused, message } }
 
 fn propose(positions: cli.File, inventory: cli.File, options: Propose) {
-  claim before inputs.read_lines(positions_csv, inventory_csv) {
-    io.read_text(positions.path()) returned positions_csv
-      and io.read_text(inventory.path()) returned inventory_csv
+  claim before inputs.read_limits(limits_csv, requirement) {
+    requirement == options.requirement
+      and options.limits is some(file)
+      and io.read_text(file.path()) returned limits_csv
   }
 
-  claim before chooser.propose(requirement, lines, target) {
+  claim before inputs.read_lines(positions_csv, inventory_csv, limits) {
+    io.read_text(positions.path()) returned positions_csv
+      and io.read_text(inventory.path()) returned inventory_csv
+      and (limits is none) == (options.limits is none)
+  }
+
+  claim before chooser.propose(requirement, lines, target, _) {
     requirement == options.requirement
       and target == (options.target else 102)
       and last inputs.read_lines returned read
       and lines == read
   }
 
+  claim before chooser.propose(_, _, _, limits) {
+    if options.limits is none {
+      limits.is_empty()
+    } else {
+      last inputs.read_limits returned read and limits == read
+    }
+  }
+
   // The plan that's shown, and the one that's saved, are the one that was chosen.
-  claim before report.proposal(given, _) { last chooser.propose returned plan and given == plan }
+  claim before report.proposal(given, _, _) { last chooser.propose returned plan and given == plan }
   claim before io.save_new(_, contents, _) {
     last chooser.propose returned plan
       and last plan_file.encode(account, saved) returned encoded
@@ -99,22 +117,20 @@ fn propose(positions: cli.File, inventory: cli.File, options: Propose) {
 
   claim if options.out is none { io.save_new never called }
 
-  lines = inputs.read_lines(
-    io.read_text(positions.path()),
-    io.read_text(inventory.path()),
-  ) catch e {
+  (lines, limits) = read_sheets(positions, inventory, options) catch e {
     fail match e {
       io.Error(error) => bad_input("{error}")
       inputs.BadSheet(bad) => bad_input("in the {bad.sheet}, {bad.problem}")
     }
   }
 
-  plan = chooser.propose(options.requirement, lines, options.target else 102) catch short {
+  target = options.target else 102
+  plan = chooser.propose(options.requirement, lines, target, limits else Limits()) catch short {
     coverage = report.coverage(short.coverage, options.requirement)
     fail refused("coverage is already under 102%, at {coverage}")
   }
 
-  shown = report.proposal(plan, options.target)
+  shown = report.proposal(plan, options.target, has_limits: limits is not none)
   out = options.out else return Console.print(shown.trim_end())
   if not plan.has_moves() { return Console.print(shown.trim_end()) }
 
@@ -122,6 +138,16 @@ fn propose(positions: cli.File, inventory: cli.File, options: Propose) {
   contents = plan_file.encode(options.account, plan)
   io.save_new(out.path(), contents) catch e { fail bad_input("{e}") }
   Console.print("{shown}\nApproval code: {plan_file.approval_code(contents)}")
+}
+
+fn read_sheets(positions: cli.File, inventory: cli.File, options: Propose) -> (Lines, Limits?) {
+  var limits: Limits? = none
+  if options.limits is some(file) {
+    limits = inputs.read_limits(io.read_text(file.path()), options.requirement)
+  }
+
+  lines = inputs.read_lines(io.read_text(positions.path()), io.read_text(inventory.path()), limits)
+  (lines, limits)
 }
 
 fn run(plan_path: cli.File, options: Run) {

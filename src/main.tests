@@ -24,11 +24,15 @@ const sample_coverage: Map<Text, Int> = Map.of_pairs([
 // Carries out every move that it gets, with no check for repeats, and tests the rules each time.
 // If `retry_after` is set, it throttles the next request. In a simulation, a read may come with a
 // wait, and a move may be pending for 90 s, or be rejected at once or when it's looked up.
-// `unit_coverage` and `floor` are in billionths of a dollar. It takes `move_delay_ms` to say that
-// it has made a move. Once it has `stale_view`, its reads show only that.
+// `unit_coverage`, `floor`, `aim` and `limits` are in billionths of a dollar. It takes
+// `move_delay_ms` to say that it has made a move. Once it has `stale_view`, its reads show only
+// that.
 shared type Bank {
   unit_coverage: Map<Text, Int> = sample_coverage,
   floor: Int = 10_200_000_000_000_000,
+  aim: Int = 0,
+  groups: Map<Text, Text> = Map(),
+  limits: Map<Text, Int> = Map(),
   held: Map<Text, Int> = Map.of_pairs([("USD", 6_000_000), ("CORP-2031", 4700)]),
   references: Set<Text> = Set(),
   rejected: Set<Text> = Set(),
@@ -60,7 +64,22 @@ fn Bank.make_move(edit self, request: PeerRequest) {
   }
 
   expect @held[asset] >= 0
-  expect @held.map((name, units) => units * @unit_coverage[name]).sum() >= @floor
+  expect @coverage() >= @floor and (request.text_at("kind") == "post" or @coverage() >= @aim)
+}
+
+fn Bank.coverage(self) -> Int {
+  var coverage = 0, room = copy @limits
+  for asset, units in @held {
+    var counted = units * @unit_coverage[asset]
+    if @groups.get(asset) is some(group) {
+      counted = min(counted, room[group])
+      room[group] -= counted
+    }
+
+    coverage += counted
+  }
+
+  coverage
 }
 
 // Reverses the last move by hand. Its reference is still confirmed.
@@ -985,5 +1004,217 @@ test "a run builds the buffer before it recalls anything" {
 test "with no target, a run recalls what's above 102% first" {
   with_tool(() => {
     expect run_command(two_for_bills("")).exit_code == 0 and Peers.moved == ["USD", "T", "G"]
+  })
+}
+
+// Proposes against a requirement of 1,000, for these rows of the three sheets.
+fn propose_limited(posted: Str, rows: Str, limits: Str, options: Str = "") -> CommandResult {
+  write_file("pos", "asset,quantity\n{posted}")
+  write_file("inv", "{columns},group\n{rows}")
+  write_file("limits", "group,max_percent\n{limits}")
+  run_command("propose pos inv --requirement 1000 --account F-1 --limits limits {options}")
+}
+
+test "a group is filled up to its limit, and the report has a row for every group" {
+  with_tool(() => {
+    rows = """
+      USD,1,0,40,0,yes,
+      CORP-A,10,10,5,20,yes,CORP
+      CORP-B,10,10,8,100,yes,CORP
+      UST,1,0,10,2000,yes,GOV
+      """
+    expect propose_limited("USD,1020\n", rows, "GOV,200\nCORP,30\nEQUITY,12.5\n") == CommandResult {
+      stdout: """
+        Move    Asset   Quantity  Posted  Proposed
+        recall  USD        1,020   1,020         0
+        post    CORP-A        20       0        20
+        post    CORP-B        13       0        13
+        post    UST          723       0       723
+
+        Group      Limit   Now   After
+        GOV     2,000.00  0.00  723.00
+        CORP      300.00  0.00  297.00
+        EQUITY    125.00  0.00    0.00
+
+        Requirement        1,000.00
+        Coverage now       1,020.00 (102.00%)
+        Coverage after     1,020.00 (102.00%)
+        Yearly cost now    4.08
+        Yearly cost after  0.9270
+        Yearly saving      3.1530
+
+        """,
+    }
+  })
+}
+
+// FREE-A is posted above its group's limit, and is free to fund.
+fn propose_above_limit(options: Str) -> CommandResult {
+  rows = """
+    USD,1,0,40,0,yes,
+    FREE-A,1,0,0,0,yes,CORP
+    FREE-B,1,0,0,400,yes,CORP
+    HY,1,0,20,0,yes,CORP
+    UST,1,0,10,1000,yes,
+    """
+  propose_limited("USD,730\nFREE-A,500\nHY,200\n", rows, "CORP,30\n", "--target 104 {options}")
+}
+
+test "what's free stays above its limit, and counts for nothing there" {
+  with_tool(() => {
+    expect propose_above_limit("") == CommandResult {
+      stdout: """
+        Move    Asset  Quantity  Posted  Proposed
+        recall  USD         730     730         0
+        recall  HY          200     200         0
+        post    UST         740       0       740
+
+        Group   Limit     Now   After
+        CORP   300.00  700.00  500.00
+
+        Requirement        1,000.00
+        Target             1,040.00 (104.00%)
+        Coverage now       1,030.00 (103.00%)
+        Coverage after     1,040.00 (104.00%)
+        Yearly cost now    3.32
+        Yearly cost after  0.74
+        Yearly saving      2.58
+
+        """,
+    }
+  })
+}
+
+test "a full group can't be used to reach the target" {
+  with_tool(() => {
+    rows = "UST,1,0,10,0,yes,\nBOND,1,0,5,500,yes,CORP\n"
+    result = propose_limited("UST,730\nBOND,300\n", rows, "CORP,30\n", "--target 105 --out plan")
+    expect read_file("plan") is none
+    expect result == CommandResult {
+      stdout: """
+        No cheaper set was found.
+
+        Group   Limit     Now   After
+        CORP   300.00  300.00  300.00
+
+        Requirement        1,000.00
+        Target             1,050.00 (105.00%)
+        Coverage now       1,030.00 (103.00%)
+        Coverage after     1,030.00 (103.00%)
+        Short of target    20.00
+        Yearly cost now    0.88
+        Yearly cost after  0.88
+        Yearly saving      0.00
+
+        """,
+    }
+  })
+}
+
+test "an account that's short once its groups are limited gets no plan" {
+  with_tool(() => {
+    rows = "USD,1,0,40,0,yes,\nBOND,1,0,5,0,yes,CORP\nUST,1,0,10,2000,yes,\n"
+    expect propose_limited("USD,700\nBOND,400\n", rows, "CORP,30\n") == CommandResult {
+      exit_code: 1,
+      stderr: "substitute: coverage is already under 102%, at 1,000.00 (100.00%)\n",
+    }
+  })
+}
+
+test "sheets whose groups don't agree are refused" {
+  with_tool(() => {
+    rows = "USD,1,0,40,0,yes,\nBOND,1,0,5,2000,yes,CROP\n"
+    (limits, why) = each(
+      ("CORP,30\n", "in the inventory, BOND is in the group CROP, which the limits lack"),
+      ("CROP,30\nCROP,30\n", "in the limits, CROP is listed twice"),
+    )
+
+    expect propose_limited("USD,1020\n", rows, limits, "--out plan")
+      == CommandResult { exit_code: 2, stderr: "substitute: {why}\n" }
+    expect propose_for("1000 --limits gone").exit_code == 2 and read_file("plan") is none
+  })
+}
+
+test "without --limits, the group column changes neither the report nor the approval code" {
+  with_tool(() => {
+    plain = propose_for("10000000")
+    write_file("inv", inventory.utf8_lossy().replace("\n", ",group\n"))
+    expect run_command("propose pos inv --requirement 10000000 --account F-1 --out other") == plain
+    expect plain.stdout.ends_with("Approval code: 5ee1eca25a9f75f0\n")
+  })
+}
+
+// Tells the custodian that these assets are in CORP, which is limited to 300.
+fn limit_corp(members: [Str]) {
+  for asset in members { Peers.groups[asset] = "CORP" }
+  Peers.limits["CORP"] = 300 * 1_000_000_000
+}
+
+test "a run ends by saying what counts" {
+  with_tool(() => {
+    open_account([("USD", 730), ("FREE-A", 500), ("HY", 200)], idle: ["UST"])
+    limit_corp(["FREE-A", "HY"])
+    Peers.aim = 1040 * 1_000_000_000
+    result = run_command(command_for(propose_above_limit("--out plan").stdout))
+    expect result.exit_code == 0 and result.stdout.ends_with("Coverage is 1,040.00 (104.00%).\n")
+  })
+}
+
+// Returns the command for a plan that swaps C1 for C2 in a full group, and 300 USD for T.
+fn swap_in_full_group() -> Text {
+  open_account([("USD", 720), ("C1", 300)], idle: ["C2", "T"])
+  limit_corp(["C1", "C2"])
+  rows = "USD,1,0,40,0,yes,\nC1,1,0,30,0,yes,CORP\nC2,1,0,5,300,yes,CORP\nT,1,0,10,300,yes,\n"
+  command_for(propose_limited("USD,720\nC1,300\n", rows, "CORP,30\n", "--out plan").stdout)
+}
+
+fn has_swapped() -> Bool {
+  Peers.moved == ["C2", "C1", "T", "USD"]
+    and Peers.held == Map.of_pairs([("USD", 420), ("C1", 0), ("C2", 300), ("T", 300)])
+}
+
+test "a post to a full group releases no cash, even if the run is killed after it" {
+  with_tool(() => {
+    command = swap_in_full_group()
+    if each(false, true) { kill_after_moves(command, 1) }
+    result = run_command(command)
+    expect result.exit_code == 0 and has_swapped()
+    expect result.stdout.ends_with("Coverage is 1,020.00 (102.00%).\n")
+  })
+}
+
+test "a run refuses an account that's short once its groups are limited" {
+  with_tool(() => {
+    command = swap_in_full_group()
+    Peers.held = Map.of_pairs([("USD", 420), ("C1", 300), ("C2", 300)])
+    expect run_command(command) == CommandResult {
+      exit_code: 1,
+      stderr: "{waiting_notice}substitute: coverage is already under 102%, at 720.00 (72.00%)\n",
+    }
+
+    expect Peers.moved.is_empty()
+  })
+}
+
+test "a plan whose limit, group or aim was edited isn't run, under the old code or its own" {
+  with_tool(() => {
+    command = swap_in_full_group()
+    (from, to) = each(
+      (`"CORP": 300.0000`, `"CORP": 299.0000`),
+      (`"group": "CORP"`, `"group": "GOV"`),
+      (`"aim": 1020.0000`, `"aim": 1019.9999`),
+      (`"aim": 1020.0000`, `"aim": 1020.0001`),
+    )
+
+    edited = (read_file("plan") else panic("there's a plan")).replace(from, to)
+    write_file("plan", edited)
+    expect run_command(command) == CommandResult {
+      exit_code: 1,
+      stderr: "substitute: that isn't this plan's approval code\n",
+    }
+
+    result = run_command(command_for("Approval code: {plan_file.approval_code(edited)}"))
+    expect result.exit_code == 2 and result.stderr.contains("the plan can't be used")
+    expect Peers.arrivals.is_empty()
   })
 }

@@ -24,8 +24,8 @@ pub fn coverage(amount: i128, requirement: Requirement) -> Text {
   "{money(amount)} ({hundredths / 100}.{Int(hundredths % 100).zero_pad(2)}%)"
 }
 
-// `target` is the one that the analyst gave, if any.
-pub fn proposal(plan: Plan, target: Target?) -> Text {
+// `target` and `has_limits` say what the analyst gave, which the plan alone can't always tell.
+pub fn proposal(plan: Plan, target: Target?, has_limits: Bool) -> Text {
   var changes: List<List<Text>> = [["Move", "Asset", "Quantity", "Posted", "Proposed"]]
   for line in plan.lines {
     if line.proposed == line.posted { continue }
@@ -44,7 +44,19 @@ pub fn proposal(plan: Plan, target: Target?) -> Text {
     "No cheaper set was found.\n"
   }
 
-  "{moves}\n{totals(plan, target)}"
+  groups = if has_limits { "{group_table(plan)}\n" } else { "" }
+  "{moves}\n{groups}{totals(plan, target)}"
+}
+
+fn group_table(plan: Plan) -> Text {
+  now = plans.posted_tally(plan.lines, plan.limits)
+  after = plans.proposed_tally(plan.lines, plan.limits)
+  var rows: List<List<Text>> = [["Group", "Limit", "Now", "After"]]
+  for group, limit in plan.limits {
+    rows.push([group, money(limit.units), money(now.value(group)), money(after.value(group))])
+  }
+
+  unicode.format_table(rows, [:left, :right, :right, :right])
 }
 
 fn totals(plan: Plan, target: Target?) -> Text {
