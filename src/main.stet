@@ -43,7 +43,7 @@ type Command =
 data Propose {
   requirement: Requirement,  // the margin requirement
   account: AccountId,        // the account at the custodian
-  target: Target?,           // the coverage to aim for, from 102 (the default) to 200
+  target: Target?,           // the coverage to aim for, which is otherwise 102%
   limits: cli.File?,         // a sheet of how much each group of assets may count for
   out: cli.File?,            // a new file for the plan, which isn't saved otherwise
 }

@@ -1138,7 +1138,7 @@ test "sheets whose groups don't agree are refused" {
 test "without --limits, the group column changes neither the report nor the approval code" {
   with_tool(() => {
     plain = propose_for("10000000")
-    write_file("inv", inventory.utf8_lossy().replace("\n", ",group\n"))
+    write_file("inv", inventory.utf8_lossy().replace(",group\n", ",note\n"))
     expect run_command("propose pos inv --requirement 10000000 --account F-1 --out other") == plain
     expect plain.stdout.ends_with("Approval code: 5ee1eca25a9f75f0\n")
   })
@@ -1180,6 +1180,25 @@ test "a post to a full group releases no cash, even if the run is killed after i
     result = run_command(command)
     expect result.exit_code == 0 and has_swapped()
     expect result.stdout.ends_with("Coverage is 1,020.00 (102.00%).\n")
+  })
+}
+
+test "whatever fails, a run counts nothing above a limit, and a second run finishes" {
+  set_time_limit(120s)
+  with_tool(() => {
+    command = swap_in_full_group()
+    _ = simulate(() => run_command(command))
+    expect run_command(command).exit_code == 0 and has_swapped()
+  })
+}
+
+test "whatever fails, a run spends no buffer, and a second run finishes" {
+  set_time_limit(120s)
+  with_tool(() => {
+    command = two_for_bills("--target 105")
+    Peers.aim = 1050 * 1_000_000_000
+    _ = simulate(() => run_command(command))
+    expect run_command(command).exit_code == 0 and Peers.moved == ["T", "USD", "G"]
   })
 }
 

@@ -105,3 +105,46 @@ test "any proposal is finished, with one move for each asset that changes" (
   plan = chooser.propose(requirement, lines)
   expect carry_out(plan).size == plan.lines.count(line => line.posted != line.proposed)
 }
+
+// `is_moved` says that a run which stopped has made this asset's move, whether or not in its turn.
+data Row { funding: Few, posted: Few, available: Few, is_corp: Bool, is_moved: Bool }
+type Few = Int where 0 <= it <= 9
+
+test "from any point of a plan, a recall goes as soon as it leaves the aim, and no sooner" (
+  rows: [Row; 6],
+  limit: Few,
+  percent: Share,
+  target: assets.Target,
+) {
+  var lines = List<Line>()
+  for at, row in rows {
+    funding = assets.BasisPoints.units(row.funding)
+    line = samples.dollar_line("A{at}", funding, row.posted, row.available)
+    lines.push(if row.is_corp { samples.in_group("CORP", line) } else { line })
+  }
+
+  limits = samples.corp_limit(assets.Amount.units(limit * 1_5000))
+  requirement = Requirement.units(Int(plans.posted_tally(lines, limits).coverage * percent / 102))
+  plan = chooser.propose(requirement, lines, target, limits)
+  var held = Held()
+  for at, line in plan.lines {
+    held[line.asset] = if rows[at].is_moved { line.proposed } else { line.posted }
+  }
+
+  coverage = own_coverage(plan, held)
+  if coverage * 50 < i128(requirement.units) * 51 {
+    expect next_move(plan, held) fails Mismatch.short(coverage)
+    return
+  }
+
+  unmoved = plan.lines.filter(line => held[line.asset] != line.proposed)
+  recall = unmoved.first_where(line => {
+    var after = copy held
+    after[line.asset] = line.proposed
+    line.proposed < line.posted and own_coverage(plan, after) >= plan.aim.units
+  })
+
+  post = unmoved.first_where(line => line.proposed > line.posted)
+  expect next_move(plan, held)?.asset == (recall else post)?.asset
+  expect (next_move(plan, held) is none) == unmoved.is_empty()
+}

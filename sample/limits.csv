@@ -1,0 +1,3 @@
+group,max_percent
+GOV,60
+CORP,45
