@@ -1,5 +1,4 @@
-// Reads the analyst's sheets, and joins the positions and the inventory into the lines that a plan
-// is chosen from.
+// Reads the analyst's sheets, and joins them into the lines that a plan is chosen from.
 import csv
 import ./assets { BasisPoints, MaxPercent, Percent, Price, Quantity, Requirement, Terms }
 import ./groups { Group, Limits }
@@ -14,8 +13,10 @@ data InventoryRow is csv.Csv {
   funding_bps: BasisPoints,
   available: Quantity,
   eligible: Bool,
-  group: Text?,
 }
+
+// The inventory's group column, which isn't looked at unless there are limits.
+data GroupRow is csv.Csv { group: Text? }
 
 data LimitRow is csv.Csv { group: Group, max_percent: MaxPercent }
 
@@ -24,16 +25,8 @@ pub data BadSheet { sheet: Sheet, problem: Text }
 
 const options = csv.RecordOptions { trim_cells: true }
 
-const ungrouped_options = csv.RecordOptions { ..options, allow_missing: ["group"] }
-
-// Without limits, the group column is ignored.
-fn inventory_options(has_limits: Bool) -> csv.RecordOptions {
-  if has_limits { options } else { ungrouped_options }
-}
-
-spec fn is_from_row(line: Line, row: InventoryRow, has_limits: Bool) -> Bool {
+spec fn is_from_row(line: Line, row: InventoryRow) -> Bool {
   line.asset == row.asset
-    and (if has_limits { line.group == row.group } else { line.group is none })
     and line.terms.price == row.price
     and line.terms.haircut == row.haircut_percent
     and line.terms.funding == row.funding_bps
@@ -47,47 +40,37 @@ spec fn total_posted(positions: [PositionRow], asset: Str) -> Int {
 }
 
 // The lines say what the sheets say, and leave out nothing that's posted.
-spec fn is_from_sheets(
-  lines: [Line],
-  positions: [PositionRow],
-  inventory: [InventoryRow],
-  has_limits: Bool,
-) -> Bool {
+spec fn is_from_sheets(lines: [Line], positions: [PositionRow], inventory: [InventoryRow]) -> Bool {
   lines.size == inventory.size
-    and every at, line in lines { is_from_row(line, inventory[at], has_limits) }
+    and every at, line in lines { is_from_row(line, inventory[at]) }
     and every line in lines { line.posted == total_posted(positions, line.asset) }
     and every asset: Text {
       total_posted(positions, asset) == 0 or any line in lines { line.asset == asset }
     }
 }
 
-// Returns a line for each row of the inventory, which proposes what's posted now.
-pub fn read_lines(positions_csv: Str, inventory_csv: Str, limits: Limits? = none) -> Lines {
+// Returns a line for each row of the inventory, which proposes what's posted now and has no group.
+pub fn read_lines(positions_csv: Str, inventory_csv: Str) -> Lines {
   claim if succeeds {
     is_from_sheets(
       result,
       csv.decode<PositionRow>(positions_csv, ',', options),
-      csv.decode<InventoryRow>(inventory_csv, ',', inventory_options(limits is not none)),
-      limits is not none,
+      csv.decode<InventoryRow>(inventory_csv, ',', options),
     )
   }
 
   positions = read_positions(positions_csv)
-  rows = csv.decode<InventoryRow>(
-    inventory_csv,
-    ',',
-    inventory_options(limits is not none),
-  ) catch e {
+  rows = csv.decode<InventoryRow>(inventory_csv, ',', options) catch e {
     fail BadSheet { sheet: :inventory, problem: "{e}" }
   }
 
-  join(positions, rows, limits)
+  join(positions, rows)
 }
 
-fn join(positions: Map<Text, Quantity>, rows: [InventoryRow], limits: Limits?) -> Lines {
+fn join(positions: Map<Text, Quantity>, rows: [InventoryRow]) -> Lines {
   claim if succeeds {
     result.size == rows.size
-      and every at, line in result { is_from_row(line, rows[at], limits is not none) }
+      and every at, line in result { is_from_row(line, rows[at]) }
       and every line in result { line.posted == (positions.get(line.asset) else 0) }
       and every asset, quantity in positions {
         quantity == 0 or any line in result { line.asset == asset }
@@ -115,15 +98,7 @@ fn join(positions: Map<Text, Quantity>, rows: [InventoryRow], limits: Limits?) -
       is_eligible: row.eligible,
     }
 
-    group = if limits is some(known) { group_of(row, known) } else { none }
-    lines.push(Line {
-      asset: row.asset,
-      group,
-      terms,
-      posted,
-      available: row.available,
-      proposed: posted,
-    })
+    lines.push(Line { asset: row.asset, terms, posted, available: row.available, proposed: posted })
   }
 
   // Without its terms, neither the coverage nor the cost of what's posted would be known.
@@ -136,10 +111,26 @@ fn join(positions: Map<Text, Quantity>, rows: [InventoryRow], limits: Limits?) -
   Lines.of(lines) else fail BadSheet { sheet: :inventory, problem: "it has over a million rows" }
 }
 
-fn group_of(row: InventoryRow, limits: Limits) -> Group? {
+// Puts each line in its row's group. The lines have to have been read from this inventory.
+pub fn with_groups(take lines: Lines, inventory_csv: Str, limits: Limits) -> Lines {
+  claim if succeeds and csv.decode<GroupRow>(inventory_csv, ',', options) returns rows {
+    result.size == (old lines).size and every at, line in result {
+      line.group == rows[at].group and line == Line { ..(old lines)[at], group: line.group }
+    }
+  }
+
+  rows = csv.decode<GroupRow>(inventory_csv, ',', options) catch e {
+    fail BadSheet { sheet: :inventory, problem: "{e}" }
+  }
+
+  for at, edit line in lines { line.group = known_group(line.asset, rows[at], limits) }
+  lines
+}
+
+fn known_group(asset: Str, row: GroupRow, limits: Limits) -> Group? {
   name = try row.group
   if Group.of(name) is some(group) and limits.has(group) { return group }
-  fail bad_row(:inventory, row.asset, "is in the group {name}, which the limits lack")
+  fail bad_row(:inventory, asset, "is in the group {name}, which the limits lack")
 }
 
 // Returns each group's limit as an amount, in the sheet's order.

@@ -71,13 +71,16 @@ test "a repeated or blank group, or a bad percentage, is named" {
 }
 
 fn groups_in(inventory: Str, limits: Limits?) -> List<Group?> {
-  read_lines("asset,quantity\n", inventory, limits).map(line => line.group)
+  var lines = read_lines("asset,quantity\n", inventory)
+  if limits is some(known) { lines = with_groups(lines, inventory, known) }
+  lines.map(line => line.group)
 }
 
 test "the inventory's groups are read only with limits, which have to list them" {
   header = "asset,price,haircut_percent,funding_bps,available,eligible"
   sheet = "{header},group\nA,1,0,5,9,yes, CORP\nB,1,0,5,9,yes, \nC,1,0,5,0,no,GOV\n"
   expect groups_in(sheet, none) == [none, none, none]
+  expect groups_in("{header},group, group\nA,1,0,5,9,yes,CORP,GOV\n", none) == [none]
   expect groups_in(sheet, Map.of_pairs([("GOV", 1), ("HY", 1), ("CORP", 1)]))
     == ["CORP", none, "GOV"]
   expect groups_in(sheet, Map.of_pairs([("CORP", 1), ("gov", 1)])) fails BadSheet {

@@ -84,24 +84,29 @@ fn propose(positions: cli.File, inventory: cli.File, options: Propose) {
       and io.read_text(file.path()) returned limits_csv
   }
 
-  claim before inputs.read_lines(positions_csv, inventory_csv, limits) {
+  claim before inputs.read_lines(positions_csv, inventory_csv) {
     io.read_text(positions.path()) returned positions_csv
       and io.read_text(inventory.path()) returned inventory_csv
-      and (limits is none) == (options.limits is none)
   }
 
-  claim before chooser.propose(requirement, lines, target, _) {
-    requirement == options.requirement
-      and target == (options.target else 102)
-      and last inputs.read_lines returned read
+  claim before inputs.with_groups(lines, inventory_csv, _) {
+    last inputs.read_lines(_, same_csv) returned read
       and lines == read
+      and inventory_csv == same_csv
   }
 
-  claim before chooser.propose(_, _, _, limits) {
+  claim before chooser.propose(requirement, _, target, _) {
+    requirement == options.requirement and target == (options.target else 102)
+  }
+
+  claim before chooser.propose(_, lines, _, limits) {
     if options.limits is none {
-      limits.is_empty()
+      last inputs.read_lines returned read and lines == read and limits.is_empty()
     } else {
-      last inputs.read_limits returned read and limits == read
+      last inputs.with_groups returned grouped
+        and lines == grouped
+        and last inputs.read_limits returned read
+        and limits == read
     }
   }
 
@@ -125,12 +130,12 @@ fn propose(positions: cli.File, inventory: cli.File, options: Propose) {
   }
 
   target = options.target else 102
-  plan = chooser.propose(options.requirement, lines, target, limits else Limits()) catch short {
+  plan = chooser.propose(options.requirement, lines, target, limits) catch short {
     coverage = report.coverage(short.coverage, options.requirement)
     fail refused("coverage is already under 102%, at {coverage}")
   }
 
-  shown = report.proposal(plan, options.target, has_limits: limits is not none)
+  shown = report.proposal(plan, options.target, has_limits: options.limits is not none)
   out = options.out else return Console.print(shown.trim_end())
   if not plan.has_moves() { return Console.print(shown.trim_end()) }
 
@@ -140,14 +145,13 @@ fn propose(positions: cli.File, inventory: cli.File, options: Propose) {
   Console.print("{shown}\nApproval code: {plan_file.approval_code(contents)}")
 }
 
-fn read_sheets(positions: cli.File, inventory: cli.File, options: Propose) -> (Lines, Limits?) {
-  var limits: Limits? = none
-  if options.limits is some(file) {
-    limits = inputs.read_limits(io.read_text(file.path()), options.requirement)
-  }
-
-  lines = inputs.read_lines(io.read_text(positions.path()), io.read_text(inventory.path()), limits)
-  (lines, limits)
+fn read_sheets(positions: cli.File, inventory: cli.File, options: Propose) -> (Lines, Limits) {
+  positions_csv = io.read_text(positions.path())
+  inventory_csv = io.read_text(inventory.path())
+  lines = inputs.read_lines(positions_csv, inventory_csv)
+  file = options.limits else return (lines, Limits())
+  limits = inputs.read_limits(io.read_text(file.path()), options.requirement)
+  (inputs.with_groups(lines, inventory_csv, limits), limits)
 }
 
 fn run(plan_path: cli.File, options: Run) {
