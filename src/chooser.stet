@@ -92,13 +92,15 @@ fn cheapest_set(lines: [Line], limits: Limits, aim: i128) -> List<Line>? {
     has_same_facts(set, lines) and adds_only_needed(set, limits, aim)
   }
 
+  tranches = tranches_by_cost(lines)
+
   // One set starts from the eligible part of what's posted. It wins a tie, to save needless moves.
   eligible = with_proposed(lines, line => line.terms.is_eligible)
-  kept = without_excess(try cheapest_first(eligible, limits, aim), limits, aim)
+  kept = without_excess(try cheapest_first(eligible, tranches, limits, aim), tranches, limits, aim)
 
   // The other starts from what's free to fund, since recalling that would save nothing.
   free = with_proposed(lines, line => line.terms.is_eligible and line.terms.funding == 0)
-  filled = without_excess(try cheapest_first(free, limits, aim), limits, aim)
+  filled = without_excess(try cheapest_first(free, tranches, limits, aim), tranches, limits, aim)
 
   chosen = if plans.proposed_cost(filled) < plans.proposed_cost(kept) { filled } else { kept }
   if plans.proposed_cost(chosen) <= plans.posted_cost(lines) { chosen } else { none }
@@ -119,17 +121,21 @@ fn unit_cost(line: Line) -> Int {
   line.terms.funding.units * 100_000_000 / line.terms.counted_share()
 }
 
-// Among equally cheap units, those that are already posted come first.
-fn tranches_by_cost(lines: [Line]) -> List<Tranche> {
-  claim every tranche in result {
+// Each line that counts has a tranche, and no other does.
+spec fn are_tranches_of(tranches: [Tranche], lines: [Line]) -> Bool {
+  every tranche in tranches {
     tranche.line < lines.size
       and counts(lines[tranche.line])
       and tranche.above <= lines[tranche.line].posted
   }
+    and every at, line in lines {
+      not counts(line) or any tranche in tranches { tranche.line == at }
+    }
+}
 
-  claim every at, line in lines {
-    not counts(line) or any tranche in result { tranche.line == at }
-  }
+// Among equally cheap units, those that are already posted come first.
+fn tranches_by_cost(lines: [Line]) -> List<Tranche> {
+  claim are_tranches_of(result, lines)
 
   var posted = List<Tranche>(), idle = List<Tranche>()
   for at, line in lines {
@@ -139,7 +145,9 @@ fn tranches_by_cost(lines: [Line]) -> List<Tranche> {
     idle.push(Tranche { line: at, above: line.posted, up_to: line.posted + line.available, rate })
   }
 
-  (posted + idle).sorted_by(tranche => tranche.rate)
+  var tranches = posted + idle
+  tranches.sort_by_int(tranche => Int(tranche.rate))
+  tranches
 }
 
 // `cost` is less that of the smaller units that were taken after it, which it would make needless.
@@ -194,7 +202,13 @@ fn with_last_units(
 // aim, and notes each place where one more unit would reach it. The cheapest of those is the
 // result. So a large unit isn't posted to fill a small gap that some dearer but smaller unit fills
 // for less. A group that's full is passed over. Returns none if all the units together fall short.
-fn cheapest_first(take lines: List<Line>, limits: Limits, aim: i128) -> List<Line>? {
+fn cheapest_first(
+  take lines: List<Line>,
+  tranches: [Tranche],
+  limits: Limits,
+  aim: i128,
+) -> List<Line>? {
+  proved require are_tranches_of(tranches, lines)
   proved require every line in lines { line.proposed <= line.posted }
   claim if result is some(set) {
     has_same_facts(set, old lines)
@@ -206,7 +220,7 @@ fn cheapest_first(take lines: List<Line>, limits: Limits, aim: i128) -> List<Lin
 
   var taken = List<Tranche>(), best: Finish? = none
   var quantities = lines.map(line => line.proposed)
-  for tranche in with_last_units(tranches_by_cost(lines), lines, tally) {
+  for tranche in with_last_units(tranches, lines, tally) {
     invariant every done in taken { done.line < lines.size and counts(lines[done.line]) }
 
     group = lines[tranche.line].group
@@ -246,7 +260,13 @@ data Finish { tranche_count: Size, cost: i128 }
 
 // Drops the units that aren't needed to reach the aim, the dearest first. Among equally dear
 // units, the lowest row goes first, and those that are already posted go last.
-fn without_excess(take lines: List<Line>, limits: Limits, aim: i128) -> List<Line> {
+fn without_excess(
+  take lines: List<Line>,
+  tranches: [Tranche],
+  limits: Limits,
+  aim: i128,
+) -> List<Line> {
+  proved require are_tranches_of(tranches, lines)
   proved require every line in lines { counts(line) or line.proposed <= line.posted }
   claim has_same_facts(result, old lines)
   claim adds_only_needed(result, limits, aim)
@@ -258,7 +278,6 @@ fn without_excess(take lines: List<Line>, limits: Limits, aim: i128) -> List<Lin
   var tally = plans.proposed_tally(lines, limits)
   if tally.coverage < aim { panic("the set reaches the aim") }
 
-  tranches = tranches_by_cost(lines)
   for tranche in reverse tranches {
     edit line = lines[tranche.line]
 
