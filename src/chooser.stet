@@ -1,5 +1,7 @@
 // Chooses the set to propose. Finding the very cheapest is a knapsack problem, so this fills the
 // requirement greedily, and `Plan.new` checks the result.
+part proofs/chooser
+
 import ./assets { Amount, Quantity, Requirement, Target }
 import ./groups { Group, Limits, Tally }
 import ./plans { Line, Lines, Plan, counted_coverage }
@@ -32,13 +34,16 @@ spec fn total_coverage(lines: [Line], limits: Limits) -> Int {
   counted_coverage(lines, limits, line => line.proposed)
 }
 
+// The set, with one unit of this line left out.
+spec fn one_fewer(lines: [Line], at: Int) -> [Line] {
+  line = lines.get(at) else return lines
+  lines.with_item_at(at, Line { ..line, proposed: max(line.proposed - 1, 0) })
+}
+
 // Leaving out even one unit of anything that's newly posted would miss the aim.
 spec fn adds_only_needed(lines: [Line], limits: Limits, aim: Int) -> Bool {
   every at, line in lines {
-    if line.proposed > line.posted {
-      total_coverage(lines.with_item_at(at, Line { ..line, proposed: line.proposed - 1 }), limits)
-        < aim
-    }
+    if line.proposed > line.posted { total_coverage(one_fewer(lines, at), limits) < aim }
   }
 }
 
@@ -75,7 +80,7 @@ pub fn propose(
 
   wanted = assets.target_amount(requirement, target)
   chosen = cheapest_set(lines, limits, wanted.units)
-    else cheapest_set(lines, limits, coverage)
+    else cheapest_set(lines, limits, min(coverage, i128(wanted.units)))
     else panic("what's posted covers as much as it does now, for no more")
 
   // A set that was chosen for today's coverage may reach the target anyway, with a large unit.
@@ -89,7 +94,9 @@ pub fn propose(
 // Returns none if it finds no set that reaches the aim at today's cost or less.
 fn cheapest_set(lines: [Line], limits: Limits, aim: i128) -> List<Line>? {
   claim if result is some(set) {
-    has_same_facts(set, lines) and adds_only_needed(set, limits, aim)
+    has_same_facts(set, lines)
+      and total_coverage(set, limits) >= aim
+      and adds_only_needed(set, limits, aim)
   }
 
   tranches = tranches_by_cost(lines)
@@ -269,7 +276,7 @@ fn without_excess(
   proved require are_tranches_of(tranches, lines)
   proved require every line in lines { counts(line) or line.proposed <= line.posted }
   claim has_same_facts(result, old lines)
-  claim adds_only_needed(result, limits, aim)
+  claim total_coverage(result, limits) >= aim and adds_only_needed(result, limits, aim)
 
   for edit line in lines {
     if line.terms.cost(1) > 0 and not counts(line) { line.proposed = 0 }
@@ -278,7 +285,15 @@ fn without_excess(
   var tally = plans.proposed_tally(lines, limits)
   if tally.coverage < aim { panic("the set reaches the aim") }
 
-  for tranche in reverse tranches {
+  for at, tranche in reverse tranches {
+    invariant plans.is_tally_of(tally, lines, limits, line => line.proposed)
+      and tally.coverage >= aim
+    invariant has_same_facts(lines, old lines)
+    invariant every line in lines { counts(line) or line.proposed <= line.posted }
+    invariant every done in tranches[at..] { is_trimmed(lines[done.line], tally, aim) }
+
+    spec earlier = lines
+    spec earlier_tally = tally
     edit line = lines[tranche.line]
 
     // Recalling what's free to fund would save nothing.
@@ -289,7 +304,24 @@ fn without_excess(
     fewest = if needed > 0 { Quantity(line.terms.most_units_under(needed) + 1) } else { 0 }
     line.proposed = max(fewest, least)
     tally.add(line.group, line.terms.coverage(line.proposed) - before)
+    proof plans.changes_one_line(
+      earlier,
+      lines,
+      each => each.proposed,
+      each => each.proposed,
+      limits,
+      tranche.line,
+    )
+    prove lines[tranche.line].proposed <= earlier[tranche.line].proposed
+    prove aim <= tally.coverage <= earlier_tally.coverage
+    prove every group: Group? {
+      spare_of(tally, group, aim) <= spare_of(earlier_tally, group, aim)
+    }
+
+    prove is_trimmed(lines[tranche.line], tally, aim)
   }
 
+  prove every line in lines { is_trimmed(line, tally, aim) }
+  proof trimmed_is_needed(lines, tally, limits, aim)
   lines
 }

@@ -7,6 +7,13 @@ pub type Group = Text where not it.is_blank(), "can't be blank"
 // The most that each group counts for, in the order that the analyst gave.
 pub type Limits = Map<Group, Amount>
 
+// How much coverage changes when a group's value goes from `before` to `after`.
+pub spec fn gain(limits: Limits, group: Group?, before: Int, after: Int) -> Int {
+  name = group else return after - before
+  limit = limits.get(name) else return 0
+  min(after, limit.units) - min(before, limit.units)
+}
+
 // A running total. Each group that it's given has to be in its limits.
 pub type Tally {
   pub readonly limits: Limits,
@@ -34,6 +41,12 @@ pub fn Tally.spare(self, group: Group?, aim: i128) -> i128 {
 }
 
 pub fn Tally.add(edit self, group: Group?, change: i128) {
+  claim identical(@limits, old @limits)
+  claim @coverage == old @coverage + gain(@limits, group, (old self).value(group), @value(group))
+  claim every other: Group? {
+    @value(other) == (old self).value(other) + if other == group { change } else { 0 }
+  }
+
   name = group else {
     @ungrouped += change
     @coverage += change

@@ -27,6 +27,7 @@ const options = csv.RecordOptions { trim_cells: true }
 
 spec fn is_from_row(line: Line, row: InventoryRow) -> Bool {
   line.asset == row.asset
+    and line.group is none
     and line.terms.price == row.price
     and line.terms.haircut == row.haircut_percent
     and line.terms.funding == row.funding_bps

@@ -89,6 +89,12 @@ fn propose(positions: cli.File, inventory: cli.File, options: Propose) {
       and io.read_text(inventory.path()) returned inventory_csv
   }
 
+  claim before inputs.read_limits(limits_csv, requirement) {
+    requirement == options.requirement
+      and options.limits is some(file)
+      and io.read_text(file.path()) returned limits_csv
+  }
+
   claim before inputs.with_groups(lines, inventory_csv, _) {
     last inputs.read_lines(_, same_csv) returned read
       and lines == read

@@ -42,6 +42,19 @@ pub spec fn is_planned(plan: Plan, held: Held, move: Move) -> Bool {
   }
 }
 
+// The line's recall is still to be made, and would leave coverage at the aim or more.
+spec fn is_recall_due(plan: Plan, held: Held, due: Line) -> Bool {
+  held_of(held, due.asset) > due.proposed and coverage_once_moved(plan, held, due) >= plan.aim.units
+}
+
+spec fn coverage_once_moved(plan: Plan, held: Held, moved: Line) -> Int {
+  counted_coverage(plan.lines, plan.limits, line => held_once_moved(held, moved, line))
+}
+
+spec fn held_once_moved(held: Held, moved: Line, line: Line) -> Int {
+  if line.asset == moved.asset { moved.proposed } else { held_of(held, line.asset) }
+}
+
 pub spec fn is_finished(plan: Plan, held: Held) -> Bool {
   every line in plan.lines { held_of(held, line.asset) == line.proposed }
 }
@@ -53,6 +66,17 @@ pub fn next_move(plan: Plan, held: Held) -> Move? {
   claim if succeeds and result is some(move) { is_planned(plan, held, move) }
   claim if succeeds { (result is none) == is_finished(plan, held) }
 
+  // No post goes ahead of a recall that's due.
+  claim if succeeds and result is some(move) and move.kind is :post {
+    every line in plan.lines { not is_recall_due(plan, held, line) }
+  }
+
+  // Whatever the aim, an account is called short only under 102%.
+  claim if fails Mismatch.short(coverage) {
+    coverage == counted_coverage(plan.lines, plan.limits, line => held_of(held, line.asset))
+      and not is_enough(coverage, plan.requirement)
+  }
+
   check_belongs_to(plan, held)
   tally = held_tally(plan, held)
   if tally.coverage < assets.coverage_floor(plan.requirement) {
@@ -60,11 +84,14 @@ pub fn next_move(plan: Plan, held: Held) -> Move? {
   }
 
   for at, line in plan.lines {
+    invariant every passed in plan.lines[..at] { not is_recall_due(plan, held, passed) }
+
     if held_of(held, line.asset) <= line.proposed { continue }
+    proof moves_one_line(plan, held, at)
     spare = tally.spare(line.group, plan.aim.units)
     if line.terms.coverage(line.posted) - line.terms.coverage(line.proposed) <= spare {
       move = Move { kind: :recall, asset: line.asset, quantity: line.posted - line.proposed }
-      proof changes_one_line(plan, held, move, at)
+      prove coverage_after(plan, held, move) == coverage_once_moved(plan, held, line)
       return move
     }
   }
@@ -72,38 +99,70 @@ pub fn next_move(plan: Plan, held: Held) -> Move? {
   for at, line in plan.lines {
     if held_of(held, line.asset) < line.proposed {
       move = Move { kind: :post, asset: line.asset, quantity: line.proposed - line.posted }
-      proof changes_one_line(plan, held, move, at)
+      proof plans.more_never_covers_less(
+        plan.lines,
+        each => held_of(held, each.asset),
+        each => held_after(held, move, each.asset),
+        plan.limits,
+      )
+
       return move
     }
   }
 
+  proof no_recall_is_stranded(plan, held)
   none
 }
 
 // No two lines are for the same asset, so a move changes only one term of one group's value.
-proof fn changes_one_line(plan: Plan, held: Held, move: Move, at: Int) {
-  require 0 <= at < plan.lines.size and plan.lines[at].asset == move.asset
+proof fn moves_one_line(plan: Plan, held: Held, at: Int) {
+  require 0 <= at < plan.lines.size
 
   spec moved = plan.lines[at]
-  spec change = exact_coverage(moved.terms, held_after(held, move, move.asset))
-    - exact_coverage(moved.terms, held_of(held, move.asset))
-  claim every group: groups.Group? {
-    plans.group_value(plan.lines, group, line => held_after(held, move, line.asset))
-      == plans.group_value(plan.lines, group, line => held_of(held, line.asset))
-        + if group == moved.group { change } else { 0 }
+  spec value = plans.group_value(plan.lines, moved.group, line => held_of(held, line.asset))
+  spec change = exact_coverage(moved.terms, moved.proposed)
+    - exact_coverage(moved.terms, held_of(held, moved.asset))
+  claim coverage_once_moved(plan, held, moved)
+    == counted_coverage(plan.lines, plan.limits, line => held_of(held, line.asset))
+      + groups.gain(plan.limits, moved.group, value, value + change)
+
+  changed = plan.lines[at]
+  plans.changes_one_line(
+    plan.lines,
+    plan.lines,
+    line => held_of(held, line.asset),
+    line => held_once_moved(held, changed, line),
+    plan.limits,
+    at,
+  )
+}
+
+// Once every post is made, any recall leaves at least the proposed set.
+proof fn no_recall_is_stranded(plan: Plan, held: Held) {
+  require every line in plan.lines { held_of(held, line.asset) >= line.proposed }
+  claim is_finished(plan, held) or any line in plan.lines { is_recall_due(plan, held, line) }
+
+  if plan.lines.find_where(line => held_of(held, line.asset) > line.proposed) is some(at) {
+    recalled = plan.lines[at]
+    plans.more_never_covers_less(
+      plan.lines,
+      line => line.proposed,
+      line => held_once_moved(held, recalled, line),
+      plan.limits,
+    )
   }
 }
 
 // Adds up the coverage of what the custodian holds.
 pub fn held_tally(plan: Plan, held: Held) -> Tally {
-  claim result.coverage
-    == counted_coverage(plan.lines, plan.limits, line => held_of(held, line.asset))
+  claim plans.is_tally_of(result, plan.lines, plan.limits, line => held_of(held, line.asset))
 
   plans.tally(plan.lines, plan.limits, line => held_of(held, line.asset))
 }
 
 // Fails if the account holds anything that the plan's own moves can't explain.
 fn check_belongs_to(plan: Plan, held: Held) {
+  claim never fails Mismatch.short(_)
   claim if succeeds {
     every line in plan.lines {
       held_of(held, line.asset) == line.posted or held_of(held, line.asset) == line.proposed

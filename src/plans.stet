@@ -1,5 +1,7 @@
 // A plan is a proposed set of collateral that has passed every rule. Whatever chose the set, and
 // whatever file it was read from, `Plan.new` is the only way to make one.
+part proofs/plans
+
 import json { Json }
 import ./assets { Amount, Quantity, Requirement, Terms, exact_cost, exact_coverage }
 import ./groups { Group, Limits, Tally }
@@ -34,6 +36,9 @@ pub type Plan {
   claim has_unique_assets(@lines)
   claim every line in @lines { line.proposed <= line.posted + line.available }
   claim every line in @lines { line.proposed == 0 or line.terms.is_eligible }
+  claim every line in @lines {
+    if line.group is some(group) { @limits.has(group) }
+  }
   claim is_enough(@aim.units, @requirement)
   claim counted_coverage(@lines, @limits, line => line.proposed) >= @aim.units
   claim @lines.sum(line => exact_cost(line.terms, line.proposed))
@@ -53,6 +58,17 @@ pub spec fn counted_coverage(lines: [Line], limits: Limits, quantity: fn(Line) -
   group_value(lines, none, quantity) + limits.entry_list().sum(limit => {
     min(group_value(lines, limit.key, quantity), limit.value.units)
   })
+}
+
+pub spec fn is_tally_of(
+  tally: Tally,
+  lines: [Line],
+  limits: Limits,
+  quantity: fn(Line) -> Int,
+) -> Bool {
+  identical(tally.limits, limits)
+    and tally.coverage == counted_coverage(lines, limits, quantity)
+    and every group: Group? { tally.value(group) == group_value(lines, group, quantity) }
 }
 
 pub spec fn is_enough(coverage: Int, requirement: Requirement) -> Bool {
@@ -140,18 +156,35 @@ fn repeated_asset(lines: [Line]) -> Text? {
 
 // Adds up the lines' coverage at these quantities.
 pub fn tally(lines: [Line], limits: Limits, quantity: fn(Line) -> Quantity) -> Tally {
-  claim result.coverage == counted_coverage(lines, limits, line => quantity(line))
+  claim is_tally_of(result, lines, limits, line => quantity(line))
 
   var total = Tally(limits)
-  for line in lines { total.add(line.group, line.terms.coverage(quantity(line))) }
+  for at, line in lines {
+    invariant is_tally_of(total, lines[..at], limits, each => quantity(each))
+
+    total.add(line.group, line.terms.coverage(quantity(line)))
+    proof changes_one_group(
+      lines[..at],
+      lines[..at + 1],
+      each => quantity(each),
+      each => quantity(each),
+      limits,
+      line.group,
+    )
+  }
+
   total
 }
 
 pub fn posted_tally(lines: [Line], limits: Limits) -> Tally {
+  claim is_tally_of(result, lines, limits, line => line.posted)
+
   tally(lines, limits, line => line.posted)
 }
 
 pub fn proposed_tally(lines: [Line], limits: Limits) -> Tally {
+  claim is_tally_of(result, lines, limits, line => line.proposed)
+
   tally(lines, limits, line => line.proposed)
 }
 

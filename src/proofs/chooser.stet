@@ -1,0 +1,37 @@
+// Why a set that `without_excess` returns has no needless unit.
+part of chooser
+
+// How much value could leave a group of a set that reaches the aim.
+spec fn spare_of(tally: Tally, group: Group?, aim: Int) -> Int {
+  name = group else return tally.coverage - aim
+  limit = tally.limits.get(name) else return tally.coverage - aim
+  tally.coverage - aim + max(tally.value(group) - limit.units, 0)
+}
+
+// The line adds nothing to what's posted, or its group can't spare even one of its units.
+spec fn is_trimmed(line: Line, tally: Tally, aim: Int) -> Bool {
+  if line.proposed <= line.posted { return true }
+  if line.group is some(name) and not tally.limits.has(name) { return false }
+  assets.exact_coverage(line.terms, line.proposed)
+      - assets.exact_coverage(line.terms, line.proposed - 1)
+    > spare_of(tally, line.group, aim)
+}
+
+proof fn trimmed_is_needed(lines: [Line], tally: Tally, limits: Limits, aim: Int) {
+  require plans.is_tally_of(tally, lines, limits, line => line.proposed) and tally.coverage >= aim
+  require every line in lines { is_trimmed(line, tally, aim) }
+  claim adds_only_needed(lines, limits, aim)
+
+  prove every at in 0..lines.size {
+    if lines[at].proposed > lines[at].posted { total_coverage(one_fewer(lines, at), limits) < aim }
+  } by {
+    plans.changes_one_line(
+      lines,
+      one_fewer(lines, at),
+      each => each.proposed,
+      each => each.proposed,
+      limits,
+      at,
+    )
+  }
+}
