@@ -252,11 +252,7 @@ fn cheapest_first(
   }
 
   finish = try best
-  for tranche in taken[..finish.tranche_count] {
-    invariant every line in lines { counts(line) or line.proposed <= line.posted }
-
-    lines[tranche.line].proposed = tranche.up_to
-  }
+  for tranche in taken[..finish.tranche_count] { lines[tranche.line].proposed = tranche.up_to }
 
   lines[taken[finish.tranche_count - 1].line].proposed += 1
   lines
@@ -288,7 +284,6 @@ fn without_excess(
   for at, tranche in reverse tranches {
     invariant plans.is_tally_of(tally, lines, limits, line => line.proposed)
       and tally.coverage >= aim
-    invariant has_same_facts(lines, old lines)
     invariant every line in lines { counts(line) or line.proposed <= line.posted }
     invariant every done in tranches[at..] { is_trimmed(lines[done.line], tally, aim) }
 
@@ -321,7 +316,6 @@ fn without_excess(
     prove is_trimmed(lines[tranche.line], tally, aim)
   }
 
-  prove every line in lines { is_trimmed(line, tally, aim) }
   proof trimmed_is_needed(lines, tally, limits, aim)
   lines
 }

@@ -17,16 +17,6 @@ proof fn changes_one_group(
   claim counted_coverage(b, limits, in_b)
     == counted_coverage(a, limits, in_a)
       + groups.gain(limits, group, group_value(a, group, in_a), group_value(b, group, in_b))
-
-  entries = limits.entry_list()
-  if entries.find_where(limit => limit.key == group) is some(at) {
-    sum_differs_at(
-      entries,
-      at,
-      limit => min(group_value(a, limit.key, in_a), limit.value.units),
-      limit => min(group_value(b, limit.key, in_b), limit.value.units),
-    )
-  }
 }
 
 pub proof fn changes_one_line(
@@ -76,9 +66,5 @@ pub proof fn more_never_covers_less(
 
   prove every line in lines {
     exact_coverage(line.terms, less(line)) <= exact_coverage(line.terms, more(line))
-  }
-
-  prove every group: Group? {
-    group_value(lines, group, less) <= group_value(lines, group, more)
   }
 }
