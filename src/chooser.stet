@@ -83,7 +83,6 @@ pub fn propose(
     else cheapest_set(lines, limits, min(coverage, i128(wanted.units)))
     else panic("what's posted covers as much as it does now, for no more")
 
-  // A set that was chosen for today's coverage may reach the target anyway, with a large unit.
   is_reached = plans.proposed_tally(chosen, limits).coverage >= wanted.units
   aim = if is_reached { wanted } else { Amount.units(Int(coverage)) }
   Plan(requirement, chosen, aim, limits) catch flaw {
