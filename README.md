@@ -27,8 +27,38 @@ If that move was confirmed, nothing is pending, and the account still doesn't sh
 |-|-|
 | 0 | Done |
 | 1 | Refused: the code is wrong, the account is already under 102% or doesn't match the plan, the custodian refused the token, the account or a move, or an earlier run's confirmed move doesn't show |
-| 2 | A bad option, setting or file |
+| 2 | A bad option, setting or file, such as a plan whose aim is under 102% or whose set misses its aim |
 | 3 | Unfinished, so run it again |
+
+## A buffer, and limits on groups
+
+    tmp/main propose sample/positions.csv sample/inventory.csv \
+      --requirement 10000000 --account F-1 --target 105 --limits sample/limits.csv
+
+Without `--out`, nothing is saved and there's no approval code, so you can compare targets. This prints:
+
+    Move    Asset      Quantity     Posted  Proposed
+    recall  USD       5,748,330  6,000,000   251,670
+    post    UST-2029      5,000          0     5,000
+    post    UST-2036      1,218          0     1,218
+
+    Group         Limit           Now           After
+    GOV    6,000,000.00          0.00  6,000,236.0250
+    CORP   4,500,000.00  4,248,330.00    4,248,330.00
+
+    Requirement        10,000,000.00
+    Target             10,500,000.00 (105.00%)
+    Coverage now       10,248,330.00 (102.48%)
+    Coverage after     10,500,000.00 (105.00%)
+    Yearly cost now    40,853.25
+    Yearly cost after  22,712.9062
+    Yearly saving      18,140.3438
+
+**`--target`** is from 102, the default, to 200, with up to 2 places. The plan's *aim* is that share of the requirement. If no set is found that reaches it at today's cost or less, the aim is the coverage that the account has now, and the row `Short of target` gives the difference. A recall goes only once it would leave coverage at the aim, so a run that stops halfway hasn't spent the buffer. Whatever the target, an account is refused only under 102%.
+
+**`--limits`** caps how much each group of assets counts for. Holding more is allowed, but the rest counts for nothing, in the report and at each step of a run. The table of groups shows each one's whole value. **An asset has only one group,** so limits that overlap, such as one on an issuer and one on a sector, can't be expressed.
+
+The plan holds its aim, groups and limits, so its approval code covers them, and `run` needs no option for them.
 
 ## Limits
 
@@ -38,7 +68,7 @@ If that move was confirmed, nothing is pending, and the account still doesn't sh
 - If a successful read's body breaks off, a wait that came with it may be lost. The read is made again after 1 to 4 seconds, and any wait that's asked for then is obeyed.
 - A run stops, with exit code 3, once one move has been put off ten times, by being throttled or too late for its read. A lower request limit may let it finish.
 - An account that's already under 102% is refused, by `propose` and by `run`. That is a margin call and not a substitution.
-- A plan doesn't expire. On whatever day it's run, coverage is judged at the prices and the requirement that were approved.
+- A plan doesn't expire. On whatever day it's run, coverage is judged at the prices, the requirement and the limits that were approved.
 
 ## The sheets
 
@@ -52,6 +82,9 @@ Positions has the columns `asset` and `quantity`. The inventory has a row for ea
 | `funding_bps` | The yearly cost, on market value: 0 to 10,000, with up to 2 places |
 | `available` | Whole units that are idle, on top of those posted |
 | `eligible` | `yes` or `no` |
+| `group` | One of the limits' groups, or blank for none. It's required with `--limits`, and ignored without |
+
+The limits sheet has a row for each group, with the columns `group` and `max_percent`: the share of the requirement that it may count for, from 0 to 200, with up to 2 places.
 
 So that the arithmetic stays exact, there can be up to a million assets, and a trillion units of each.
 
@@ -68,14 +101,18 @@ Each request carries CUSTODIAN_TOKEN as a bearer token. Any answer may have a `R
 ## What's proved
 
 **From the sheets to the plan**
-- Coverage is each position's value after its haircut, rounded down to a hundredth of a cent.
-- A plan has the terms, the posted quantities and the available quantities of the sheets' rows, and leaves out nothing that's posted. Choosing a set changes none of those, nor the requirement.
-- A proposal adds no unit that could be left out with coverage still at 102%.
-- The plan that's saved is the one that was chosen. If it opens, it has the same account, requirement and assets, less those that are neither posted nor proposed.
+- Coverage adds up each position's value after its haircut, rounded down to a hundredth of a cent, and counts each group only up to its limit. It means that in all that follows.
+- A group's limit is its row's share of the requirement, rounded down.
+- A plan has the terms, the groups, the posted quantities and the available quantities of the sheets' rows, and leaves out nothing that's posted. Choosing a set changes none of those, nor the requirement or the limits.
+- A plan's aim is the target's share of the requirement, rounded up, unless both what's posted and what's proposed fall short of that. Then it's the coverage of what's posted.
+- A proposal adds no unit that could be left out with coverage still at the aim.
+- The plan that's saved is the one that was chosen. If it opens, it has the same account, requirement, aim, limits and assets, less those that are neither posted nor proposed.
 - The custodian hears nothing unless the code that's given is the plan file's own.
 
 **Coverage**
-- Every move that's sent is one of the plan's. Applied to the account as it was last read, with nothing pending, it leaves the plan's assets covering at least 102%.
+- Every move that's sent is one of the plan's. Applied to the account as it was last read, with nothing pending, it leaves the plan's assets covering at least 102%. A recall leaves them covering at least the aim.
+- No post is chosen while a recall would leave coverage at the aim or more.
+- Whatever the target, an account is called short only if it's under 102%.
 - Each request to move has a read of its own. When its turn comes, that read's answer is no older than the gap between two requests (`--per` divided by `--requests`) plus 5 seconds.
 - A run succeeds only if the custodian showed the proposed quantity of each of the plan's assets.
 
@@ -103,15 +140,15 @@ Each request carries CUSTODIAN_TOKEN as a bearer token. Any answer may have a `R
 
 ## What's checked at run time
 
-Each plan is checked when it's proposed, and again when it's run: it costs no more to fund than what's posted, covers 102%, and has only eligible assets, in quantities that the sheets say exist. It's proved that no plan gets past this check while breaking one of those rules.
+Each plan is checked when it's proposed, and again when it's run: it costs no more to fund than what's posted, covers its aim, which is at least 102%, has a limit for each of its groups, and has only eligible assets, in quantities that the sheets say exist. It's proved that no plan gets past this check while breaking one of those rules.
 
 ## What's only tested
 
-- Every account that's covered gets a proposal, and its saved plan opens. The choice is greedy, so it may not be the very cheapest. On small cases it's within one unit's cost of the best.
-- What's posted, eligible and free to fund stays posted. Where several free assets could give up units that aren't needed, the lowest row of the inventory first gives up all that it can.
-- Parsing the sheets' cells, printing the moves and the saving, the exit codes, the paths of the requests, and reading a pending status or a refusal's reason.
+- Every account that's covered gets a proposal, and its saved plan opens. The choice is greedy, so it may not be the very cheapest. On small cases it's within one unit's cost of the best, plus one for each group, and it reaches any target that can be reached with that much of today's cost to spare.
+- What's posted, eligible and free to fund stays posted, even above a limit. Where several free assets could give up units that aren't needed, the lowest row of the inventory first gives up all that it can.
+- Parsing the sheets' cells, printing the report, the exit codes, the paths of the requests, and reading a pending status or a refusal's reason.
 - Editing a plan changes its approval code.
 - Requests stay under the limit and obey each wait, even across restarts with the same state folder.
 - References differ from one run to the next, and a run finds what the last one saved in the journal.
 - A new plan waits for the account to show the last move of an old one, which it assumes takes no longer than the settle time.
-- After timeouts, late requests, kills, power cuts, a failing disk, a change of state folder or two runs at once in one folder, coverage holds and a second run finishes with each move made once. That's tried on the sample, and on generated accounts of up to seven assets.
+- After timeouts, late requests, kills, power cuts, a failing disk, a change of state folder or two runs at once in one folder, coverage holds and a second run finishes with each move made once. That's tried on the sample, and on generated accounts of up to seven assets. Failures during a run with a target or limits are tried on one small plan of each kind.
