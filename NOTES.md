@@ -1,7 +1,7 @@
 # Notes
 
 ## Open questions about the spec
-None.
+- Should `--min-move` leave out the small recall of an ineligible asset? Its ticket leaves out every smaller move, but rule 4 lets nothing ineligible stay in the proposed set. The rule is kept, so that recall is made, however small it is.
 
 ## Rules that must always hold
 1. Our coverage after haircuts is never below 102% of the requirement after any confirmed step, so nothing is recalled until enough replacement is confirmed.
@@ -15,14 +15,19 @@ None.
 9. Nothing is newly posted that the plan's aim doesn't need.
 10. Collateral above a group's limit never counts toward coverage, in a proposal or at any step of a run.
 11. No recall leaves coverage below the plan's aim, which is never under 102%.
+12. The moves, groups and totals in the report are those of the plan that's saved.
 
 ## Other rules
 - Everything is in one currency.
-- A posted asset that has no row in the inventory is an error. One that's marked ineligible counts for nothing, and is recalled in full.
+- A posted asset that has no row in the inventory is an error. One that's marked ineligible counts for nothing, and is recalled in full, even if that's under `--min-move`.
 - A group's limit is its `max_percent` of the requirement, rounded down to a hundredth of a cent. Group names are compared exactly, so `corp` isn't `CORP`. With `--limits`, every row's group has to be in the limits, even if the asset is ineligible or there's none of it.
 - The plan's aim is the target's share of the requirement, rounded up to a hundredth of a cent. If no set is found that reaches it at today's cost or less, the aim is the coverage that the account has now. Today's cost includes that of anything ineligible that's posted.
-- Once a group is full, the next cheapest assets are used. The set may miss the very cheapest only through rounding to whole units. A group's last unit may take it over its limit, if that's the cheaper way to cover the rest.
-- Coverage above the aim is recalled, and so is collateral above a limit, unless it's free to fund, which means a `funding_bps` of 0. The dearest units are left out first, so leaving out a free one never raises the cost.
+- Once a group is full, the next cheapest assets are used. Without `--min-move`, the set may miss the very cheapest only through rounding to whole units. A group's last unit may take it over its limit, if that's the cheaper way to cover the rest.
+- Coverage above the aim is recalled, and so is collateral above a limit, unless it's free to fund, which means a `funding_bps` of 0, or the recall would be under `--min-move`. The dearest units are left out first, so leaving out a free one never raises the cost.
+- A move's size is its quantity times the price, before the haircut and with no rounding. With `--min-move`, no eligible asset moves by less than that amount.
+- Each eligible asset that would make a smaller move without the option stays as it is, even if a larger move of it would do. The rest of the set is chosen with those there. If there are none, the proposal is unchanged.
+- A post is never padded with units that the aim doesn't need (rule 9). So a target that only a smaller post would reach is missed, and the aim is the coverage that the account has now.
+- The minimum isn't in the plan file, so the same moves have the same approval code with it or without.
 - `run` doesn't judge whether a plan's posts are needed, so a plan that an older version saved is carried out as it was approved.
 - When two choices cost the same, what's posted stays. If there's nothing to move, or no `--out`, no plan is written and no approval code is printed.
 - `propose` never replaces an existing file.
