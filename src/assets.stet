@@ -30,6 +30,9 @@ pub Terms is Json
 // 100%, in the units of a Percent.
 const whole = 10_000
 
+// A Price's units are this many times finer than a hundredth of a cent.
+const price_scale = 10_000
+
 // A Price's units times a Percent's are this many times finer than a hundredth of a cent.
 const coverage_scale = 100_000_000
 
@@ -66,6 +69,11 @@ pub fn Terms.most_units_under(self, amount: i128) -> i128 {
   require amount > 0 and @price > 0 and @counted_share() > 0
 
   (amount * coverage_scale - 1) / (i128(@price.units) * @counted_share())
+}
+
+// Says whether `quantity` units are worth `amount` or more, before the haircut and unrounded.
+pub fn Terms.is_worth(self, quantity: Quantity, amount: Requirement) -> Bool {
+  i128(quantity) * @price.units >= i128(amount.units) * price_scale
 }
 
 // Returns the yearly cost of funding `quantity` units. It isn't rounded, so that comparing two

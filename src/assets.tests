@@ -16,6 +16,13 @@ test "funding is charged on the market value, before the haircut" {
   expect cost_as_money(bond.cost(1000)) == 3_483_0468  // 0.35% of 995,156.25 is 3,483.046875.
 }
 
+test "a move's worth is before the haircut, and isn't rounded" {
+  expect bond.is_worth(2, 1990.3125) and not bond.is_worth(2, 1990.3126)
+  expect not Terms { ..bond, price: 24.99999999 }.is_worth(2, 50)
+  expect Terms { ..bond, price: 0 }.is_worth(2, 0)
+  expect Terms { ..bond, price: 1_000_000 }.is_worth(max_quantity, 100_000_000_000_000)
+}
+
 test "the floor is 102% of the requirement, rounded up" {
   expect coverage_floor(0) == 0
   expect coverage_floor(100) == 102_0000

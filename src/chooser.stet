@@ -4,6 +4,7 @@ part proofs/chooser
 
 import ./assets { Amount, Quantity, Requirement, Target }
 import ./groups { Group, Limits, Tally }
+import ./min_moves { MinMove }
 import ./plans { Line, Lines, Plan, counted_coverage }
 
 // What's posted doesn't cover 102% as it is. `coverage` is in hundredths of a cent.
@@ -54,6 +55,7 @@ pub fn propose(
   lines: Lines,
   target: Target = 102,
   limits: Limits = Map(),
+  min_move: Requirement = 0,
 ) -> Plan {
   claim if succeeds {
     result.requirement == requirement
@@ -79,9 +81,12 @@ pub fn propose(
   if coverage < assets.coverage_floor(requirement) { fail AlreadyShort { coverage } }
 
   wanted = assets.target_amount(requirement, target)
-  chosen = cheapest_set(lines, limits, wanted.units)
-    else cheapest_set(lines, limits, min(coverage, i128(wanted.units)))
-    else panic("what's posted covers as much as it does now, for no more")
+  var chosen = choose(lines, limits, wanted.units, coverage, MinMove(0))
+  var minimum = MinMove(min_move)
+  if not minimum.is_met_by(chosen) {
+    minimum.leave_out_small(chosen)
+    chosen = choose(lines, limits, wanted.units, coverage, minimum)
+  }
 
   is_reached = plans.proposed_tally(chosen, limits).coverage >= wanted.units
   aim = if is_reached { wanted } else { Amount.units(Int(coverage)) }
@@ -90,31 +95,81 @@ pub fn propose(
   }
 }
 
+// Aims for what's `wanted`, or failing that, for the coverage that the account has `now`.
+fn choose(lines: [Line], limits: Limits, wanted: i128, now: i128, minimum: MinMove) -> List<Line> {
+  without_small_moves(lines, limits, wanted, minimum)
+    else without_small_moves(lines, limits, min(now, wanted), minimum)
+    else panic("what's posted covers as much as it does now, for no more")
+}
+
+// Dropping needless units can leave a post too small. It's left out, and the set is chosen again.
+fn without_small_moves(
+  lines: [Line],
+  limits: Limits,
+  aim: i128,
+  take minimum: MinMove,
+) -> List<Line>? {
+  tranches = tranches_by_cost(lines)
+  loop {
+    set = try cheapest_set(lines, tranches, limits, aim, minimum)
+    if minimum.is_met_by(set) { return set }
+    minimum.leave_out_small(set)
+  }
+}
+
 // Returns none if it finds no set that reaches the aim at today's cost or less.
-fn cheapest_set(lines: [Line], limits: Limits, aim: i128) -> List<Line>? {
+fn cheapest_set(
+  lines: [Line],
+  tranches: [Tranche],
+  limits: Limits,
+  aim: i128,
+  minimum: MinMove,
+) -> List<Line>? {
+  proved require are_tranches_of(tranches, lines)
   claim if result is some(set) {
     has_same_facts(set, lines)
       and total_coverage(set, limits) >= aim
       and adds_only_needed(set, limits, aim)
   }
 
-  tranches = tranches_by_cost(lines)
-
   // One set starts from the eligible part of what's posted. It wins a tie, to save needless moves.
-  eligible = with_proposed(lines, line => line.terms.is_eligible)
-  kept = without_excess(try cheapest_first(eligible, tranches, limits, aim), tranches, limits, aim)
+  eligible = with_proposed(lines, minimum, line => line.terms.is_eligible)
+  var chosen = try completed(eligible, tranches, limits, aim, minimum)
 
   // The other starts from what's free to fund, since recalling that would save nothing.
-  free = with_proposed(lines, line => line.terms.is_eligible and line.terms.funding == 0)
-  filled = without_excess(try cheapest_first(free, tranches, limits, aim), tranches, limits, aim)
+  free = with_proposed(lines, minimum, line => line.terms.is_eligible and line.terms.funding == 0)
+  if completed(free, tranches, limits, aim, minimum) is some(filled) {
+    if plans.proposed_cost(filled) < plans.proposed_cost(chosen) { chosen = filled }
+  }
 
-  chosen = if plans.proposed_cost(filled) < plans.proposed_cost(kept) { filled } else { kept }
   if plans.proposed_cost(chosen) <= plans.posted_cost(lines) { chosen } else { none }
 }
 
-// Proposes what's posted for the lines that `is_kept` accepts, and nothing for the others.
-fn with_proposed(lines: [Line], is_kept: fn(Line) -> Bool) -> List<Line> {
-  lines.map(line => Line { ..line, proposed: if is_kept(line) { line.posted } else { 0 } })
+// Proposes what's posted for the lines that `is_kept` accepts or that the minimum keeps, and
+// nothing for the others.
+fn with_proposed(lines: [Line], minimum: MinMove, is_kept: fn(Line) -> Bool) -> List<Line> {
+  List.filled_by(lines.size, at => {
+    line = lines[at]
+    Line {
+      ..line,
+      proposed: if is_kept(line) { line.posted } else { minimum.allowed(at, line, 0) },
+    }
+  })
+}
+
+// Brings a set up to the aim, and then drops what it doesn't need.
+fn completed(
+  take start: List<Line>,
+  tranches: [Tranche],
+  limits: Limits,
+  aim: i128,
+  minimum: MinMove,
+) -> List<Line>? {
+  proved require are_tranches_of(tranches, start)
+  proved require every line in start { line.proposed <= line.posted }
+
+  set = try cheapest_first(start, tranches, limits, aim, minimum)
+  without_excess(set, tranches, limits, aim, minimum)
 }
 
 fn counts(line: Line) -> Bool { line.terms.price > 0 and line.terms.counted_share() > 0 }
@@ -156,6 +211,14 @@ fn tranches_by_cost(lines: [Line]) -> List<Tranche> {
   tranches
 }
 
+// Returns the line's quantity with one more unit of the tranche, or all that's posted if that would
+// leave too small a recall. Returns none if there's no such unit, or it would be too small a post.
+fn next_step(tranche: Tranche, line: Line, quantity: Quantity, minimum: MinMove) -> Quantity? {
+  if quantity >= tranche.up_to { return none }
+  next = minimum.allowed(tranche.line, line, quantity + 1)
+  if next > quantity { next } else { none }
+}
+
 // `cost` is less that of the smaller units that were taken after it, which it would make needless.
 data LastUnit { line: Size, cost: i128, rate: i128 }
 
@@ -166,6 +229,7 @@ fn with_last_units(
   take tranches: List<Tranche>,
   lines: [Line],
   take tally: Tally,
+  minimum: MinMove,
 ) -> List<Tranche> {
   if tally.limits.is_empty() { return tranches }
 
@@ -176,16 +240,20 @@ fn with_last_units(
     room = tally.room(group)
     if room <= 0 or (last is some(unit) and unit.rate <= tranche.rate) { continue }
 
-    terms = lines[tranche.line].terms
+    line = lines[tranche.line]
+    terms = line.terms
     before = quantities[tranche.line]
     most = terms.most_units_under(room + 1 + terms.coverage(before))
-    after = Quantity(min(most, i128(tranche.up_to)))
+    after = minimum.allowed(tranche.line, line, Quantity(min(most, i128(tranche.up_to))))
     tally.add(group, terms.coverage(after) - terms.coverage(before))
     quantities[tranche.line] = after
 
     if edit last is some(unit) { unit.cost -= terms.cost(after) - terms.cost(before) }
-    if after < tranche.up_to and not (last is some(unit) and unit.cost <= terms.cost(1)) {
-      last = LastUnit { line: tranche.line, cost: terms.cost(1), rate: tranche.rate }
+    if next_step(tranche, line, after, minimum) is some(next) {
+      cost = terms.cost(next) - terms.cost(after)
+      if not (last is some(unit) and unit.cost <= cost) {
+        last = LastUnit { line: tranche.line, cost, rate: tranche.rate }
+      }
     }
 
     left = tally.room(group)
@@ -207,12 +275,14 @@ fn with_last_units(
 // Adds to what the lines propose. It takes units from the cheapest up, always stopping short of the
 // aim, and notes each place where one more unit would reach it. The cheapest of those is the
 // result. So a large unit isn't posted to fill a small gap that some dearer but smaller unit fills
-// for less. A group that's full is passed over. Returns none if all the units together fall short.
+// for less. A group that's full is passed over, and a line whose move would be too small stays as
+// it's posted. Returns none if all the units together fall short.
 fn cheapest_first(
   take lines: List<Line>,
   tranches: [Tranche],
   limits: Limits,
   aim: i128,
+  minimum: MinMove,
 ) -> List<Line>? {
   proved require are_tranches_of(tranches, lines)
   proved require every line in lines { line.proposed <= line.posted }
@@ -226,26 +296,30 @@ fn cheapest_first(
 
   var taken = List<Tranche>(), best: Finish? = none
   var quantities = lines.map(line => line.proposed)
-  for tranche in with_last_units(tranches, lines, tally) {
+  for tranche in with_last_units(tranches, lines, tally, minimum) {
     invariant every done in taken { done.line < lines.size and counts(lines[done.line]) }
 
-    group = lines[tranche.line].group
+    line = lines[tranche.line]
+    group = line.group
     gap = aim - tally.coverage
+    if gap <= 0 { break }  // A recall that was left out has filled it.
     room = if group is some(name) { tally.room(name) } else { gap }
     if room <= 0 { continue }
 
-    terms = lines[tranche.line].terms
+    terms = line.terms
     before = quantities[tranche.line]
     var most = terms.most_units_under(min(gap, room + 1) + terms.coverage(before))
     if tranche.is_last_unit and room < gap { most += 1 }
-    after = Quantity(min(most, i128(tranche.up_to)))
+    fitting = Quantity(min(most, i128(tranche.up_to)))
+    after = minimum.allowed(tranche.line, line, fitting)
     tally.add(group, terms.coverage(after) - terms.coverage(before))
     cost += terms.cost(after) - terms.cost(before)
     quantities[tranche.line] = after
     taken.push(Tranche { ..tranche, up_to: after })
 
-    if after < tranche.up_to and room >= gap {
-      finish = Finish { tranche_count: taken.size, cost: cost + terms.cost(1) }
+    if room >= gap and next_step(tranche, line, fitting, minimum) is some(quantity) {
+      extra = terms.cost(quantity) - terms.cost(after)
+      finish = Finish { tranche_count: taken.size, quantity, cost: cost + extra }
       if not (best is some(earlier) and earlier.cost <= finish.cost) { best = finish }
     }
   }
@@ -253,28 +327,31 @@ fn cheapest_first(
   finish = try best
   for tranche in taken[..finish.tranche_count] { lines[tranche.line].proposed = tranche.up_to }
 
-  lines[taken[finish.tranche_count - 1].line].proposed += 1
+  lines[taken[finish.tranche_count - 1].line].proposed = finish.quantity
   lines
 }
 
-// A way to reach the aim: the first tranches that were taken, and one more unit of the last.
-data Finish { tranche_count: Size, cost: i128 }
+// A way to reach the aim: the first tranches that were taken, with the last one's line at
+// `quantity`.
+data Finish { tranche_count: Size, quantity: Quantity, cost: i128 }
 
 // Drops the units that aren't needed to reach the aim, the dearest first. Among equally dear
-// units, the lowest row goes first, and those that are already posted go last.
+// units, the lowest row goes first, and those that are already posted go last. A recall that would
+// be too small isn't made, but a post may be left too small.
 fn without_excess(
   take lines: List<Line>,
   tranches: [Tranche],
   limits: Limits,
   aim: i128,
+  minimum: MinMove,
 ) -> List<Line> {
   proved require are_tranches_of(tranches, lines)
   proved require every line in lines { counts(line) or line.proposed <= line.posted }
   claim has_same_facts(result, old lines)
   claim total_coverage(result, limits) >= aim and adds_only_needed(result, limits, aim)
 
-  for edit line in lines {
-    if line.terms.cost(1) > 0 and not counts(line) { line.proposed = 0 }
+  for at, edit line in lines {
+    if line.terms.cost(1) > 0 and not counts(line) { line.proposed = minimum.allowed(at, line, 0) }
   }
 
   var tally = plans.proposed_tally(lines, limits)
@@ -297,6 +374,10 @@ fn without_excess(
     needed = before - tally.spare(line.group, aim)
     fewest = if needed > 0 { Quantity(line.terms.most_units_under(needed) + 1) } else { 0 }
     line.proposed = max(fewest, least)
+    if line.proposed < line.posted {
+      line.proposed = minimum.allowed(tranche.line, line, line.proposed)
+    }
+
     tally.add(line.group, line.terms.coverage(line.proposed) - before)
     proof plans.changes_one_line(
       earlier,

@@ -244,6 +244,15 @@ type Dollars = Int where 0 <= it <= 60
 // A small account with limits, and arithmetic of its own, in dollars and dollar-points.
 data Book { rows: [Small; 4], kinds: [Kind; 4], limits: [Dollars; 2] }
 
+fn Book.lines(self) -> List<Line> { with_groups(small_lines(@rows), @kinds) }
+
+fn Book.group_limits(self) -> Limits {
+  Map.of_pairs([
+    ("corp", Amount.units(@limits[0] * 1_0000)),
+    ("equity", Amount.units(@limits[1] * 1_0000)),
+  ])
+}
+
 fn Book.coverage(self, set: [Int]) -> Int {
   var values = [0; 3]
   for at, row in @rows { values[Int(@kinds[at])] += set[at] * row.unit_coverage() }
@@ -285,12 +294,8 @@ test "with limits and a target, only rounding keeps the choice from the best" (
   percent: Share,
   target: Target,
 ) {
-  lines = with_groups(small_lines(book.rows), book.kinds)
-  limits: Limits = Map.of_pairs([
-    ("corp", Amount.units(book.limits[0] * 1_0000)),
-    ("equity", Amount.units(book.limits[1] * 1_0000)),
-  ])
-
+  lines = book.lines()
+  limits = book.group_limits()
   requirement = requirement_for(lines, percent, limits)
   plan = propose(requirement, lines, target, limits)
   posted = book.rows.map(row => Int(row.posted))
@@ -328,5 +333,127 @@ test "any account that's covered gets a plan, whatever its limits and target" (
   lines = with_groups(plain, rows.map(row => row.3))
   limits: Limits = Map.of_pairs([("corp", amounts[0]), ("equity", amounts[1])])
   plan = propose(requirement_for(lines, percent, limits), lines, target, limits)
+  expect plan.lines.size == rows.size
+}
+
+// What's proposed against a requirement of 100, with a minimum move of 5.
+fn five_or_more(lines: Lines, target: Target = 102, limits: Limits = Map()) -> List<Int> {
+  propose(100, lines, target, limits, min_move: 5).lines.map(line => Int(line.proposed))
+}
+
+test "a small recall is left out, and less is posted in its place" {
+  cash = dollar_line("CASH", 50, posted: 98)
+  bond = dollar_line("BOND", 10, available: 500)
+  expect five_or_more([cash, dollar_line("COIN", 90, posted: 4), bond]) == [0, 4, 98]
+  expect five_or_more([cash, dollar_line("COIN", 90, posted: 5), bond]) == [0, 0, 102]
+}
+
+test "a small post is left out, and the next cheapest asset takes its place" {
+  cash = dollar_line("CASH", 50, posted: 102)
+  note = dollar_line("NOTE", 20, available: 500)
+  expect five_or_more([cash, dollar_line("BOND", 10, available: 4), note]) == [0, 0, 102]
+  expect five_or_more([cash, dollar_line("BOND", 10, available: 5), note]) == [0, 5, 97]
+}
+
+test "a small gap isn't handed on to another small post" {
+  cash = dollar_line("CASH", 50, posted: 102)
+  notes = ["A", "B", "C"].map(asset => dollar_line(asset, 20, available: 500))
+  expect five_or_more([cash, dollar_line("BOND", 10, available: 99)] + notes) == [3, 99, 0, 0, 0]
+}
+
+test "a move that becomes too small once another is left out goes too" {
+  coin = dollar_line("COIN", 90, posted: 3)
+  expect five_or_more([dollar_line("CASH", 50, 99), coin, dollar_line("BOND", 10, available: 7)])
+    == [99, 3, 0]
+}
+
+test "a post that a large unit leaves too small is left out" {
+  lines: Lines = [
+    dollar_line("CASH", 90, posted: 99),
+    dollar_line("COIN", 95, posted: 3),
+    dollar_line("NOTE", 5, available: 20),
+    priced(dollar_line("BOND", 10, available: 1), 96),
+  ]
+
+  expect proposed(100, lines) == [0, 0, 6, 1] and five_or_more(lines) == [3, 3, 0, 1]
+}
+
+test "an ineligible asset is recalled, however small it is" {
+  old = ineligible(priced(dollar_line("OLD", 10, posted: 1), each(0, 1)))
+  expect five_or_more([dollar_line("CASH", 50, posted: 104), old]) == [104, 0]
+}
+
+test "an eligible asset that counts for nothing stays, if it's small" {
+  cash = dollar_line("CASH", 50, posted: 102)
+  expect five_or_more([cash, priced(dollar_line("JUNK", 10, 4), 1, haircut: 100)]) == [102, 4]
+  expect five_or_more([cash, priced(dollar_line("JUNK", 10, 5), 1, haircut: 100)]) == [102, 0]
+
+  worthless = priced(dollar_line("JUNK", 10, posted: 900), 0)
+  expect five_or_more([cash, worthless, dollar_line("BOND", 10, available: 102)]) == [0, 900, 102]
+}
+
+test "a post isn't padded to reach the target" {
+  lines: Lines = [dollar_line("FREE", 0, posted: 103, available: 50)]
+  expect five_or_more(lines, 108) == [108] and five_or_more(lines, 107) == [103]
+  expect propose(100, lines, 107, min_move: 5).aim == 103
+}
+
+test "a small recall that's left out takes up room in its group" {
+  cash = dollar_line("CASH", 50, posted: 98)
+  coin = in_group("CORP", dollar_line("COIN", 90, posted: 4))
+  expect five_or_more([cash, coin, corp("A", 1, 5, 99)], limits: corp_limit(30)) == [72, 4, 26]
+}
+
+fn Small.is_small_move(self, quantity: Int, least: Dollars) -> Bool {
+  quantity != @posted and (quantity - @posted).abs() * @price * 4 < least
+}
+
+test "the assets with small moves stay, no other move is small, and the old rules hold" (
+  book: Book,
+  percent: Share,
+  target: Target,
+  least: Dollars,
+) {
+  limits = book.group_limits()
+  requirement = requirement_for(book.lines(), percent, limits)
+  plain = propose(requirement, book.lines(), target, limits)
+  plan = propose(requirement, book.lines(), target, limits, Requirement.units(least * 1_0000))
+  posted = book.rows.map(row => Int(row.posted))
+  chosen = plan.lines.map(line => Int(line.proposed))
+  aim = plan.aim.units
+  expect book.coverage(chosen) * 1_0000 >= aim and book.cost(chosen) <= book.cost(posted)
+
+  var has_small = false
+  for at, row in book.rows {
+    expect not row.is_small_move(chosen[at], least)
+    if row.is_small_move(plain.lines[at].proposed, least) {
+      has_small = true
+      expect chosen[at] == row.posted
+    }
+
+    expect row.funding > 0 or chosen[at] >= row.posted
+    var fewer = copy chosen
+    fewer[at] -= 1
+    expect chosen[at] <= row.posted or book.coverage(fewer) * 1_0000 < aim
+  }
+
+  expect has_small or (plan.lines == plain.lines and plan.aim == plain.aim)
+}
+
+test "any account that's covered gets a plan, whatever its minimum move" (
+  rows: List<(Terms, Half, Half, Kind)>,
+  amounts: [Amount; 2],
+  percent: Share,
+  target: Target,
+  min_move: Requirement,
+) {
+  var plain = List<Line>()
+  for at, (terms, posted, available, _) in rows {
+    plain.push(Line { asset: "A{at}", terms, posted, available, proposed: 0 })
+  }
+
+  lines = with_groups(plain, rows.map(row => row.3))
+  limits: Limits = Map.of_pairs([("corp", amounts[0]), ("equity", amounts[1])])
+  plan = propose(requirement_for(lines, percent, limits), lines, target, limits, min_move)
   expect plan.lines.size == rows.size
 }

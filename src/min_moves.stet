@@ -1,0 +1,30 @@
+// Decides which moves are too small to be worth making, and so which assets stay as they are.
+import ./assets { Quantity, Requirement }
+import ./plans { Line }
+
+// An ineligible asset can't stay in the set, so its recall is never too small.
+fn is_too_small(line: Line, quantity: Quantity, amount: Requirement) -> Bool {
+  line.terms.is_eligible
+    and quantity != line.posted
+    and not line.terms.is_worth((quantity - line.posted).abs(), amount)
+}
+
+// `amount` is the least that's worth moving. The lines in `left_out` don't move by any amount.
+pub type MinMove { pub readonly amount: Requirement, left_out: Set<Size> = Set() }
+
+pub fn MinMove.new(amount: Requirement) -> MinMove { MinMove { amount } }
+
+// Returns `quantity` if the line at `at` may move to it, and otherwise what's posted.
+pub fn MinMove.allowed(self, at: Size, line: Line, quantity: Quantity) -> Quantity {
+  if is_too_small(line, quantity, @amount) or @left_out.has(at) { line.posted } else { quantity }
+}
+
+pub fn MinMove.is_met_by(self, set: [Line]) -> Bool {
+  not set.any(line => is_too_small(line, line.proposed, @amount))
+}
+
+pub fn MinMove.leave_out_small(edit self, set: [Line]) {
+  for at, line in set {
+    if is_too_small(line, line.proposed, @amount) { @left_out.add(at) }
+  }
+}
