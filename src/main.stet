@@ -1,5 +1,5 @@
 // substitute propose POSITIONS INVENTORY --requirement AMOUNT --account ID
-//   [--target PERCENT] [--limits LIMITS] [--out PLAN]
+//   [--target PERCENT] [--limits LIMITS] [--min-move AMOUNT] [--out PLAN]
 // substitute run PLAN --approve CODE --requests N --per PERIOD
 //
 // Proposes cheaper collateral for a margin account, and once that's approved, moves it at the
@@ -45,6 +45,7 @@ data Propose {
   account: AccountId,        // the account at the custodian
   target: Target?,           // the coverage to aim for, which is otherwise 102%
   limits: cli.File?,         // a sheet of how much each group of assets may count for
+  min_move: Requirement?,    // the least that's worth moving, before the haircut
   out: cli.File?,            // a new file for the plan, which isn't saved otherwise
 }
 
@@ -61,7 +62,10 @@ type Wait = Duration where it > 0s, "must be longer than 0s"
 Options is cli.Cli { command as "COMMAND" }
 
 Propose is cli.Cli {
-  requirement as "--requirement AMOUNT", account as "--account ID", target as "--target PERCENT"
+  requirement as "--requirement AMOUNT",
+  account as "--account ID",
+  target as "--target PERCENT",
+  min_move as "--min-move AMOUNT"
 }
 
 Run is cli.Cli { approve as "--approve CODE" }
@@ -101,11 +105,13 @@ fn propose(positions: cli.File, inventory: cli.File, options: Propose) {
       and inventory_csv == same_csv
   }
 
-  claim before chooser.propose(requirement, _, target, _) {
-    requirement == options.requirement and target == (options.target else 102)
+  claim before chooser.propose(requirement, _, target, _, min_move) {
+    requirement == options.requirement
+      and target == (options.target else 102)
+      and min_move == (options.min_move else 0)
   }
 
-  claim before chooser.propose(_, lines, _, limits) {
+  claim before chooser.propose(_, lines, _, limits, _) {
     if options.limits is none {
       last inputs.read_lines returned read and lines == read and limits.is_empty()
     } else {
@@ -117,7 +123,10 @@ fn propose(positions: cli.File, inventory: cli.File, options: Propose) {
   }
 
   // The plan that's shown, and the one that's saved, are the one that was chosen.
-  claim before report.proposal(given, _, _) { last chooser.propose returned plan and given == plan }
+  claim before report.proposal(given, _, _, _) {
+    last chooser.propose returned plan and given == plan
+  }
+
   claim before io.save_new(_, contents, _) {
     last chooser.propose returned plan
       and last plan_file.encode(account, saved) returned encoded
@@ -136,12 +145,14 @@ fn propose(positions: cli.File, inventory: cli.File, options: Propose) {
   }
 
   target = options.target else 102
-  plan = chooser.propose(options.requirement, lines, target, limits) catch short {
+  min_move = options.min_move else 0
+  plan = chooser.propose(options.requirement, lines, target, limits, min_move) catch short {
     coverage = report.coverage(short.coverage, options.requirement)
     fail refused("coverage is already under 102%, at {coverage}")
   }
 
-  shown = report.proposal(plan, options.target, has_limits: options.limits is not none)
+  shown =
+    report.proposal(plan, options.target, options.min_move, has_limits: options.limits is not none)
   out = options.out else return Console.print(shown.trim_end())
   if not plan.has_moves() { return Console.print(shown.trim_end()) }
 

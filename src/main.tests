@@ -1237,3 +1237,206 @@ test "a plan whose limit, group or aim was edited isn't run, under the old code 
     expect Peers.arrivals.is_empty()
   })
 }
+
+// Proposes against a requirement of 1,000, where 10 C and 80 USD are more than it needs.
+fn propose_excess(min_move: Str) -> CommandResult {
+  rows = "USD,1,0,40,0,yes\nC,1,0,50,0,yes\n"
+  propose_from("USD,1100\nC,10\n", rows, "--requirement 1000 --min-move {min_move}")
+}
+
+test "a small move is left out, and the rest is chosen with that asset there" {
+  with_tool(() => {
+    expect propose_excess("50") == CommandResult {
+      stdout: """
+        Move    Asset  Quantity  Posted  Proposed
+        recall  USD          90   1,100     1,010
+
+        Requirement        1,000.00
+        Minimum move       50.00
+        Coverage now       1,110.00 (111.00%)
+        Coverage after     1,020.00 (102.00%)
+        Yearly cost now    4.45
+        Yearly cost after  4.09
+        Yearly saving      0.36
+
+        """,
+    }
+  })
+}
+
+test "a minimum of 0 leaves out nothing, and is shown" {
+  with_tool(() => {
+    expect propose_excess("0") == CommandResult {
+      stdout: """
+        Move    Asset  Quantity  Posted  Proposed
+        recall  USD          80   1,100     1,020
+        recall  C            10      10         0
+
+        Requirement        1,000.00
+        Minimum move       0.00
+        Coverage now       1,110.00 (111.00%)
+        Coverage after     1,020.00 (102.00%)
+        Yearly cost now    4.45
+        Yearly cost after  4.08
+        Yearly saving      0.37
+
+        """,
+    }
+  })
+}
+
+test "a minimum has the form and the range of a requirement" {
+  with_tool(() => {
+    result = propose_excess(each("50.00001", "-1", "ten", "1,000", "100000000000000.0001"))
+    expect result.exit_code == 2 and result.stderr.contains("--min-move") and result.stdout == ""
+    expect propose_excess("100000000000000").stdout.starts_with("No cheaper set was found.\n")
+  })
+}
+
+test "a move of exactly the minimum, before its haircut, is made" {
+  with_tool(() => {
+    options = "--requirement 1000 --min-move 50"
+    expect propose_from("B,53\n", "B,25,20,30,0,yes\n", options) == CommandResult {
+      stdout: """
+        Move    Asset  Quantity  Posted  Proposed
+        recall  B             2      53        51
+
+        Requirement        1,000.00
+        Minimum move       50.00
+        Coverage now       1,060.00 (106.00%)
+        Coverage after     1,020.00 (102.00%)
+        Yearly cost now    3.9750
+        Yearly cost after  3.8250
+        Yearly saving      0.15
+
+        """,
+    }
+  })
+}
+
+test "a move's size isn't rounded up to the minimum" {
+  with_tool(() => {
+    options = "--requirement 1000 --min-move 50"
+    expect propose_from("B,43\n", "B,24.99999999,0,30,0,yes\n", options) == CommandResult {
+      stdout: """
+        No cheaper set was found.
+
+        Requirement        1,000.00
+        Minimum move       50.00
+        Coverage now       1,074.9999 (107.49%)
+        Coverage after     1,074.9999 (107.49%)
+        Yearly cost now    3.2249
+        Yearly cost after  3.2249
+        Yearly saving      0.00
+
+        """,
+    }
+  })
+}
+
+// Proposes against a requirement of 1,000, where 30 T could replace as many USD.
+fn propose_small_swap(options: Str) -> CommandResult {
+  rows = "USD,1,0,40,0,yes\nT,1,0,10,30,yes\n"
+  propose_from("USD,1020\n", rows, "--requirement 1000 {options}")
+}
+
+test "if every move is too small, there's no plan" {
+  with_tool(() => {
+    expect propose_small_swap("--min-move 50 --out plan") == CommandResult {
+      stdout: """
+        No cheaper set was found.
+
+        Requirement        1,000.00
+        Minimum move       50.00
+        Coverage now       1,020.00 (102.00%)
+        Coverage after     1,020.00 (102.00%)
+        Yearly cost now    4.08
+        Yearly cost after  4.08
+        Yearly saving      0.00
+
+        """,
+    }
+
+    expect read_file("plan") is none
+  })
+}
+
+test "a proposal with no small move is unchanged, and so is its plan file" {
+  with_tool(() => {
+    expect propose_small_swap("--min-move 29.9999") == CommandResult {
+      stdout: """
+        Move    Asset  Quantity  Posted  Proposed
+        recall  USD          30   1,020       990
+        post    T            30       0        30
+
+        Requirement        1,000.00
+        Minimum move       29.9999
+        Coverage now       1,020.00 (102.00%)
+        Coverage after     1,020.00 (102.00%)
+        Yearly cost now    4.08
+        Yearly cost after  3.99
+        Yearly saving      0.09
+
+        """,
+    }
+
+    _ = propose_small_swap("--min-move 30 --out plan")
+    _ = propose_small_swap("--out other")
+    expect read_file("plan") is not none and read_file("plan") == read_file("other")
+  })
+}
+
+test "a minimum works together with a target and limits" {
+  with_tool(() => {
+    rows = "USD,1,0,40,0,yes,\nC,1,0,20,0,yes,CORP\nT,100,0,10,5,yes,\n"
+    options = "--target 105 --min-move 50"
+    expect propose_limited("USD,750\nC,310\n", rows, "CORP,30\n", options) == CommandResult {
+      stdout: """
+        Move    Asset  Quantity  Posted  Proposed
+        recall  USD         500     750       250
+        post    T             5       0         5
+
+        Group   Limit     Now   After
+        CORP   300.00  310.00  310.00
+
+        Requirement        1,000.00
+        Target             1,050.00 (105.00%)
+        Minimum move       50.00
+        Coverage now       1,050.00 (105.00%)
+        Coverage after     1,050.00 (105.00%)
+        Yearly cost now    3.62
+        Yearly cost after  2.12
+        Yearly saving      1.50
+
+        """,
+    }
+  })
+}
+
+test "a run makes just the moves that were shown, with a small recall of what's ineligible" {
+  with_tool(() => {
+    open_account([("USD", 1010), ("C", 10), ("OLD", 5)], idle: ["T"])
+    Peers.unit_coverage["OLD"] = 0
+    rows = "USD,1,0,40,0,yes\nC,1,0,50,0,yes\nOLD,1,0,20,0,no\nT,1,0,10,2000,yes\n"
+    options = "--requirement 1000 --min-move 50 --out plan"
+    shown = propose_from("USD,1010\nC,10\nOLD,5\n", rows, options).stdout
+    expect shown.cut_text("\nApproval").0 == """
+      Move    Asset  Quantity  Posted  Proposed
+      recall  USD       1,010   1,010         0
+      recall  OLD           5       5         0
+      post    T         1,010       0     1,010
+
+      Requirement        1,000.00
+      Minimum move       50.00
+      Coverage now       1,020.00 (102.00%)
+      Coverage after     1,020.00 (102.00%)
+      Yearly cost now    4.10
+      Yearly cost after  1.06
+      Yearly saving      3.04
+
+      """
+
+    expect run_command(command_for(shown)).exit_code == 0 and Peers.moved == ["OLD", "T", "USD"]
+    expect Peers.held == Map.of_pairs([("USD", 0), ("C", 10), ("OLD", 0), ("T", 1010)])
+  })
+}

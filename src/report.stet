@@ -24,8 +24,8 @@ pub fn coverage(amount: i128, requirement: Requirement) -> Text {
   "{money(amount)} ({hundredths / 100}.{Int(hundredths % 100).zero_pad(2)}%)"
 }
 
-// `target` and `has_limits` say what the analyst gave, which the plan alone can't always tell.
-pub fn proposal(plan: Plan, target: Target?, has_limits: Bool) -> Text {
+// The arguments after the plan say what the analyst gave, which the plan alone can't always tell.
+pub fn proposal(plan: Plan, target: Target?, min_move: Requirement?, has_limits: Bool) -> Text {
   var changes: List<List<Text>> = [["Move", "Asset", "Quantity", "Posted", "Proposed"]]
   for line in plan.lines {
     if line.proposed == line.posted { continue }
@@ -45,7 +45,7 @@ pub fn proposal(plan: Plan, target: Target?, has_limits: Bool) -> Text {
   }
 
   groups = if has_limits { "{group_table(plan)}\n" } else { "" }
-  "{moves}\n{groups}{totals(plan, target)}"
+  "{moves}\n{groups}{totals(plan, target, min_move)}"
 }
 
 fn group_table(plan: Plan) -> Text {
@@ -59,7 +59,7 @@ fn group_table(plan: Plan) -> Text {
   unicode.format_table(rows, [:left, :right, :right, :right])
 }
 
-fn totals(plan: Plan, target: Target?) -> Text {
+fn totals(plan: Plan, target: Target?, min_move: Requirement?) -> Text {
   wanted = target.map(percent => assets.target_amount(plan.requirement, percent).units)
   now = plans.posted_tally(plan.lines, plan.limits).coverage
   after = plans.proposed_tally(plan.lines, plan.limits).coverage
@@ -68,6 +68,7 @@ fn totals(plan: Plan, target: Target?) -> Text {
 
   var rows: List<List<Text>> = [["Requirement", money(plan.requirement.units)]]
   if wanted is some(amount) { rows.push(["Target", coverage(amount, plan.requirement)]) }
+  if min_move is some(amount) { rows.push(["Minimum move", money(amount.units)]) }
   rows.push(["Coverage now", coverage(now, plan.requirement)])
   rows.push(["Coverage after", coverage(after, plan.requirement)])
   if wanted is some(amount) and after < amount {
