@@ -76,6 +76,13 @@ pub fn Terms.is_worth(self, quantity: Quantity, amount: Requirement) -> Bool {
   i128(quantity) * @price.units >= i128(amount.units) * price_scale
 }
 
+// Returns the fewest units that are worth `amount`, which may be more than exist.
+pub fn Terms.fewest_units_worth(self, amount: Requirement) -> i128 {
+  require @price > 0
+
+  (i128(amount.units) * price_scale + @price.units - 1) / @price.units
+}
+
 // Returns the yearly cost of funding `quantity` units. It isn't rounded, so that comparing two
 // costs is exact. `cost_as_money` converts it.
 pub fn Terms.cost(self, quantity: Quantity) -> i128 {

@@ -23,6 +23,19 @@ test "a move's worth is before the haircut, and isn't rounded" {
   expect Terms { ..bond, price: 1_000_000 }.is_worth(max_quantity, 100_000_000_000_000)
 }
 
+test "the fewest units that are worth an amount are just enough" (
+  terms: Terms,
+  amount: Requirement,
+) {
+  if terms.price == 0 { return }
+  fewest = Quantity.of(terms.fewest_units_worth(amount)) else {
+    expect not terms.is_worth(max_quantity, amount)
+    return
+  }
+
+  expect terms.is_worth(fewest, amount) and (fewest == 0 or not terms.is_worth(fewest - 1, amount))
+}
+
 test "the floor is 102% of the requirement, rounded up" {
   expect coverage_floor(0) == 0
   expect coverage_floor(100) == 102_0000

@@ -168,8 +168,14 @@ fn completed(
   proved require are_tranches_of(tranches, start)
   proved require every line in start { line.proposed <= line.posted }
 
-  set = try cheapest_first(start, tranches, limits, aim, minimum)
-  without_excess(set, tranches, limits, aim, minimum)
+  var set = try cheapest_first(start, tranches, limits, aim, minimum)
+
+  // An excess is first shared among the posts, so that as few as possible end up too small.
+  if minimum.amount > 0 {
+    set = without_excess(set, tranches, limits, aim, minimum, stops_at_minimum: true)
+  }
+
+  without_excess(set, tranches, limits, aim, minimum, stops_at_minimum: false)
 }
 
 fn counts(line: Line) -> Bool { line.terms.price > 0 and line.terms.counted_share() > 0 }
@@ -337,18 +343,22 @@ data Finish { tranche_count: Size, quantity: Quantity, cost: i128 }
 
 // Drops the units that aren't needed to reach the aim, the dearest first. Among equally dear
 // units, the lowest row goes first, and those that are already posted go last. A recall that would
-// be too small isn't made, but a post may be left too small.
+// be too small isn't made. A post may be left too small, or with `stops_at_minimum`, may keep
+// units that aren't needed.
 fn without_excess(
   take lines: List<Line>,
   tranches: [Tranche],
   limits: Limits,
   aim: i128,
   minimum: MinMove,
+  stops_at_minimum: Bool,
 ) -> List<Line> {
   proved require are_tranches_of(tranches, lines)
   proved require every line in lines { counts(line) or line.proposed <= line.posted }
   claim has_same_facts(result, old lines)
-  claim total_coverage(result, limits) >= aim and adds_only_needed(result, limits, aim)
+  claim total_coverage(result, limits) >= aim
+  claim every line in result { counts(line) or line.proposed <= line.posted }
+  claim stops_at_minimum or adds_only_needed(result, limits, aim)
 
   for at, edit line in lines {
     if line.terms.cost(1) > 0 and not counts(line) { line.proposed = minimum.allowed(at, line, 0) }
@@ -361,7 +371,8 @@ fn without_excess(
     invariant plans.is_tally_of(tally, lines, limits, line => line.proposed)
       and tally.coverage >= aim
     invariant every line in lines { counts(line) or line.proposed <= line.posted }
-    invariant every done in tranches[at..] { is_trimmed(lines[done.line], tally, aim) }
+    invariant stops_at_minimum
+      or every done in tranches[at..] { is_trimmed(lines[done.line], tally, aim) }
 
     spec earlier = lines
     spec earlier_tally = tally
@@ -373,10 +384,15 @@ fn without_excess(
     before = line.terms.coverage(line.proposed)
     needed = before - tally.spare(line.group, aim)
     fewest = if needed > 0 { Quantity(line.terms.most_units_under(needed) + 1) } else { 0 }
-    line.proposed = max(fewest, least)
-    if line.proposed < line.posted {
-      line.proposed = minimum.allowed(tranche.line, line, line.proposed)
+    var quantity = max(fewest, least)
+    if quantity < line.posted {
+      quantity = minimum.allowed(tranche.line, line, quantity)
+    } else if stops_at_minimum and quantity > line.posted {
+      smallest = line.posted + line.terms.fewest_units_worth(minimum.amount)
+      quantity = Quantity(max(smallest, quantity))
     }
+
+    line.proposed = min(quantity, line.proposed)
 
     tally.add(line.group, line.terms.coverage(line.proposed) - before)
     proof plans.changes_one_line(
@@ -393,9 +409,10 @@ fn without_excess(
       spare_of(tally, group, aim) <= spare_of(earlier_tally, group, aim)
     }
 
-    prove is_trimmed(lines[tranche.line], tally, aim)
+    prove stops_at_minimum or is_trimmed(lines[tranche.line], tally, aim)
   }
 
+  if stops_at_minimum { return lines }
   proof trimmed_is_needed(lines, tally, limits, aim)
   lines
 }

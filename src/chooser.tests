@@ -378,6 +378,18 @@ test "a post that a large unit leaves too small is left out" {
   expect proposed(100, lines) == [0, 0, 6, 1] and five_or_more(lines) == [3, 3, 0, 1]
 }
 
+test "an excess is shared among posts that would be too small if one bore it all" {
+  notes = ["A", "B", "C"].map(asset => dollar_line(asset, 5, available: 6))
+  rest = [
+    dollar_line("CASH", 90, posted: 100),
+    dollar_line("COIN", 95, posted: 2),
+    priced(dollar_line("BOND", 10, available: 1), 84),
+  ]
+
+  expect proposed(100, notes + rest) == [6, 6, 6, 0, 0, 1]
+  expect five_or_more(notes + rest) == [6, 5, 5, 0, 2, 1]
+}
+
 test "an ineligible asset is recalled, however small it is" {
   old = ineligible(priced(dollar_line("OLD", 10, posted: 1), each(0, 1)))
   expect five_or_more([dollar_line("CASH", 50, posted: 104), old]) == [104, 0]
