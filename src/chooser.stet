@@ -97,24 +97,34 @@ pub fn propose(
 
 // Aims for what's `wanted`, or failing that, for the coverage that the account has `now`.
 fn choose(lines: [Line], limits: Limits, wanted: i128, now: i128, minimum: MinMove) -> List<Line> {
-  without_small_moves(lines, limits, wanted, minimum)
-    else without_small_moves(lines, limits, min(now, wanted), minimum)
+  // A sheet of up to 1,000 rows never runs out of patience, and the largest still takes seconds.
+  patience = max(3, plans.max_lines / max(lines.size, 1))
+  without_small_moves(lines, limits, wanted, minimum, patience)
+    else without_small_moves(lines, limits, min(now, wanted), minimum, patience)
     else panic("what's posted covers as much as it does now, for no more")
 }
 
 // Dropping needless units can leave a post too small. It's left out, and the set is chosen again.
+// That seldom takes more than a few tries, but the next post may be left too small in its turn, and
+// so on through the sheet. So after `patience` tries no further asset is brought in, and after as
+// many again there are only recalls, which are never left too small.
 fn without_small_moves(
   lines: [Line],
   limits: Limits,
   aim: i128,
   take minimum: MinMove,
+  patience: Size,
 ) -> List<Line>? {
   tranches = tranches_by_cost(lines)
-  loop {
+  for tries in 1..=2 * patience + 1 {
     set = try cheapest_set(lines, tranches, limits, aim, minimum)
     if minimum.is_met_by(set) { return set }
     minimum.leave_out_small(set)
+    if tries >= patience { minimum.leave_out_unmoved(set) }
+    if tries >= 2 * patience { minimum.leave_out_posts() }
   }
+
+  panic("a set with no posts has no small move")
 }
 
 // Returns none if it finds no set that reaches the aim at today's cost or less.

@@ -390,6 +390,27 @@ test "an excess is shared among posts that would be too small if one bore it all
   expect five_or_more(notes + rest) == [6, 5, 5, 0, 2, 1]
 }
 
+// What's chosen for an aim of 102, with a minimum move of 5.
+fn with_patience(lines: [Line], patience: Size) -> List<Int> {
+  set = without_small_moves(lines, Map(), 102_0000, MinMove(5), patience)
+    else panic("what's posted is enough")
+  set.map(line => Int(line.proposed))
+}
+
+test "if one post after another is left too small, the rest are left out together" {
+  notes = List.filled_by(9, at => dollar_line("N{at}", 5, available: 5))
+  bond = priced(dollar_line("BOND", 10, available: 1), 100)
+  lines = [dollar_line("CASH", 90, posted: 102), bond] + notes
+  expect with_patience(lines, each(1, 2, 99)) == [2, 1] + List.filled(9, 0)
+}
+
+test "if no posts can be made to fit, the excess is still recalled" {
+  var lines = List<Line>()
+  for at in 0..24 { lines.push(dollar_line("OLD{at}", 90, posted: 5)) }
+  for at in 0..24 { lines.push(dollar_line("NEW{at}", 10, available: 5)) }
+  expect with_patience(lines, each(1, 2)) == List.filled(21, 5) + List.filled(27, 0)
+}
+
 test "an ineligible asset is recalled, however small it is" {
   old = ineligible(priced(dollar_line("OLD", 10, posted: 1), each(0, 1)))
   expect five_or_more([dollar_line("CASH", 50, posted: 104), old]) == [104, 0]
@@ -450,6 +471,20 @@ test "the assets with small moves stay, no other move is small, and the old rule
   }
 
   expect has_small or (plan.lines == plain.lines and plan.aim == plain.aim)
+}
+
+test "however soon patience runs out, a set with no small move is found" (
+  book: Book,
+  percent: Share,
+  least: Dollars,
+) {
+  aim = plans.posted_tally(book.lines(), book.group_limits()).coverage * percent / 100
+  var minimum = MinMove(Requirement.units(least * 1_0000))
+  if each(false, true) { minimum.leave_out_posts() }
+  set = without_small_moves(book.lines(), book.group_limits(), aim, minimum, patience: 1)
+    else panic("what's posted is enough")
+  expect book.coverage(set.map(line => Int(line.proposed))) * 1_0000 >= aim
+  for at, row in book.rows { expect not row.is_small_move(set[at].proposed, least) }
 }
 
 test "any account that's covered gets a plan, whatever its minimum move" (

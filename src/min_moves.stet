@@ -10,12 +10,17 @@ fn is_too_small(line: Line, quantity: Quantity, amount: Requirement) -> Bool {
 }
 
 // `amount` is the least that's worth moving. The lines in `left_out` don't move by any amount.
-pub type MinMove { pub readonly amount: Requirement, left_out: Set<Size> = Set() }
+pub type MinMove {
+  pub readonly amount: Requirement,
+  left_out: Set<Size> = Set(),
+  allows_posts: Bool = true,
+}
 
 pub fn MinMove.new(amount: Requirement) -> MinMove { MinMove { amount } }
 
 // Returns `quantity` if the line at `at` may move to it, and otherwise what's posted.
 pub fn MinMove.allowed(self, at: Size, line: Line, quantity: Quantity) -> Quantity {
+  if quantity > line.posted and not @allows_posts { return line.posted }
   if is_too_small(line, quantity, @amount) or @left_out.has(at) { line.posted } else { quantity }
 }
 
@@ -28,3 +33,11 @@ pub fn MinMove.leave_out_small(edit self, set: [Line]) {
     if is_too_small(line, line.proposed, @amount) { @left_out.add(at) }
   }
 }
+
+pub fn MinMove.leave_out_unmoved(edit self, set: [Line]) {
+  for at, line in set {
+    if line.proposed == line.posted { @left_out.add(at) }
+  }
+}
+
+pub fn MinMove.leave_out_posts(edit self) { @allows_posts = false }

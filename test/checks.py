@@ -18,10 +18,11 @@ def program(*arguments, **settings):
     return subprocess.run(command, env={**os.environ, **settings}, check=True, stdout=subprocess.PIPE, text=True).stdout
 
 
-def substitute(positions, inventory, requirement, per_second, target=None, limits=None):
+def substitute(positions, inventory, requirement, per_second, target=None, limits=None, min_move=None):
     """Proposes and runs a plan, and checks what the custodian saw with exact fractions."""
     plan = f"plan-{requirement}-{target}.json"
     options = ["--target", target, "--limits", limits] if target else []
+    options += ["--min-move", min_move] if min_move else []
     proposal = program(
         "propose", positions, inventory, "--requirement", requirement, "--account", "F-1", "--out", plan, *options,
     )
@@ -56,6 +57,7 @@ def substitute(positions, inventory, requirement, per_second, target=None, limit
 
     for asset, change in server.confirmed.values():
         assert change < 0 or (rows[asset]["eligible"] == "yes" and change <= int(rows[asset]["available"]))
+        assert rows[asset]["eligible"] == "no" or abs(change) * Fraction(rows[asset]["price"]) >= (min_move or 0), asset
         values[rows[asset]["group"]] -= coverage(asset)
         held[asset] = held.get(asset, 0) + change
         values[rows[asset]["group"]] += coverage(asset)
@@ -81,3 +83,8 @@ def write_largest_sheets():
             terms = f"{rng.uniform(900, 1100):.6f},{rng.randrange(10)},{rng.uniform(5, 80):.2f}"
             group = "" if n % 7 == 0 else f"G{n % 97}"
             inventory.write(f"B{n},{terms},{rng.randrange(2000)},{'no' if n % 50 == 0 else 'yes'},{group}\n")
+
+
+def write_largest_limits():
+    with open("limits.csv", "w") as limits:
+        limits.write("group,max_percent\n" + "".join(f"G{n},{1 + n % 5 / 20:.2f}\n" for n in range(97)))

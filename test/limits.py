@@ -3,14 +3,12 @@
 import sys
 
 sys.dont_write_bytecode = True
-from checks import sample, substitute, write_largest_sheets
+from checks import sample, substitute, write_largest_limits, write_largest_sheets
 
 server = substitute(sample / "positions.csv", sample / "inventory.csv", 10_000_000, 5, 105, sample / "limits.csv")
 assert server.held == {"USD": 251_670, "CORP-2031": 4700, "UST-2029": 5000, "UST-2036": 1218}, server.held
 
 write_largest_sheets()
-with open("limits.csv", "w") as limits:
-    limits.write("group,max_percent\n" + "".join(f"G{n},{1 + n % 5 / 20:.2f}\n" for n in range(97)))
-
+write_largest_limits()
 server = substitute("positions.csv", "inventory.csv", 420_000_000, per_second=500, target=110, limits="limits.csv")
 assert len(server.confirmed) > 900, len(server.confirmed)
