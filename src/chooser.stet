@@ -144,15 +144,22 @@ fn cheapest_set(
 
   // One set starts from the eligible part of what's posted. It wins a tie, to save needless moves.
   eligible = with_proposed(lines, minimum, line => line.terms.is_eligible)
-  var chosen = try completed(eligible, tranches, limits, aim, minimum)
+  kept = completed(eligible, tranches, limits, aim, minimum)
 
   // The other starts from what's free to fund, since recalling that would save nothing.
   free = with_proposed(lines, minimum, line => line.terms.is_eligible and line.terms.funding == 0)
-  if completed(free, tranches, limits, aim, minimum) is some(filled) {
-    if plans.proposed_cost(filled) < plans.proposed_cost(chosen) { chosen = filled }
-  }
+  filled = completed(free, tranches, limits, aim, minimum)
 
+  // Either may fall short where the other doesn't, if the last post that it needs is too small.
+  chosen = try cheaper(kept, filled)
   if plans.proposed_cost(chosen) <= plans.posted_cost(lines) { chosen } else { none }
+}
+
+// The first wins a tie.
+fn cheaper(take first: List<Line>?, take second: List<Line>?) -> List<Line>? {
+  one = first else return second
+  other = second else return one
+  if plans.proposed_cost(other) < plans.proposed_cost(one) { other } else { one }
 }
 
 // Proposes what's posted for the lines that `is_kept` accepts or that the minimum keeps, and

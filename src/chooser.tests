@@ -431,6 +431,16 @@ test "a post isn't padded to reach the target" {
   expect propose(100, lines, 107, min_move: 5).aim == 103
 }
 
+test "a target that's less than the minimum away is reached by a larger swap" {
+  lines: Lines = [
+    dollar_line("CASH", 50, posted: 102),
+    dollar_line("COIN", 90, posted: 2),
+    dollar_line("BOND", 10, available: 500),
+  ]
+
+  expect five_or_more(lines, 105) == [0, 2, 103]
+}
+
 test "a small recall that's left out takes up room in its group" {
   cash = dollar_line("CASH", 50, posted: 98)
   coin = in_group("CORP", dollar_line("COIN", 90, posted: 4))
