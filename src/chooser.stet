@@ -4,7 +4,7 @@ part proofs/chooser
 
 import ./assets { Amount, Quantity, Requirement, Target }
 import ./groups { Group, Limits, Tally }
-import ./min_moves { MinMove }
+import ./min_moves { MinMove, has_no_small_move }
 import ./plans { Line, Lines, Plan, counted_coverage }
 
 // What's posted doesn't cover 102% as it is. `coverage` is in hundredths of a cent.
@@ -77,6 +77,8 @@ pub fn propose(
   // Nothing is newly posted that the aim doesn't need.
   claim if succeeds { adds_only_needed(result.lines, limits, result.aim.units) }
 
+  claim if succeeds { has_no_small_move(result.lines, min_move) }
+
   coverage = plans.posted_tally(lines, limits).coverage
   if coverage < assets.coverage_floor(requirement) { fail AlreadyShort { coverage } }
 
@@ -95,8 +97,28 @@ pub fn propose(
   }
 }
 
+// A minimum changes nothing in a proposal that has no smaller move.
+pub proof fn keeps_large_moves(
+  requirement: Requirement,
+  lines: Lines,
+  target: Target,
+  limits: Limits,
+  min_move: Requirement,
+) {
+  claim if propose(requirement, lines, target, limits) returns plain
+      and propose(requirement, lines, target, limits, min_move) returns plan
+      and has_no_small_move(plain.lines, min_move) {
+    plan.lines == plain.lines and plan.aim == plain.aim
+  }
+}
+
 // Aims for what's `wanted`, or failing that, for the coverage that the account has `now`.
 fn choose(lines: [Line], limits: Limits, wanted: i128, now: i128, minimum: MinMove) -> List<Line> {
+  claim has_same_facts(result, lines) and has_no_small_move(result, minimum.amount)
+  spec coverage = total_coverage(result, limits)
+  claim coverage >= min(now, wanted)
+  claim adds_only_needed(result, limits, if coverage >= wanted { wanted } else { now })
+
   // A sheet of up to 1,000 rows never runs out of patience, and the largest still takes seconds.
   patience = max(3, plans.max_lines / max(lines.size, 1))
   without_small_moves(lines, limits, wanted, minimum, patience)
@@ -115,6 +137,13 @@ fn without_small_moves(
   take minimum: MinMove,
   patience: Size,
 ) -> List<Line>? {
+  claim if result is some(set) {
+    has_same_facts(set, lines)
+      and total_coverage(set, limits) >= aim
+      and adds_only_needed(set, limits, aim)
+      and has_no_small_move(set, (old minimum).amount)
+  }
+
   tranches = tranches_by_cost(lines)
   for tries in 1..=2 * patience + 1 {
     set = try cheapest_set(lines, tranches, limits, aim, minimum)
@@ -184,6 +213,11 @@ fn completed(
 ) -> List<Line>? {
   proved require are_tranches_of(tranches, start)
   proved require every line in start { line.proposed <= line.posted }
+  claim if result is some(set) {
+    has_same_facts(set, old start)
+      and total_coverage(set, limits) >= aim
+      and adds_only_needed(set, limits, aim)
+  }
 
   var set = try cheapest_first(start, tranches, limits, aim, minimum)
 

@@ -2,6 +2,15 @@
 import ./assets { Quantity, Requirement }
 import ./plans { Line }
 
+// Each eligible asset stays as it is, or moves by `amount` or more. A price has 4 more places.
+pub spec fn has_no_small_move(set: [Line], amount: Requirement) -> Bool {
+  every line in set {
+    if line.terms.is_eligible and line.proposed != line.posted {
+      (line.proposed - line.posted).abs() * line.terms.price.units >= amount.units * 10_000
+    }
+  }
+}
+
 // An ineligible asset can't stay in the set, so its recall is never too small.
 fn is_too_small(line: Line, quantity: Quantity, amount: Requirement) -> Bool {
   line.terms.is_eligible
@@ -25,6 +34,8 @@ pub fn MinMove.allowed(self, at: Size, line: Line, quantity: Quantity) -> Quanti
 }
 
 pub fn MinMove.is_met_by(self, set: [Line]) -> Bool {
+  claim result == has_no_small_move(set, @amount)
+
   not set.any(line => is_too_small(line, line.proposed, @amount))
 }
 
