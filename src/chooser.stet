@@ -4,7 +4,7 @@ part proofs/chooser
 
 import ./assets { Amount, Quantity, Requirement, Target }
 import ./groups { Group, Limits, Tally }
-import ./min_moves { MinMove, has_no_small_move }
+import ./min_moves { MinMove, has_no_small_move, is_small_move }
 import ./plans { Line, Lines, Plan, counted_coverage }
 
 // What's posted doesn't cover 102% as it is. `coverage` is in hundredths of a cent.
@@ -112,9 +112,26 @@ pub proof fn keeps_large_moves(
   }
 }
 
+// An asset that would make a smaller move without the minimum stays as it is.
+pub proof fn leaves_out_small_moves(
+  requirement: Requirement,
+  lines: Lines,
+  target: Target,
+  limits: Limits,
+  min_move: Requirement,
+) {
+  claim if propose(requirement, lines, target, limits) returns plain
+      and propose(requirement, lines, target, limits, min_move) returns plan {
+    every at, line in plain.lines {
+      if is_small_move(line, min_move) { plan.lines[at].proposed == line.posted }
+    }
+  }
+}
+
 // Aims for what's `wanted`, or failing that, for the coverage that the account has `now`.
 fn choose(lines: [Line], limits: Limits, wanted: i128, now: i128, minimum: MinMove) -> List<Line> {
   claim has_same_facts(result, lines) and has_no_small_move(result, minimum.amount)
+  claim minimum.holds_left_out(result)
   spec coverage = total_coverage(result, limits)
   claim coverage >= min(now, wanted)
   claim adds_only_needed(result, limits, if coverage >= wanted { wanted } else { now })
@@ -142,10 +159,15 @@ fn without_small_moves(
       and total_coverage(set, limits) >= aim
       and adds_only_needed(set, limits, aim)
       and has_no_small_move(set, (old minimum).amount)
+      and (old minimum).holds_left_out(set)
   }
 
   tranches = tranches_by_cost(lines)
   for tries in 1..=2 * patience + 1 {
+    invariant every at: Size {
+      if (old minimum).left_out.has(at) { minimum.left_out.has(at) }
+    }
+
     set = try cheapest_set(lines, tranches, limits, aim, minimum)
     if minimum.is_met_by(set) { return set }
     minimum.leave_out_small(set)
@@ -169,6 +191,7 @@ fn cheapest_set(
     has_same_facts(set, lines)
       and total_coverage(set, limits) >= aim
       and adds_only_needed(set, limits, aim)
+      and minimum.holds_left_out(set)
   }
 
   // One set starts from the eligible part of what's posted. It wins a tie, to save needless moves.
@@ -213,10 +236,12 @@ fn completed(
 ) -> List<Line>? {
   proved require are_tranches_of(tranches, start)
   proved require every line in start { line.proposed <= line.posted }
+  proved require minimum.holds_left_out(start)
   claim if result is some(set) {
     has_same_facts(set, old start)
       and total_coverage(set, limits) >= aim
       and adds_only_needed(set, limits, aim)
+      and minimum.holds_left_out(set)
   }
 
   var set = try cheapest_first(start, tranches, limits, aim, minimum)
@@ -343,8 +368,10 @@ fn cheapest_first(
 ) -> List<Line>? {
   proved require are_tranches_of(tranches, lines)
   proved require every line in lines { line.proposed <= line.posted }
+  proved require minimum.holds_left_out(lines)
   claim if result is some(set) {
     has_same_facts(set, old lines)
+      and minimum.holds_left_out(set)
       and every line in set { counts(line) or line.proposed <= line.posted }
   }
 
@@ -355,6 +382,16 @@ fn cheapest_first(
   var quantities = lines.map(line => line.proposed)
   for tranche in with_last_units(tranches, lines, tally, minimum) {
     invariant every done in taken { done.line < lines.size and counts(lines[done.line]) }
+    invariant every done in taken {
+      if minimum.left_out.has(done.line) { done.up_to == lines[done.line].posted }
+    }
+
+    invariant if best is some(finish) {
+      1 <= finish.tranche_count <= taken.size
+        and if minimum.left_out.has(taken[finish.tranche_count - 1].line) {
+          finish.quantity == lines[taken[finish.tranche_count - 1].line].posted
+        }
+    }
 
     line = lines[tranche.line]
     group = line.group
@@ -406,7 +443,8 @@ fn without_excess(
 ) -> List<Line> {
   proved require are_tranches_of(tranches, lines)
   proved require every line in lines { counts(line) or line.proposed <= line.posted }
-  claim has_same_facts(result, old lines)
+  proved require minimum.holds_left_out(lines)
+  claim has_same_facts(result, old lines) and minimum.holds_left_out(result)
   claim total_coverage(result, limits) >= aim
   claim every line in result { counts(line) or line.proposed <= line.posted }
   claim stops_at_minimum or adds_only_needed(result, limits, aim)

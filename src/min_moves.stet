@@ -2,13 +2,15 @@
 import ./assets { Quantity, Requirement }
 import ./plans { Line }
 
-// Each eligible asset stays as it is, or moves by `amount` or more. A price has 4 more places.
+// The line moves an eligible asset by less than `amount`. A price has 4 more places than that.
+pub spec fn is_small_move(line: Line, amount: Requirement) -> Bool {
+  line.terms.is_eligible
+    and line.proposed != line.posted
+    and (line.proposed - line.posted).abs() * line.terms.price.units < amount.units * 10_000
+}
+
 pub spec fn has_no_small_move(set: [Line], amount: Requirement) -> Bool {
-  every line in set {
-    if line.terms.is_eligible and line.proposed != line.posted {
-      (line.proposed - line.posted).abs() * line.terms.price.units >= amount.units * 10_000
-    }
-  }
+  every line in set { not is_small_move(line, amount) }
 }
 
 // An ineligible asset can't stay in the set, so its recall is never too small.
@@ -21,11 +23,17 @@ fn is_too_small(line: Line, quantity: Quantity, amount: Requirement) -> Bool {
 // `amount` is the least that's worth moving. The lines in `left_out` don't move by any amount.
 pub type MinMove {
   pub readonly amount: Requirement,
-  left_out: Set<Size> = Set(),
+  pub readonly left_out: Set<Size> = Set(),
   allows_posts: Bool = true,
 }
 
 pub fn MinMove.new(amount: Requirement) -> MinMove { MinMove { amount } }
+
+pub spec fn MinMove.holds_left_out(self, set: [Line]) -> Bool {
+  every at, line in set {
+    if @left_out.has(at) { line.proposed == line.posted }
+  }
+}
 
 // Returns `quantity` if the line at `at` may move to it, and otherwise what's posted.
 pub fn MinMove.allowed(self, at: Size, line: Line, quantity: Quantity) -> Quantity {
@@ -40,12 +48,24 @@ pub fn MinMove.is_met_by(self, set: [Line]) -> Bool {
 }
 
 pub fn MinMove.leave_out_small(edit self, set: [Line]) {
+  claim every at: Size {
+    if (old @left_out).has(at) { @left_out.has(at) }
+  }
+
+  claim every at, line in set {
+    if is_small_move(line, @amount) { @left_out.has(at) }
+  }
+
   for at, line in set {
     if is_too_small(line, line.proposed, @amount) { @left_out.add(at) }
   }
 }
 
 pub fn MinMove.leave_out_unmoved(edit self, set: [Line]) {
+  claim every at: Size {
+    if (old @left_out).has(at) { @left_out.has(at) }
+  }
+
   for at, line in set {
     if line.proposed == line.posted { @left_out.add(at) }
   }
