@@ -27,6 +27,7 @@
 - A move's size is its quantity times the price, before the haircut and with no rounding. With `--min-move`, no eligible asset moves by less than that amount.
 - Each eligible asset that would make a smaller move without the option stays as it is, even if a larger move of it would do. The rest of the set is chosen with those there. If there are none, the proposal is unchanged.
 - A post is never padded with units that the aim doesn't need (rule 9). So a target that only a smaller post would reach is missed, and the aim is the coverage that the account has now.
+- If dropping needless units would leave a post under the minimum, it's cut only to the minimum, and the rest comes out of cheaper assets. If they can't give that up, the post is left out.
 - The minimum isn't in the plan file, so the same moves have the same approval code with it or without.
 - `run` doesn't judge whether a plan's posts are needed, so a plan that an older version saved is carried out as it was approved.
 - When two choices cost the same, what's posted stays. If there's nothing to move, or no `--out`, no plan is written and no approval code is printed.

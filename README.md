@@ -60,6 +60,31 @@ Without `--out`, nothing is saved and there's no approval code, so you can compa
 
 The plan holds its aim, groups and limits, so its approval code covers them, and `run` needs no option for them.
 
+## Leaving out small moves
+
+    tmp/main propose sample/positions.csv sample/inventory.csv \
+      --requirement 10000000 --account F-1 --min-move 3000000
+
+Without the option, the sample recalls 2,894 of CORP-2031, which are worth 2,843,355. With it, they stay. That leaves too little for UST-2036 to replace, so that isn't posted either:
+
+    Move    Asset      Quantity     Posted   Proposed
+    recall  USD       4,924,595  6,000,000  1,075,405
+    post    UST-2029      5,000          0      5,000
+
+    Requirement        10,000,000.00
+    Minimum move       3,000,000.00
+    Coverage now       10,248,330.00 (102.48%)
+    Coverage after     10,200,000.6250 (102.00%)
+    Yearly cost now    40,853.25
+    Yearly cost after  24,663.51
+    Yearly saving      16,189.74
+
+**`--min-move`** is the least that's worth moving, in the same form and range as `--requirement`. A move's size is its quantity times the price, before the haircut and with no rounding, and exactly the minimum is big enough. An asset whose move would be smaller stays as it is, and the rest of the set is chosen with it there. A proposal that has no smaller move is unchanged. It works together with `--target` and `--limits`, and `run` needs no option for it.
+
+- **An ineligible asset is still recalled, however small it is,** since none may stay in the set.
+- **The set needn't be the very cheapest** of those with no small move. An asset that's left out stays out, even if a larger move of it would do, and no post is padded with units that the aim doesn't need. So a target that only a smaller post would reach is missed.
+- Leaving out one small move can make another, and so on through the sheet. With more than 1,000 assets, a long chain of those is cut short so that `propose` still takes seconds, and at worst only recalls are proposed. That can happen if nearly every post would be of just the minimum.
+
 ## Limits
 
 - **Don't run one account from two state folders at once,** as on two machines. The runs can't keep each other out, and would each make the same moves. One after the other is safe, but the second won't know of a wait that the custodian asked the first for.
@@ -106,6 +131,7 @@ Each request carries CUSTODIAN_TOKEN as a bearer token. Any answer may have a `R
 - A plan has the terms, the groups, the posted quantities and the available quantities of the sheets' rows, and leaves out nothing that's posted. Choosing a set changes none of those, nor the requirement or the limits.
 - A plan's aim is the target's share of the requirement, rounded up, unless both what's posted and what's proposed fall short of that. Then it's the coverage of what's posted.
 - A proposal adds no unit that could be left out with coverage still at the aim.
+- With `--min-move`, each eligible asset that would make a smaller move without it stays as it is. If there's none, the set and the aim are the same as without it.
 - The plan that's saved is the one that was chosen. If it opens, it has the same account, requirement, aim, limits and assets, less those that are neither posted nor proposed.
 - The custodian hears nothing unless the code that's given is the plan file's own.
 
@@ -142,10 +168,13 @@ Each request carries CUSTODIAN_TOKEN as a bearer token. Any answer may have a `R
 
 Each plan is checked when it's proposed, and again when it's run: it costs no more to fund than what's posted, covers its aim, which is at least 102%, has a limit for each of its groups, and has only eligible assets, in quantities that the sheets say exist. It's proved that no plan gets past this check while breaking one of those rules.
 
+With `--min-move`, each proposal is also checked for a smaller move of an eligible asset, and chosen again if it has one. It's proved that none gets past that check.
+
 ## What's only tested
 
-- Every account that's covered gets a proposal, and its saved plan opens. The choice is greedy, so it may not be the very cheapest. On small cases it's within one unit's cost of the best, plus one for each group, and it reaches any target that can be reached with that much of today's cost to spare.
-- What's posted, eligible and free to fund stays posted, even above a limit. Where several free assets could give up units that aren't needed, the lowest row of the inventory first gives up all that it can.
+- Every account that's covered gets a proposal, and its saved plan opens. The choice is greedy, so it may not be the very cheapest. On small cases without `--min-move`, it's within one unit's cost of the best, plus one for each group, and it reaches any target that can be reached with that much of today's cost to spare.
+- With `--min-move`, the savings that are left are still found, and so is a target that larger moves can reach. That's tried only on examples.
+- What's posted, eligible and free to fund stays posted, even above a limit. Without `--min-move`, where several free assets could give up units that aren't needed, the lowest row of the inventory first gives up all that it can.
 - Parsing the sheets' cells, printing the report, the exit codes, the paths of the requests, and reading a pending status or a refusal's reason.
 - Editing a plan changes its approval code.
 - Requests stay under the limit and obey each wait, even across restarts with the same state folder.

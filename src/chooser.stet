@@ -49,7 +49,8 @@ spec fn adds_only_needed(lines: [Line], limits: Limits, aim: Int) -> Bool {
 }
 
 // Returns a plan for the cheapest set that it finds. The lines have to be for different assets,
-// their groups have to be in the limits, and their `proposed` is ignored.
+// their groups have to be in the limits, and their `proposed` is ignored. No eligible asset moves
+// by less than `min_move`.
 pub fn propose(
   requirement: Requirement,
   lines: Lines,

@@ -1413,6 +1413,16 @@ test "a minimum works together with a target and limits" {
   })
 }
 
+test "on the sample, a recall that's left out makes a post too small, and that goes too" {
+  with_tool(() => {
+    expect propose_for("10000000 --min-move 3000000").stdout.cut_text("\n\n").0 == """
+      Move    Asset      Quantity     Posted   Proposed
+      recall  USD       4,924,595  6,000,000  1,075,405
+      post    UST-2029      5,000          0      5,000
+      """
+  })
+}
+
 test "a run makes just the moves that were shown, with a small recall of what's ineligible" {
   with_tool(() => {
     open_account([("USD", 1010), ("C", 10), ("OLD", 5)], idle: ["T"])
