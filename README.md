@@ -126,35 +126,35 @@ Each request carries CUSTODIAN_TOKEN as a bearer token. Any answer may have a `R
 ## What's proved
 
 **From the sheets to the plan**
-- Coverage adds up each position's value after its haircut, rounded down to a hundredth of a cent, and counts each group only up to its limit. It means that in all that follows.
+- Coverage, here and below, is the sum of each position's value at the plan's prices, after its haircut and rounded down to a hundredth of a cent. Each group counts only up to its limit.
 - A group's limit is its row's share of the requirement, rounded down.
 - A plan has the terms, the groups, the posted quantities and the available quantities of the sheets' rows, and leaves out nothing that's posted. Choosing a set changes none of those, nor the requirement or the limits.
-- A plan's aim is the target's share of the requirement, rounded up, unless both what's posted and what's proposed fall short of that. Then it's the coverage of what's posted.
-- A proposal adds no unit that could be left out with coverage still at the aim.
-- With `--min-move`, each eligible asset that would make a smaller move without it stays as it is. If there's none, the set and the aim are the same as without it.
-- The plan that's saved is the one that was chosen. If it opens, it has the same account, requirement, aim, limits and assets, less those that are neither posted nor proposed.
+- A plan's aim is the target's share of the requirement, rounded up, if either what's posted or what's proposed covers that much. Otherwise it's the coverage of what's posted.
+- Every unit that a proposal newly posts is needed: without it, coverage would be under the aim.
+- With `--min-move`, an eligible asset stays as it is if the proposal without that option would move it by less than the minimum. If there's no such asset, the set and the aim are unchanged.
+- The plan that's saved is the one that was chosen. If `run` accepts the file, it reads the same account, requirement, aim, limits and assets, less those that are neither posted nor proposed.
 - The custodian hears nothing unless the code that's given is the plan file's own.
 
 **Coverage**
 - Every move that's sent is one of the plan's. Applied to the account as it was last read, with nothing pending, it leaves the plan's assets covering at least 102%. A recall leaves them covering at least the aim.
 - No post is chosen while a recall would leave coverage at the aim or more.
-- Whatever the target, an account is called short only if it's under 102%.
-- Each request to move has a read of its own. When its turn comes, that read's answer is no older than the gap between two requests (`--per` divided by `--requests`) plus 5 seconds.
+- Whatever the target, an account is refused for low coverage only if it's under 102%.
+- The account is read afresh for each request to move. When the request is sent, that read is no older than 5 seconds plus the gap between two requests (`--per` divided by `--requests`).
 - A run succeeds only if the custodian showed the proposed quantity of each of the plan's assets.
 
 **Each move once**
 - Within a run, no reference is sent twice.
-- After a move with no final answer, nothing is sent until a lookup finds it confirmed or rejected, or one that began after the settle time finds nothing. The same goes for the move that an earlier run left in the journal.
-- A run sends an asset's move again only if each of its earlier requests was throttled, never left or was given up for lost in that way. Nor does it repeat the move that an earlier run of the plan left in the journal, if that was confirmed.
+- After a move with no final answer, no move is sent until a lookup finds it confirmed or rejected, or it's *given up for lost*: a lookup that began after the settle time finds nothing. The same goes for the move that an earlier run left in the journal.
+- A run sends an asset's move again only if each of its earlier requests was throttled, was never sent or was given up for lost. Nor does it repeat the move that an earlier run of the plan left in the journal, if that was confirmed.
 - The account isn't read until the run has waited for the settle time.
 - A move is sent only after the journal has been saved with its reference, which stays there until the move has a final answer or is given up for lost.
-- A run stops over an earlier run's missing move only if that's the one that it found in the journal, a lookup found it confirmed, nothing is pending, and none of its own moves is in doubt.
+- A run tells you to remove the journal only over the move that an earlier run left there. It does so only if a lookup found that move confirmed, nothing is pending, and none of its own moves is in doubt.
 - The state folder is named by an absolute path. That the lock and the journal are kept in it is only tested.
 
 **Over HTTP**
 - A move's body has its reference, kind, asset and quantity, and the account has just the positions that the custodian listed.
 - A move counts as confirmed or rejected only on a 2xx that says so, as refused only on a 400, 401, 403, 404 or 422, as throttled only on a 429, and as unknown only on a 404.
-- A read or a lookup whose last answer is a 401 or a 403, or a read of the account whose last is a 404, is never taken for a failure that may pass. No other status is blamed on the token or the account, and a run that's turned away ends with that reason.
+- If a read or a lookup ends in a 401 or a 403, or a read of the account ends in a 404, the run stops and blames the token or the account. It blames them for no other answer to a read or a lookup.
 - Every request waits for its own turn from the rate limiter, and the HTTP client is told not to repeat it or follow a redirect.
 
 ### Where the proofs stop
@@ -162,7 +162,7 @@ Each request carries CUSTODIAN_TOKEN as a bearer token. Any answer may have a `R
 - They can't rule out someone else changing the account between a read and its move.
 - They can't rule out a run with another state folder going at the same time.
 - They take the custodian at its word: that no request shows in the account later than the settle time, and that once the account shows a move, later reads do too.
-- They say what's never done. That a run gets anything done is only tested.
+- They say what's never done. That `propose` finds a saving or reaches a target, and that a run gets anything done, is only tested. So "No cheaper set was found" and `Short of target` don't prove that there's no better set.
 
 ## What's checked at run time
 
@@ -173,7 +173,7 @@ With `--min-move`, each proposal is also checked for a smaller move of an eligib
 ## What's only tested
 
 - Every account that's covered gets a proposal, and its saved plan opens. The choice is greedy, so it may not be the very cheapest. On small cases without `--min-move`, it's within one unit's cost of the best, plus one for each group, and it reaches any target that can be reached with that much of today's cost to spare.
-- With `--min-move`, the savings that are left are still found, and so is a target that larger moves can reach. That's tried only on examples.
+- With `--min-move`, the savings that are left are still found, and so is a target that larger moves can reach. That's tried only on examples, and REVIEWS.md has accounts where it fails.
 - What's posted, eligible and free to fund stays posted, even above a limit. Without `--min-move`, where several free assets could give up units that aren't needed, the lowest row of the inventory first gives up all that it can.
 - Parsing the sheets' cells, printing the report, the exit codes, the paths of the requests, and reading a pending status or a refusal's reason.
 - Editing a plan changes its approval code.
