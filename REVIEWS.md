@@ -61,3 +61,61 @@ README.md or NOTES.md allows each of these. I tried each one, and it could hurt.
 - **A finished plan runs again** at its old prices, if the account is back at its old quantities.
 - **A wait has no ceiling, and outlasts the run.** `Retry-After: 1800000000`, a Unix time sent in place of seconds, made that run and the next one with its state folder wait, for about 31 years.
 - **A wait is lost if it comes with a 200 whose body breaks off.** The run finished within 6 s, though it was asked to wait 30 s.
+
+## 2027-01-07, a second review, at 0e4a519
+The code is the same as in the review above, so its bugs and gaps still stand.
+
+### What was tried
+- Sheets as a spreadsheet saves them: empty rows and columns, headings and totals among the rows, notes that look like rows, other line endings and separators, and sheets given through pipes.
+- `propose` on 24,000 accounts of up to 300 assets, with realistic terms, many ties, or extreme prices and haircuts. Without `--min-move`, each was compared with the best set of fractional units, and no cost or missed target was beyond what README.md allows. With it and without, I looked for moves that could be undone at no cost. None panicked.
+- A plan with a million posted assets and 100,000 groups, a file of 270 MB. It was proposed in 4 s, and run in 19 s.
+- `run` against answers that are chunked, stalled, redirected, informational or of no stated length, with a URL that has a path or a query, with extreme times, and resumed after SIGINT, SIGTERM and SIGHUP. I found no bug in `run`.
+
+### Bugs, worst first
+Both 1 and 2 use this limits.csv:
+
+    group,max_percent
+    CORP,30
+
+**1. With `--limits`, an empty row in the inventory puts the assets below it in the wrong groups. A run took coverage to 30%, and reported 102%.**
+
+The positions are 10,200,000 USD. The inventory's third line is an empty row, as a spreadsheet saves it:
+
+    asset,price,haircut_percent,funding_bps,available,eligible,group
+    USD,1,0,45,0,yes,
+    ,,,,,,
+    CORP-A,1000,0,10,20000,yes,CORP
+
+- Options: `--requirement 10000000 --limits limits.csv --out plan.json`.
+- Right: post 3,000 CORP-A and recall 3,000,000 USD, as it does without that row, since CORP counts for at most 3,000,000. Without `--limits`, such a row changes nothing.
+- Got: post 10,200 CORP-A and recall all the USD, with no warning. The report has CORP at 0.00 after, and the saved plan gives CORP-A no group. `run` made both moves, printed "Coverage is 10,200,000.00 (102.00%)" and exited 0. What counts is then 3,000,000. That breaks SPEC.md's 102%, and rules 1 and 10 of NOTES.md.
+- With such a row, I also saw an account at 30% accepted as 102%, one at 102% refused as 30%, and the misspelled group `CROP` accepted. In the sample's inventory, one after any of the first four lines changes the proposal for `--target 105 --limits`.
+- README.md lists as proved that "a plan has the terms, the groups, … of the sheets' rows". For the groups, this input makes that false.
+
+**2. With `--limits`, a posted bond is swapped for an idle one on the same terms, which saves nothing.**
+
+The table is the inventory, with the positions in the column `posted`. Every asset is eligible, with no haircut.
+
+| asset | price | funding_bps | group | posted | available |
+|-|-|-|-|-|-|
+| USD | 1 | 45 | | 620000 | 0 |
+| A | 1000 | 10 | | 0 | 100 |
+| B | 1000 | 10 | CORP | 300 | 0 |
+| C | 1000 | 10 | | 100 | 0 |
+| D | 1000 | 5 | | 0 | 620 |
+
+- Options: `--requirement 999500 --limits limits.csv`.
+- Right: recall the USD and post 620 D, which covers 102.03% for 710 a year. It proposes just that if A's row is removed. NOTES.md says that "when two choices cost the same, what's posted stays", and the custodian charges for each move.
+- Got: those moves, and also a post of 1 A and a recall of 1 B, for the same 710 a year.
+
+**3. An eligible asset with a price of 0 is recalled, which saves nothing, but only if something else moves.**
+
+Post 1,020 USD at 45 bps, and 500 Z at a price of 0 and 30 bps. Leave idle 2,000 T at 10 bps. USD and T are priced at 1, and nothing has a haircut.
+
+- Options: `--requirement 1000`.
+- Right: swap the USD for T, and leave Z, by the same rule as in 2. Z does stay if there's no T to post.
+- Got: that swap, and a recall of all 500 Z.
+
+### Known gaps, for the owner to decide
+- **With two `Retry-After` headers, only the first is obeyed,** as when a gateway adds its own. A 429 with `1` and then `6` paused the run for 1 s. If they're joined, as `6, 6`, the wait counts as unusable, and the pause is one period of the limit.
+- **A refusal with a status that README.md doesn't list loses its reason.** A 409 with `{"status": "rejected", "reason": "cut-off has passed"}`, which a lookup then didn't find, was sent three times. The run exited 3 with "3 moves in a row never arrived. Run it again to resume."
