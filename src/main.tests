@@ -1450,3 +1450,50 @@ test "a run makes just the moves that were shown, with a small recall of what's 
     expect Peers.held == Map.of_pairs([("USD", 0), ("C", 10), ("OLD", 0), ("T", 1010)])
   })
 }
+
+// Proposes against 10,000,000, with CORP limited to 30%. An empty row is above the row of CORP-A.
+fn propose_below_empty_row(posted: Str, corp_row: Str) -> CommandResult {
+  write_file("pos", "asset,quantity\n{posted}\n")
+  write_file("inv", "{columns},group\nUSD,1,0,45,0,yes,\n,,,,,,\n{corp_row}\n")
+  write_file("limits", "group,max_percent\nCORP,30\n")
+  run_command("propose pos inv --requirement 10000000 --account F-1 --limits limits")
+}
+
+test "an asset below an empty row is posted only up to its group's limit" {
+  with_tool(() => {
+    result = propose_below_empty_row("USD,10200000", "CORP-A,1000,0,10,20000,yes,CORP")
+    expect result == CommandResult {
+      stdout: """
+        Move    Asset    Quantity      Posted   Proposed
+        recall  USD     3,000,000  10,200,000  7,200,000
+        post    CORP-A      3,000           0      3,000
+
+        Group         Limit   Now         After
+        CORP   3,000,000.00  0.00  3,000,000.00
+
+        Requirement        10,000,000.00
+        Coverage now       10,200,000.00 (102.00%)
+        Coverage after     10,200,000.00 (102.00%)
+        Yearly cost now    45,900.00
+        Yearly cost after  35,400.00
+        Yearly saving      10,500.00
+
+        """,
+    }
+  })
+}
+
+test "an empty row hides neither a short account nor a misspelled group" {
+  with_tool(() => {
+    expect propose_below_empty_row("CORP-A,10200", "CORP-A,1000,0,10,0,yes,CORP") == CommandResult {
+      exit_code: 1,
+      stderr: "substitute: coverage is already under 102%, at 3,000,000.00 (30.00%)\n",
+    }
+
+    expect propose_below_empty_row("USD,10200000", "CORP-A,1000,0,10,20000,yes,CROP")
+      == CommandResult {
+        exit_code: 2,
+        stderr: "substitute: in the inventory, CORP-A is in the group CROP, which the limits lack\n",
+      }
+  })
+}
