@@ -17,6 +17,7 @@ data InventoryRow is csv.Csv {
 
 // The inventory's group column, which isn't looked at unless there are limits.
 data GroupRow is csv.Csv { group: Text? }
+data AssetGroup is csv.Csv { asset: AssetId, group: Text? }
 
 data LimitRow is csv.Csv { group: Group, max_percent: MaxPercent }
 
@@ -114,9 +115,12 @@ fn join(positions: Map<Text, Quantity>, rows: [InventoryRow]) -> Lines {
 
 // Puts each line in its row's group. The lines have to have been read from this inventory.
 pub fn with_groups(take lines: Lines, inventory_csv: Str, limits: Limits) -> Lines {
-  claim if succeeds and csv.decode<GroupRow>(inventory_csv, ',', options) returns rows {
+  // Each asset has the group of a row that names it.
+  claim if succeeds and csv.decode<AssetGroup>(inventory_csv, ',', options) returns rows {
     result.size == (old lines).size and every at, line in result {
-      line.group == rows[at].group and line == Line { ..(old lines)[at], group: line.group }
+      line.asset == rows[at].asset
+        and line.group == rows[at].group
+        and line == Line { ..(old lines)[at], group: line.group }
     }
   }
 

@@ -1497,3 +1497,54 @@ test "an empty row hides neither a short account nor a misspelled group" {
       }
   })
 }
+
+// The ways that a spreadsheet or an editor leaves a cell empty.
+table EmptyCell | text: Str {
+  bare          | ""
+  spaces        | " \t"
+  quoted        | `""`
+  quoted_space  | `" "`
+}
+
+// A row of `width` empty cells, or as many as the header has. `place` may be above the header.
+data EmptyRow { sheet: inputs.Sheet, place: Place, cell: EmptyCell, width: Place? }
+type Place = Int where 0 <= it <= 9
+
+const limits_sheet: [u8] = embed "../sample/limits.csv"
+
+// Writes the sample's sheets, with these rows added.
+fn write_sample_with(empty_rows: [EmptyRow], start: Str, line_end: Str) {
+  for sheet in inputs.Sheet.all {
+    contents = match sheet {
+      :positions => positions
+      :inventory => inventory
+      :limits => limits_sheet
+    }
+
+    var rows = contents.utf8_lossy().lines().map(row => Text(row))
+    header_width = rows[0].count(",") + 1
+    for row in empty_rows.filter(row => row.sheet == sheet) {
+      cells = List.filled(row.width else header_width, row.cell.text)
+      rows.insert(row.place % (rows.size + 1), cells.join(","))
+    }
+
+    write_file("./{sheet.name}", "{start}{rows.join(line_end)}{line_end}")
+  }
+}
+
+test "empty rows in any sheet change no report, plan file or approval code" (
+  empty_rows: List<EmptyRow>,
+  has_limits: Bool,
+  is_from_excel: Bool,
+) {
+  with_tool(() => {
+    command = "propose positions inventory --requirement 10000000 --account F-1 --target 105"
+      + if has_limits { " --limits limits" } else { "" }
+    (start, line_end) = if is_from_excel { ("\u{feff}", "\r\n") } else { ("", "\n") }
+    write_sample_with([], start, line_end)
+    plain = run_command("{command} --out plan")
+    write_sample_with(empty_rows, start, line_end)
+    expect plain.exit_code == 0 and run_command("{command} --out other") == plain
+    expect read_file("other") == read_file("plan")
+  })
+}
