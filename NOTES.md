@@ -16,6 +16,7 @@
 10. Collateral above a group's limit never counts toward coverage, in a proposal or at any step of a run.
 11. No recall leaves coverage below the plan's aim, which is never under 102%.
 12. The moves, groups and totals in the report are those of the plan that's saved.
+13. Every asset has the group of its own row. Adding or removing empty rows in any sheet changes no report, plan file, approval code or exit code.
 
 ## Other rules
 - Everything is in one currency.

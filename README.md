@@ -111,6 +111,8 @@ Positions has the columns `asset` and `quantity`. The inventory has a row for ea
 
 The limits sheet has a row for each group, with the columns `group` and `max_percent`: the share of the requirement that it may count for, from 0 to 200, with up to 2 places.
 
+In any sheet, a row whose cells are all empty or only spaces is skipped, even above the header.
+
 So that the arithmetic stays exact, there can be up to a million assets, and a trillion units of each.
 
 ## The custodian's API
@@ -128,7 +130,7 @@ Each request carries CUSTODIAN_TOKEN as a bearer token. Any answer may have a `R
 **From the sheets to the plan**
 - Coverage, here and below, is the sum of each position's value at the plan's prices, after its haircut and rounded down to a hundredth of a cent. Each group counts only up to its limit.
 - A group's limit is its row's share of the requirement, rounded down.
-- A plan has the terms, the groups, the posted quantities and the available quantities of the sheets' rows, and leaves out nothing that's posted. Choosing a set changes none of those, nor the requirement or the limits.
+- A plan has the terms, the posted quantities and the available quantities of the sheets' rows, and leaves out nothing that's posted. Choosing a set changes none of those, nor the groups, the requirement or the limits.
 - A plan's aim is the target's share of the requirement, rounded up, if either what's posted or what's proposed covers that much. Otherwise it's the coverage of what's posted.
 - Every unit that a proposal newly posts is needed: without it, coverage would be under the aim.
 - With `--min-move`, an eligible asset stays as it is if the proposal without that option would move it by less than the minimum. If there's no such asset, the set and the aim are unchanged.
@@ -158,7 +160,7 @@ Each request carries CUSTODIAN_TOKEN as a bearer token. Any answer may have a `R
 - Every request waits for its own turn from the rate limiter, and the HTTP client is told not to repeat it or follow a redirect.
 
 ### Where the proofs stop
-- They start from the rows that the CSV library reads, and end at the calls to the HTTP client and the file system.
+- They start from the rows that the CSV library reads once the empty ones are gone, and end at the calls to the HTTP client and the file system.
 - They can't rule out someone else changing the account between a read and its move.
 - They can't rule out a run with another state folder going at the same time.
 - They take the custodian at its word: that no request shows in the account later than the settle time, and that once the account shows a move, later reads do too.
@@ -168,6 +170,8 @@ Each request carries CUSTODIAN_TOKEN as a bearer token. Any answer may have a `R
 
 Each plan is checked when it's proposed, and again when it's run: it costs no more to fund than what's posted, covers its aim, which is at least 102%, has a limit for each of its groups, and has only eligible assets, in quantities that the sheets say exist. It's proved that no plan gets past this check while breaking one of those rules.
 
+With `--limits`, each asset's group is checked to come from the row that names that asset. It's proved that no other gets past that check.
+
 With `--min-move`, each proposal is also checked for a smaller move of an eligible asset, and chosen again if it has one. It's proved that none gets past that check.
 
 ## What's only tested
@@ -175,7 +179,7 @@ With `--min-move`, each proposal is also checked for a smaller move of an eligib
 - Every account that's covered gets a proposal, and its saved plan opens. The choice is greedy, so it may not be the very cheapest. On small cases without `--min-move`, it's within one unit's cost of the best, plus one for each group, and it reaches any target that can be reached with that much of today's cost to spare.
 - With `--min-move`, the savings that are left are still found, and so is a target that larger moves can reach. That's tried only on examples, and REVIEWS.md has accounts where it fails.
 - What's posted, eligible and free to fund stays posted, even above a limit. Without `--min-move`, where several free assets could give up units that aren't needed, the lowest row of the inventory first gives up all that it can.
-- Parsing the sheets' cells, printing the report, the exit codes, the paths of the requests, and reading a pending status or a refusal's reason.
+- Parsing the sheets' cells, skipping their empty rows, printing the report, the exit codes, the paths of the requests, and reading a pending status or a refusal's reason.
 - Editing a plan changes its approval code.
 - Requests stay under the limit and obey each wait, even across restarts with the same state folder.
 - References differ from one run to the next, and a run finds what the last one saved in the journal.

@@ -16,15 +16,34 @@ data InventoryRow is csv.Csv {
 }
 
 // The inventory's group column, which isn't looked at unless there are limits.
-data GroupRow is csv.Csv { group: Text? }
-data AssetGroup is csv.Csv { asset: AssetId, group: Text? }
+data GroupRow is csv.Csv { asset: AssetId, group: Text? }
 
 data LimitRow is csv.Csv { group: Group, max_percent: MaxPercent }
 
 pub type Sheet = positions | inventory | limits
 pub data BadSheet { sheet: Sheet, problem: Text }
 
-const options = csv.RecordOptions { trim_cells: true }
+fn decode_rows<T: csv.Csv + Owned>(sheet: Str) -> List<T> {
+  csv.decode<T>(blank_empty_rows(sheet), ',', csv.RecordOptions { trim_cells: true })
+}
+
+// The CSV library skips every blank line, but only some rows of empty cells. So this makes each
+// such row a blank line, which keeps the line numbers in messages right.
+fn blank_empty_rows(sheet: Str) -> Text {
+  var text = "", is_in_quotes = false
+  for line in sheet.trim_prefix("\u{feff}").split('\n') {
+    if is_in_quotes or not line.split(',').all(is_empty_cell) { text.add(line) }
+    text.push('\n')
+    if line.count(`"`) % 2 == 1 { is_in_quotes = not is_in_quotes }
+  }
+
+  text
+}
+
+fn is_empty_cell(cell: Str) -> Bool {
+  quoted = cell.trim().strip_prefix(`"`) else return cell.is_blank()
+  quoted.strip_suffix(`"`) is some(inside) and inside.is_blank()
+}
 
 spec fn is_from_row(line: Line, row: InventoryRow) -> Bool {
   line.asset == row.asset
@@ -56,13 +75,13 @@ pub fn read_lines(positions_csv: Str, inventory_csv: Str) -> Lines {
   claim if succeeds {
     is_from_sheets(
       result,
-      csv.decode<PositionRow>(positions_csv, ',', options),
-      csv.decode<InventoryRow>(inventory_csv, ',', options),
+      decode_rows<PositionRow>(positions_csv),
+      decode_rows<InventoryRow>(inventory_csv),
     )
   }
 
   positions = read_positions(positions_csv)
-  rows = csv.decode<InventoryRow>(inventory_csv, ',', options) catch e {
+  rows = decode_rows<InventoryRow>(inventory_csv) catch e {
     fail BadSheet { sheet: :inventory, problem: "{e}" }
   }
 
@@ -116,7 +135,7 @@ fn join(positions: Map<Text, Quantity>, rows: [InventoryRow]) -> Lines {
 // Puts each line in its row's group. The lines have to have been read from this inventory.
 pub fn with_groups(take lines: Lines, inventory_csv: Str, limits: Limits) -> Lines {
   // Each asset has the group of a row that names it.
-  claim if succeeds and csv.decode<AssetGroup>(inventory_csv, ',', options) returns rows {
+  claim if succeeds and decode_rows<GroupRow>(inventory_csv) returns rows {
     result.size == (old lines).size and every at, line in result {
       line.asset == rows[at].asset
         and line.group == rows[at].group
@@ -124,31 +143,33 @@ pub fn with_groups(take lines: Lines, inventory_csv: Str, limits: Limits) -> Lin
     }
   }
 
-  rows = csv.decode<GroupRow>(inventory_csv, ',', options) catch e {
+  rows = decode_rows<GroupRow>(inventory_csv) catch e {
     fail BadSheet { sheet: :inventory, problem: "{e}" }
   }
 
-  for at, edit line in lines { line.group = known_group(line.asset, rows[at], limits) }
+  for at, edit line in lines {
+    if rows[at].asset != line.asset { panic("the lines were read from this inventory") }
+    line.group = known_group(rows[at], limits)
+  }
+
   lines
 }
 
-fn known_group(asset: Str, row: GroupRow, limits: Limits) -> Group? {
+fn known_group(row: GroupRow, limits: Limits) -> Group? {
   name = try row.group
   if Group.of(name) is some(group) and limits.has(group) { return group }
-  fail bad_row(:inventory, asset, "is in the group {name}, which the limits lack")
+  fail bad_row(:inventory, row.asset, "is in the group {name}, which the limits lack")
 }
 
 // Returns each group's limit as an amount, in the sheet's order.
 pub fn read_limits(text: Str, requirement: Requirement) -> Limits {
-  claim if succeeds and csv.decode<LimitRow>(text, ',', options) returns rows {
+  claim if succeeds and decode_rows<LimitRow>(text) returns rows {
     result.size == rows.size and every row in rows {
       result.get(row.group) == assets.limit_amount(requirement, row.max_percent)
     }
   }
 
-  rows = csv.decode<LimitRow>(text, ',', options) catch e {
-    fail BadSheet { sheet: :limits, problem: "{e}" }
-  }
+  rows = decode_rows<LimitRow>(text) catch e { fail BadSheet { sheet: :limits, problem: "{e}" } }
 
   var limits = Limits()
   for row in rows {
@@ -160,11 +181,11 @@ pub fn read_limits(text: Str, requirement: Requirement) -> Limits {
 }
 
 fn read_positions(text: Str) -> Map<Text, Quantity> {
-  claim if succeeds and csv.decode<PositionRow>(text, ',', options) returns rows {
+  claim if succeeds and decode_rows<PositionRow>(text) returns rows {
     every asset: Text { (result.get(asset) else 0) == total_posted(rows, asset) }
   }
 
-  rows = csv.decode<PositionRow>(text, ',', options) catch e {
+  rows = decode_rows<PositionRow>(text) catch e {
     fail BadSheet { sheet: :positions, problem: "{e}" }
   }
 

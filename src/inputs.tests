@@ -43,6 +43,16 @@ test "a number that's out of range is refused, and none is rounded" {
   expect problem("USD,1", "USD,1,0,50,1000000000000,yes").contains("more than a trillion")
 }
 
+test "an empty row is skipped, but counts as a line" {
+  expect problem(",\n \n,,,\nUSD,-1", "")
+    == "positions: quantity: must be 0 to 1000000000000, on line 5"
+}
+
+test "a row with anything in it isn't empty, and nor is a line inside a quoted cell" {
+  expect problem(each(",5", `"""",`, `",",`), "").starts_with("positions: ")
+  expect read_rows("", "\"A\n,,\nB\",1,0,50,5,yes\n,,\n")[0].asset == "A\n,,\nB"
+}
+
 test "every column is required" {
   expect read_lines(
     "asset,quantity\n",
