@@ -144,6 +144,44 @@ test "a wait is obeyed after a read, a move and a lookup" {
   expect talk.heard[4].body.contains("ref-2") and talk.heard[5].line.ends_with("ref-2")
 }
 
+// An answer with a `Retry-After` for each of these values. Its `Date` is an hour behind our clock,
+// and the value "date" stands for 6 seconds after that.
+fn asking_for(status: Int, values: [Str]) -> List<Step> {
+  sent = Clock.now() - 1h
+  var head = "HTTP/1.1 {status} Wait\r\ndate: {time.format_http(sent)}\r\ncontent-length: 0\r\n"
+  for value in values {
+    head.add("retry-after: {value.replace("date", time.format_http(sent + 6s))}\r\n")
+  }
+
+  [test_peers.send(20, "{head}\r\n")]
+}
+
+test "the longest of an answer's waits is obeyed, after a read, a move and a lookup" {
+  (headers, seconds) = each(
+    ("1|6", 6),
+    ("6|1", 6),
+    ("1, 6", 6),
+    ("6, 6", 6),
+    ("soon|6", 6),
+    ("1|date", 6),
+    ("soon", 1),
+  )
+
+  throttled = asking_for(429, headers.split('|').list())
+  talk = converse(
+    [throttled, holding(102, 0), throttled, holding(102, 0)]
+      + [reply(500), throttled, status("confirmed")]
+      + after_post()
+  )
+  expect talk.ending == "finished"
+  for at in [1, 3, 6] { expect talk.ms_before(at) / 1000 == seconds }
+}
+
+test "a 503 that asks for a wait in any of its headers isn't a failed read" {
+  unavailable = asking_for(503, each("soon|6", "1, 6").split('|').list())
+  expect converse(List.filled(5, unavailable) + [holding(0, 102)]).ending == "finished"
+}
+
 test "a read that the custodian hangs up on waits for its turn to be made again" {
   kept_open = reply_then_wait(`{"status":"confirmed"}`, 0)
   hang_up = [Step { action: each(:close, :reset) }]

@@ -52,6 +52,11 @@ test "a wait outlasts the run that was asked for it" {
   expect send_times(1) == [10] and send_times(1) == [500]
 }
 
+test "the longest of an answer's waits is the one that outlasts the run" {
+  Http.replies = [web.reply(429, headers: [("retry-after", "1"), ("retry-after", "500")])]
+  expect send_times(1) == [10] and send_times(1) == [500]
+}
+
 test "a wait is obeyed even if it can't be saved" {
   Http.replies = [asking_for(429, "500")]
   Journal.set_quiet_until.answer_next(:failed("disk full"))
