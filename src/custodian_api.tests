@@ -293,9 +293,13 @@ test "nothing moves on an account that can't be understood" {
   expect converse([reply(200, body)]).ending?.contains("can't read the account") == true
 }
 
-// One way to treat a request. With `wait`, its answer asks for that many seconds. With `skew` too,
-// it gives them as a date, by a clock that's that many seconds ahead of ours.
-data Answer { status: AnswerStatus, wait: Seconds?, skew: Skew?, delivery: Delivery }
+// One way to treat a request. Its answer asks for each of `waits`. With `skew`, it has a `Date`, by
+// a clock that's that many seconds ahead of ours, and may give a wait as a date.
+data Answer { status: AnswerStatus, waits: Waits, skew: Skew?, delivery: Delivery }
+
+// A wait with no `seconds` is unusable. One that `is_joined` shares the header of the one before.
+data Wait { seconds: Seconds?, is_date: Bool, is_joined: Bool }
+type Waits = List<Wait> where it.size <= 3
 type Skew = Int where -120 <= it <= 120
 type Seconds = Int where 0 <= it <= 100
 type Answers = List<Answer> where it.size <= 10
@@ -309,15 +313,30 @@ table AnswerStatus | code: Int {
 
 type Delivery = keeps_open | closes | breaks_off | hangs_up | resets
 
-fn wait_headers(seconds: Seconds, skew: Skew?) -> Text {
-  now = Clock.now() + 1s * (skew else return "retry-after: {seconds}\r\n")
-  "date: {time.format_http(now)}\r\nretry-after: {time.format_http(now + 1s * seconds)}\r\n"
+fn wait_headers(waits: [Wait], skew: Skew?) -> Text {
+  now = Clock.now() + 1s * (skew else 0)
+  var headers = if skew is none { "" } else { "date: {time.format_http(now)}\r\n" }
+  for at, wait in waits {
+    value = match wait.seconds {
+      some(seconds) if wait.is_date and skew is not none => time.format_http(now + 1s * seconds)
+      some(seconds) => "{seconds}"
+      none => "soon"
+    }
+
+    headers = if at > 0 and wait.is_joined {
+      "{headers.trim_end()}, {value}\r\n"
+    } else {
+      "{headers}retry-after: {value}\r\n"
+    }
+  }
+
+  headers
 }
 
 fn Answer.steps(self, line: Str) -> List<Step> {
   body = if line == get_account { account_body([("CASH", 102)]) } else { `{"status":"pending"}` }
   var head = "HTTP/1.1 {@status.code} Answer\r\ncontent-length: {body.size}\r\n"
-  if @wait is some(seconds) { head.add(wait_headers(seconds, @skew)) }
+  head.add(wait_headers(@waits, @skew))
   whole = test_peers.send(20, "{head}\r\n{body}")
   match @delivery {
     :keeps_open => [whole]
@@ -334,7 +353,10 @@ fn Answer.quiet_ms(self, line: Str) -> Int {
 
   // The HTTP client doesn't give the headers of such a read, as README.md says.
   if @delivery is :breaks_off and @status is :ok and line != post_move { return 500 }
-  if @wait is some(seconds) { return max(seconds * 1000, 500) }
+  if @waits.filter_map(wait => wait.seconds).max() is some(seconds) {
+    return max(seconds * 1000, 500)
+  }
+
   if @status is :throttled { 1000 } else { 500 }
 }
 
