@@ -9,7 +9,7 @@
 3. The proposed set never costs more to fund than what we have posted now.
 4. Every asset in the proposed set is eligible, and we have it in that quantity.
 5. Nothing moves unless the analyst approved it.
-6. We stay under the custodian's request limit, and wait whenever it asks us to, within the limits that README.md gives.
+6. We stay under the custodian's request limit, and send no request during any wait that an answer asked for, within the limits that README.md gives.
 7. A run that stops halfway can be finished, with no move lost or made twice, whatever stopped it.
 8. A run that the custodian turns away for its token or account never exits 3.
 9. Nothing is newly posted that the plan's aim doesn't need.
@@ -43,6 +43,7 @@
 - A refused move stops the run, and the earlier moves stand. Running the plan again tries that move again.
 - A run waits without limit while its own move is pending, and obeys a wait of any length. It stops after five failures of one read, or three moves in a row that never arrive.
 - Reads and lookups count toward the request limit. Requests are evenly spaced, with no bursts.
+- A header's list of waits may have dates in it too. A word in the list is passed over. Figures that can't be read end the list, so the year of `January 7, 2027` isn't taken for seconds.
 - A `Retry-After` that's a date is counted from the answer's `Date`, if that's behind our clock.
 - A 429 with no usable `Retry-After` pauses the run for one whole period of the limit.
 - One run goes at a time for each state folder, whatever its account.

@@ -117,7 +117,7 @@ So that the arithmetic stays exact, there can be up to a million assets, and a t
 
 ## The custodian's API
 
-Each request carries CUSTODIAN_TOKEN as a bearer token. Any answer may have a `Retry-After`. A 401 or a 403 to a read or a lookup means that the token isn't accepted. A move that's in doubt then stays open, for a run with a good token to look up.
+Each request carries CUSTODIAN_TOKEN as a bearer token. Any answer may have a `Retry-After`. If it has several, or one with commas between several waits, the longest usable wait is obeyed. A 401 or a 403 to a read or a lookup means that the token isn't accepted. A move that's in doubt then stays open, for a run with a good token to look up.
 
 | Request | Answer |
 |-|-|

@@ -178,8 +178,7 @@ fn CustodianApi.read(self, path: Url, denials: [Int]) -> (web.Response, Monotoni
 }
 
 fn asks_to_wait(response: web.Response) -> Bool {
-  response.status == 429
-    or (response.status == 503 and response.retry_after(Clock.now()) is not none)
+  response.status == 429 or (response.status == 503 and pacing.stated_wait(response) is not none)
 }
 
 fn parse_body<T: Json + Owned>(response: web.Response) -> T {

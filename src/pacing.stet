@@ -88,12 +88,34 @@ fn send_now(api: web.Client, limit: Limit, path: Url, request: web.Request) -> E
 
 // A 429 that doesn't say how long to wait gets one whole period of the limit.
 fn asked_wait(result: web.SendResult, limit: Limit) -> Duration? {
-  if result is :response(response)
-      and response.retry_after(earliest_clock(response), limit: forever) is some(stated) {
-    return stated
+  if result is :response(response) and stated_wait(response) is some(stated) { return stated }
+  if result.status() == 429 { limit.per } else { none }
+}
+
+// Returns the longest usable wait in any `Retry-After`, since a gateway may add one of its own.
+pub fn stated_wait(response: web.Response) -> Duration? {
+  clock = earliest_clock(response)
+  response.headers.all("retry-after").flat_map(header => waits_in(header, clock)).max()
+}
+
+// Commas come between a header's waits, but also after a date's weekday. This stops at any figures
+// that it can't read, since they may begin a date whose year would pass for a number of seconds.
+fn waits_in(header: Str, clock: Moment) -> List<Duration> {
+  parts = header.split(',').list()
+  var waits = List<Duration>()
+  for at, part in parts {
+    if not part.bytes.any(byte => byte.is_digit()) { continue }
+    with_weekday = parts[..at + 1].last_items(2).join(",")
+    waits.push(parse_wait(part, clock) else parse_wait(with_weekday, clock) else break)
   }
 
-  if result.status() == 429 { limit.per } else { none }
+  waits
+}
+
+// The HTTP library reads a wait only from a response.
+fn parse_wait(text: Str, clock: Moment) -> Duration? {
+  headers = web.Headers.of([("retry-after", text.trim())])
+  web.Response { status: 429, headers }.retry_after(clock, limit: forever)
 }
 
 // A wait may be given as a date. Counting to it from whichever clock is behind, ours or the

@@ -47,6 +47,26 @@ test "a 429 with no usable wait pauses for a whole period" {
   expect send_times(2) == [10, 40]
 }
 
+test "no part of a date that can't be read is taken for a number of seconds" {
+  Http.replies = [asking_for(429, each("January 7, 2027", "Thu, 07 Jan 2027 25:00:00 GMT"))]
+  expect send_times(2) == [10, 40]
+}
+
+test "a header with one wait is read as the HTTP library reads it" (text: Text) {
+  date = Clock.now() + 90s
+  value = each(
+    text.replace(",", ""),
+    "1.5",
+    "99999999999999999999",
+    time.format_http(date),
+    "Sunday, 06-Nov-44 08:49:37 GMT",
+    "Wed Nov 16 08:49:37 2044",
+  )
+
+  response = web.Response { status: 429, headers: web.Headers.of([("retry-after", value)]) }
+  expect stated_wait(response) == response.retry_after(Clock.now(), limit: forever)
+}
+
 test "a wait outlasts the run that was asked for it" {
   Http.replies = [asking_for(429, "500")]
   expect send_times(1) == [10] and send_times(1) == [500]
