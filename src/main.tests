@@ -1548,3 +1548,101 @@ test "empty rows in any sheet change no report, plan file or approval code" (
     expect read_file("other") == read_file("plan")
   })
 }
+
+test "one large swap is made, where every smaller change would be too small" {
+  with_tool(() => {
+    posted = "A,300000\nB,300000\nC,400000\nD,300000\n"
+    rows = "A,1,0,50,0,yes\nB,1,0,15,0,yes\nC,1,0,20,0,yes\nD,1,0,5,400000,yes\n"
+    options = "--requirement 1000000 --target 120 --min-move 300000"
+    expect propose_from(posted, rows, options) == CommandResult {
+      stdout: """
+        Move    Asset  Quantity   Posted  Proposed
+        recall  C       400,000  400,000         0
+        post    D       300,000  300,000   600,000
+
+        Requirement        1,000,000.00
+        Target             1,200,000.00 (120.00%)
+        Minimum move       300,000.00
+        Coverage now       1,300,000.00 (130.00%)
+        Coverage after     1,200,000.00 (120.00%)
+        Yearly cost now    2,900.00
+        Yearly cost after  2,250.00
+        Yearly saving      650.00
+
+        """,
+    }
+  })
+}
+
+test "an asset whose move would be too small without the minimum makes a large one" {
+  with_tool(() => {
+    lots = List.filled_by(4, at => "L{at + 1},1,0,10,250,yes\n").join("")
+    rows = "USD,1,0,45,0,yes\n{lots}T,1,0,12,2000,yes\n"
+    expect propose_from("USD,1020\n", rows, "--requirement 1000 --min-move 300") == CommandResult {
+      stdout: """
+        Move    Asset  Quantity  Posted  Proposed
+        recall  USD       1,020   1,020         0
+        post    T         1,020       0     1,020
+
+        Requirement        1,000.00
+        Minimum move       300.00
+        Coverage now       1,020.00 (102.00%)
+        Coverage after     1,020.00 (102.00%)
+        Yearly cost now    4.59
+        Yearly cost after  1.2240
+        Yearly saving      3.3660
+
+        """,
+    }
+  })
+}
+
+test "a large swap stops at its group's limit" {
+  with_tool(() => {
+    lots = List.filled_by(4, at => "L{at + 1},1,0,10,250,yes,\n").join("")
+    rows = "USD,1,0,45,0,yes,\n,,,,,,\n{lots}T,1,0,12,2000,yes,CORP\n"
+    expect propose_limited("USD,1020\n", rows, "CORP,50\n", "--min-move 300") == CommandResult {
+      stdout: """
+        Move    Asset  Quantity  Posted  Proposed
+        recall  USD         500   1,020       520
+        post    T           500       0       500
+
+        Group   Limit   Now   After
+        CORP   500.00  0.00  500.00
+
+        Requirement        1,000.00
+        Minimum move       300.00
+        Coverage now       1,020.00 (102.00%)
+        Coverage after     1,020.00 (102.00%)
+        Yearly cost now    4.59
+        Yearly cost after  2.94
+        Yearly saving      1.65
+
+        """,
+    }
+  })
+}
+
+test "a target that one large swap reaches is reached" {
+  with_tool(() => {
+    rows = "USD,1,0,35,0,yes\nA,1,0,5,1100000,yes\nB,1,0,10,1650000,yes\nC,1,0,15,5000000,yes\n"
+    options = "--requirement 10000000 --target 110 --min-move 1000000"
+    expect propose_from("USD,1500000\nA,9100000\n", rows, options) == CommandResult {
+      stdout: """
+        Move    Asset   Quantity     Posted   Proposed
+        recall  USD    1,250,000  1,500,000    250,000
+        post    B      1,650,000          0  1,650,000
+
+        Requirement        10,000,000.00
+        Target             11,000,000.00 (110.00%)
+        Minimum move       1,000,000.00
+        Coverage now       10,600,000.00 (106.00%)
+        Coverage after     11,000,000.00 (110.00%)
+        Yearly cost now    9,800.00
+        Yearly cost after  7,075.00
+        Yearly saving      2,725.00
+
+        """,
+    }
+  })
+}
