@@ -1,7 +1,7 @@
 # Notes
 
 ## Open questions about the spec
-- Should `--min-move` leave out the small recall of an ineligible asset? Its ticket leaves out every smaller move, but rule 4 lets nothing ineligible stay in the proposed set. The rule is kept, so that recall is made, however small it is.
+None.
 
 ## Rules that must always hold
 1. Our coverage after haircuts is never below 102% of the requirement after any confirmed step, so nothing is recalled until enough replacement is confirmed.
@@ -17,6 +17,7 @@
 11. No recall leaves coverage below the plan's aim, which is never under 102%.
 12. The moves, groups and totals in the report are those of the plan that's saved.
 13. Every asset has the group of its own row. Adding or removing empty rows in any sheet changes no report, plan file, approval code or exit code.
+14. With `--min-move`, no eligible asset moves by less than the minimum, and up to 1,000 assets, no swap beats the proposal by more than rounding.
 
 ## Other rules
 - Everything is in one currency.
@@ -25,9 +26,9 @@
 - The plan's aim is the target's share of the requirement, rounded up to a hundredth of a cent. If no set is found that reaches it at today's cost or less, the aim is the coverage that the account has now. Today's cost includes that of anything ineligible that's posted.
 - Once a group is full, the next cheapest assets are used. Without `--min-move`, the set may miss the very cheapest only through rounding to whole units. A group's last unit may take it over its limit, if that's the cheaper way to cover the rest.
 - Coverage above the aim is recalled, and so is collateral above a limit, unless it's free to fund, which means a `funding_bps` of 0, or the recall would be under `--min-move`. The dearest units are left out first, so leaving out a free one never raises the cost.
-- A move's size is its quantity times the price, before the haircut and with no rounding. With `--min-move`, no eligible asset moves by less than that amount.
-- Each eligible asset that would make a smaller move without the option stays as it is, even if a larger move of it would do. The rest of the set is chosen with those there. If there are none, the proposal is unchanged.
-- A post is never padded with units that the aim doesn't need (rule 9). So a target that only a smaller post would reach is missed, and the aim is the coverage that the account has now.
+- A move's size is its quantity times the price, before the haircut and with no rounding.
+- The 1,000 assets of rule 14 are the inventory's rows, counting those that are ineligible or that there's none of.
+- A post is never padded with units that the aim doesn't need (rule 9). But a recall may make all of a post needed, so a target that's less than the minimum away can be reached by a larger swap, even into a dearer asset. If only a smaller post would reach it, it's missed, and the aim is the coverage that the account has now.
 - If dropping needless units would leave a post under the minimum, it's cut only to the minimum, and the rest comes out of cheaper assets. If they can't give that up, the post is left out.
 - The minimum isn't in the plan file, so the same moves have the same approval code with it or without.
 - `run` doesn't judge whether a plan's posts are needed, so a plan that an older version saved is carried out as it was approved.

@@ -79,10 +79,11 @@ Without the option, the sample recalls 2,894 of CORP-2031, which are worth 2,843
     Yearly cost after  24,663.51
     Yearly saving      16,189.74
 
-**`--min-move`** is the least that's worth moving, in the same form and range as `--requirement`. A move's size is its quantity times the price, before the haircut and with no rounding, and exactly the minimum is big enough. An asset whose move would be smaller stays as it is, and the rest of the set is chosen with it there. A proposal that has no smaller move is unchanged. It works together with `--target` and `--limits`, and `run` needs no option for it.
+**`--min-move`** is the least that's worth moving, in the same form and range as `--requirement`. A move's size is its quantity times the price, before the haircut and with no rounding, and exactly the minimum is big enough. An asset whose move would be smaller either stays as it is or makes a move that's big enough. A proposal that has no smaller move is unchanged. It works together with `--target` and `--limits`, and `run` needs no option for it.
 
 - **An ineligible asset is still recalled, however small it is,** since none may stay in the set.
-- **The set needn't be the very cheapest** of those with no small move. An asset that's left out stays out, even if a larger move of it would do, and no post is padded with units that the aim doesn't need. So a target that only a smaller post would reach is missed.
+- **With up to 1,000 assets, no swap beats the proposal.** A *swap* is one recall, one post or one of each, from what's posted today, that keeps every rule of a proposal. Recalls of ineligible assets come on top. If a swap reaches the target, so does the proposal, and the proposal costs no more than any swap that covers its aim. Both allow for rounding to whole units, as without the option. In a larger inventory, swaps aren't searched for.
+- **The set needn't be the very cheapest** of those with no small move. No post is padded with units that the aim doesn't need, so a target that only a smaller post would reach is missed.
 - Leaving out one small move can make another, and so on through the sheet. With more than 1,000 assets, a long chain of those is cut short so that `propose` still takes seconds, and at worst only recalls are proposed. That can happen if nearly every post would be of just the minimum.
 
 ## Limits
@@ -133,7 +134,7 @@ Each request carries CUSTODIAN_TOKEN as a bearer token. Any answer may have a `R
 - A plan has the terms, the posted quantities and the available quantities of the sheets' rows, and leaves out nothing that's posted. Choosing a set changes none of those, nor the groups, the requirement or the limits.
 - A plan's aim is the target's share of the requirement, rounded up, if either what's posted or what's proposed covers that much. Otherwise it's the coverage of what's posted.
 - Every unit that a proposal newly posts is needed: without it, coverage would be under the aim.
-- With `--min-move`, an eligible asset stays as it is if the proposal without that option would move it by less than the minimum. If there's no such asset, the set and the aim are unchanged.
+- If the proposal without `--min-move` moves no eligible asset by less than the minimum, that option changes neither the set nor the aim.
 - The plan that's saved is the one that was chosen. If `run` accepts the file, it reads the same account, requirement, aim, limits and assets, less those that are neither posted nor proposed.
 - The custodian hears nothing unless the code that's given is the plan file's own.
 
@@ -172,12 +173,12 @@ Each plan is checked when it's proposed, and again when it's run: it costs no mo
 
 With `--limits`, each asset's group is checked to come from the row that names that asset. It's proved that no other gets past that check.
 
-With `--min-move`, each proposal is also checked for a smaller move of an eligible asset, and chosen again if it has one. It's proved that none gets past that check.
+With `--min-move`, each proposal is also checked for a smaller move of an eligible asset. It's proved that none gets past that check.
 
 ## What's only tested
 
 - Every account that's covered gets a proposal, and its saved plan opens. The choice is greedy, so it may not be the very cheapest. On small cases without `--min-move`, it's within one unit's cost of the best, plus one for each group, and it reaches any target that can be reached with that much of today's cost to spare.
-- With `--min-move`, the savings that are left are still found, and so is a target that larger moves can reach. That's tried only on examples, and REVIEWS.md has accounts where it fails.
+- With `--min-move`, no swap costs less than the proposal, or reaches a target that it misses, by more than that rounding. That's tried against every swap on generated accounts of up to five assets, and on one example of 1,000.
 - What's posted, eligible and free to fund stays posted, even above a limit. Without `--min-move`, where several free assets could give up units that aren't needed, the lowest row of the inventory first gives up all that it can.
 - Parsing the sheets' cells, skipping their empty rows, printing the report, the exit codes, the paths of the requests, and reading a pending status or a refusal's reason.
 - Editing a plan changes its approval code.

@@ -54,6 +54,9 @@ pub fn Terms.counted_share(self) -> Int {
   if @is_eligible { whole - @haircut.units } else { 0 }
 }
 
+// Says whether enough of its units would add any coverage.
+pub fn Terms.counts(self) -> Bool { @price > 0 and @counted_share() > 0 }
+
 // Returns what `quantity` units count for, in hundredths of a cent and rounded down.
 pub fn Terms.coverage(self, quantity: Quantity) -> i128 {
   claim result == exact_coverage(self, quantity)
@@ -66,9 +69,14 @@ pub fn Terms.coverage(self, quantity: Quantity) -> i128 {
 
 // Returns the most units whose coverage is still less than `amount`, which may be more than exist.
 pub fn Terms.most_units_under(self, amount: i128) -> i128 {
-  require amount > 0 and @price > 0 and @counted_share() > 0
+  require amount > 0 and @counts()
 
   (amount * coverage_scale - 1) / (i128(@price.units) * @counted_share())
+}
+
+// Returns the fewest units whose coverage is `amount` or more, which may be more than exist.
+pub fn Terms.fewest_units_covering(self, amount: i128) -> i128 {
+  if amount > 0 { @most_units_under(amount) + 1 } else { 0 }
 }
 
 // Says whether `quantity` units are worth `amount` or more, before the haircut and unrounded.

@@ -1,11 +1,13 @@
 // Chooses the set to propose. Finding the very cheapest is a knapsack problem, so this fills the
-// requirement greedily, and `Plan.new` checks the result.
+// requirement greedily, and `Plan.new` checks the result. A minimum move can lead that astray, so
+// then it tries single swaps too.
 part proofs/chooser
 
 import ./assets { Amount, Quantity, Requirement, Target }
 import ./groups { Group, Limits, Tally }
 import ./min_moves { MinMove, has_no_small_move, is_small_move }
 import ./plans { Line, Lines, Plan, counted_coverage }
+import ./swaps
 
 // What's posted doesn't cover 102% as it is. `coverage` is in hundredths of a cent.
 pub data AlreadyShort { coverage: i128 }
@@ -46,6 +48,20 @@ spec fn adds_only_needed(lines: [Line], limits: Limits, aim: Int) -> Bool {
   every at, line in lines {
     if line.proposed > line.posted { total_coverage(one_fewer(lines, at), limits) < aim }
   }
+}
+
+// The set is for these lines and reaches the aim, with no needless unit and no small move.
+spec fn is_choice(
+  set: [Line],
+  lines: [Line],
+  limits: Limits,
+  aim: Int,
+  min_move: Requirement,
+) -> Bool {
+  has_same_facts(set, lines)
+    and total_coverage(set, limits) >= aim
+    and adds_only_needed(set, limits, aim)
+    and has_no_small_move(set, min_move)
 }
 
 // Returns a plan for the cheapest set that it finds. The lines have to be for different assets,
@@ -113,35 +129,43 @@ pub proof fn keeps_large_moves(
   }
 }
 
-// An asset that would make a smaller move without the minimum stays as it is.
-pub proof fn leaves_out_small_moves(
-  requirement: Requirement,
-  lines: Lines,
-  target: Target,
-  limits: Limits,
-  min_move: Requirement,
-) {
-  claim if propose(requirement, lines, target, limits) returns plain
-      and propose(requirement, lines, target, limits, min_move) returns plan {
-    every at, line in plain.lines {
-      if is_small_move(line, min_move) { plan.lines[at].proposed == line.posted }
-    }
-  }
-}
-
 // Aims for what's `wanted`, or failing that, for the coverage that the account has `now`.
 fn choose(lines: [Line], limits: Limits, wanted: i128, now: i128, minimum: MinMove) -> List<Line> {
   claim has_same_facts(result, lines) and has_no_small_move(result, minimum.amount)
-  claim minimum.holds_left_out(result)
   spec coverage = total_coverage(result, limits)
   claim coverage >= min(now, wanted)
   claim adds_only_needed(result, limits, if coverage >= wanted { wanted } else { now })
 
+  best_set(lines, limits, wanted, minimum)
+    else best_set(lines, limits, min(now, wanted), minimum)
+    else panic("what's posted covers as much as it does now, for no more")
+}
+
+// Every pair of assets is tried for a swap, which would take too long in a larger sheet.
+const max_searched_lines = 1000
+
+// Returns none if it finds no set that reaches the aim at today's cost or less.
+fn best_set(lines: [Line], limits: Limits, aim: i128, minimum: MinMove) -> List<Line>? {
+  claim if result is some(set) { is_choice(set, lines, limits, aim, minimum.amount) }
+
   // A sheet of up to 1,000 rows never runs out of patience, and the largest still takes seconds.
   patience = max(3, plans.max_lines / max(lines.size, 1))
-  without_small_moves(lines, limits, wanted, minimum, patience)
-    else without_small_moves(lines, limits, min(now, wanted), minimum, patience)
-    else panic("what's posted covers as much as it does now, for no more")
+  greedy = without_small_moves(lines, limits, aim, minimum, patience)
+  if minimum.amount == 0 or lines.size > max_searched_lines { return greedy }
+  cheaper(greedy, after_best_swap(lines, limits, aim, minimum.amount))
+}
+
+// Makes the cheapest swap that reaches the aim, and then any other recall that the aim allows.
+fn after_best_swap(lines: [Line], limits: Limits, aim: i128, amount: Requirement) -> List<Line>? {
+  claim if result is some(set) { is_choice(set, lines, limits, aim, amount) }
+
+  minimum = MinMove(amount)
+  swap = try swaps.cheapest(lines, limits, aim, amount)
+  var set = with_proposed(lines, minimum, line => line.terms.is_eligible)
+  for change in swap.changes() { set[change.at].proposed = change.quantity }
+  set = without_excess(set, tranches_by_cost(lines), limits, aim, minimum, stops_at_minimum: false)
+  if not minimum.is_met_by(set) { panic("a swap has no small move, and needs all of its post") }
+  if plans.proposed_cost(set) <= plans.posted_cost(lines) { set } else { none }
 }
 
 // Dropping needless units can leave a post too small. It's left out, and the set is chosen again.
@@ -155,20 +179,10 @@ fn without_small_moves(
   take minimum: MinMove,
   patience: Size,
 ) -> List<Line>? {
-  claim if result is some(set) {
-    has_same_facts(set, lines)
-      and total_coverage(set, limits) >= aim
-      and adds_only_needed(set, limits, aim)
-      and has_no_small_move(set, (old minimum).amount)
-      and (old minimum).holds_left_out(set)
-  }
+  claim if result is some(set) { is_choice(set, lines, limits, aim, (old minimum).amount) }
 
   tranches = tranches_by_cost(lines)
   for tries in 1..=2 * patience + 1 {
-    invariant every at: Size {
-      if (old minimum).left_out.has(at) { minimum.left_out.has(at) }
-    }
-
     set = try cheapest_set(lines, tranches, limits, aim, minimum)
     if minimum.is_met_by(set) { return set }
     minimum.leave_out_small(set)
@@ -192,7 +206,6 @@ fn cheapest_set(
     has_same_facts(set, lines)
       and total_coverage(set, limits) >= aim
       and adds_only_needed(set, limits, aim)
-      and minimum.holds_left_out(set)
   }
 
   // One set starts from the eligible part of what's posted. It wins a tie, to save needless moves.
@@ -237,12 +250,10 @@ fn completed(
 ) -> List<Line>? {
   proved require are_tranches_of(tranches, start)
   proved require every line in start { line.proposed <= line.posted }
-  proved require minimum.holds_left_out(start)
   claim if result is some(set) {
     has_same_facts(set, old start)
       and total_coverage(set, limits) >= aim
       and adds_only_needed(set, limits, aim)
-      and minimum.holds_left_out(set)
   }
 
   var set = try cheapest_first(start, tranches, limits, aim, minimum)
@@ -254,8 +265,6 @@ fn completed(
 
   without_excess(set, tranches, limits, aim, minimum, stops_at_minimum: false)
 }
-
-fn counts(line: Line) -> Bool { line.terms.price > 0 and line.terms.counted_share() > 0 }
 
 // Returns a key that orders lines by the cost of a dollar of coverage, in which the price cancels
 // out. Two different ratios differ by at least 1 in 10^8, so scaling by that keeps them apart.
@@ -269,11 +278,11 @@ fn unit_cost(line: Line) -> Int {
 spec fn are_tranches_of(tranches: [Tranche], lines: [Line]) -> Bool {
   every tranche in tranches {
     tranche.line < lines.size
-      and counts(lines[tranche.line])
+      and lines[tranche.line].terms.counts()
       and tranche.above <= lines[tranche.line].posted
   }
     and every at, line in lines {
-      not counts(line) or any tranche in tranches { tranche.line == at }
+      not line.terms.counts() or any tranche in tranches { tranche.line == at }
     }
 }
 
@@ -283,7 +292,7 @@ fn tranches_by_cost(lines: [Line]) -> List<Tranche> {
 
   var posted = List<Tranche>(), idle = List<Tranche>()
   for at, line in lines {
-    if not counts(line) { continue }
+    if not line.terms.counts() { continue }
     rate = unit_cost(line)
     posted.push(Tranche { line: at, above: 0, up_to: line.posted, rate })
     idle.push(Tranche { line: at, above: line.posted, up_to: line.posted + line.available, rate })
@@ -369,11 +378,9 @@ fn cheapest_first(
 ) -> List<Line>? {
   proved require are_tranches_of(tranches, lines)
   proved require every line in lines { line.proposed <= line.posted }
-  proved require minimum.holds_left_out(lines)
   claim if result is some(set) {
     has_same_facts(set, old lines)
-      and minimum.holds_left_out(set)
-      and every line in set { counts(line) or line.proposed <= line.posted }
+      and every line in set { line.terms.counts() or line.proposed <= line.posted }
   }
 
   var tally = plans.proposed_tally(lines, limits), cost: i128 = 0
@@ -382,17 +389,8 @@ fn cheapest_first(
   var taken = List<Tranche>(), best: Finish? = none
   var quantities = lines.map(line => line.proposed)
   for tranche in with_last_units(tranches, lines, tally, minimum) {
-    invariant every done in taken { done.line < lines.size and counts(lines[done.line]) }
-    invariant every done in taken {
-      if minimum.left_out.has(done.line) { done.up_to == lines[done.line].posted }
-    }
-
-    invariant if best is some(finish) {
-      1 <= finish.tranche_count <= taken.size
-        and if minimum.left_out.has(taken[finish.tranche_count - 1].line) {
-          finish.quantity == lines[taken[finish.tranche_count - 1].line].posted
-        }
-    }
+    invariant every done in taken { done.line < lines.size and lines[done.line].terms.counts() }
+    invariant if best is some(finish) { 1 <= finish.tranche_count <= taken.size }
 
     line = lines[tranche.line]
     group = line.group
@@ -443,15 +441,16 @@ fn without_excess(
   stops_at_minimum: Bool,
 ) -> List<Line> {
   proved require are_tranches_of(tranches, lines)
-  proved require every line in lines { counts(line) or line.proposed <= line.posted }
-  proved require minimum.holds_left_out(lines)
-  claim has_same_facts(result, old lines) and minimum.holds_left_out(result)
+  proved require every line in lines { line.terms.counts() or line.proposed <= line.posted }
+  claim has_same_facts(result, old lines)
   claim total_coverage(result, limits) >= aim
-  claim every line in result { counts(line) or line.proposed <= line.posted }
+  claim every line in result { line.terms.counts() or line.proposed <= line.posted }
   claim stops_at_minimum or adds_only_needed(result, limits, aim)
 
   for at, edit line in lines {
-    if line.terms.cost(1) > 0 and not counts(line) { line.proposed = minimum.allowed(at, line, 0) }
+    if line.terms.cost(1) > 0 and not line.terms.counts() {
+      line.proposed = minimum.allowed(at, line, 0)
+    }
   }
 
   var tally = plans.proposed_tally(lines, limits)
@@ -460,7 +459,7 @@ fn without_excess(
   for at, tranche in reverse tranches {
     invariant plans.is_tally_of(tally, lines, limits, line => line.proposed)
       and tally.coverage >= aim
-    invariant every line in lines { counts(line) or line.proposed <= line.posted }
+    invariant every line in lines { line.terms.counts() or line.proposed <= line.posted }
     invariant stops_at_minimum
       or every done in tranches[at..] { is_trimmed(lines[done.line], tally, aim) }
 
@@ -473,7 +472,7 @@ fn without_excess(
     if line.proposed <= least { continue }
     before = line.terms.coverage(line.proposed)
     needed = before - tally.spare(line.group, aim)
-    fewest = if needed > 0 { Quantity(line.terms.most_units_under(needed) + 1) } else { 0 }
+    fewest = Quantity(line.terms.fewest_units_covering(needed))
     var quantity = max(fewest, least)
     if quantity < line.posted {
       quantity = minimum.allowed(tranche.line, line, quantity)

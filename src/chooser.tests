@@ -361,10 +361,10 @@ test "a small gap isn't handed on to another small post" {
   expect five_or_more([cash, dollar_line("BOND", 10, available: 99)] + notes) == [3, 99, 0, 0, 0]
 }
 
-test "a move that becomes too small once another is left out goes too" {
+test "a recall that was too small is made, if leaving out another makes it big enough" {
   coin = dollar_line("COIN", 90, posted: 3)
   expect five_or_more([dollar_line("CASH", 50, 99), coin, dollar_line("BOND", 10, available: 7)])
-    == [99, 3, 0]
+    == [92, 3, 7]
 }
 
 test "a post that a large unit leaves too small is left out" {
@@ -441,6 +441,19 @@ test "a target that's less than the minimum away is reached by a larger swap" {
   expect five_or_more(lines, 105) == [0, 2, 103]
 }
 
+test "a swap is found among 1,000 assets" {
+  lines = [
+    dollar_line("A", 50, posted: 30),
+    dollar_line("B", 15, posted: 30),
+    dollar_line("C", 20, posted: 40),
+    dollar_line("D", 5, posted: 30, available: 40),
+  ]
+
+  dear = List.filled_by(996, at => dollar_line("DEAR{at}", 90, available: 100))
+  plan = propose(100, dear + lines, 120, min_move: 30)
+  expect plan.lines[996..].map(line => Int(line.proposed)) == [30, 30, 0, 60]
+}
+
 test "a small recall that's left out takes up room in its group" {
   cash = dollar_line("CASH", 50, posted: 98)
   coin = in_group("CORP", dollar_line("COIN", 90, posted: 4))
@@ -451,7 +464,7 @@ fn Small.is_small_move(self, quantity: Int, least: Dollars) -> Bool {
   quantity != @posted and (quantity - @posted).abs() * @price * 4 < least
 }
 
-test "the assets with small moves stay, no other move is small, and the old rules hold" (
+test "no move is small, a proposal that had none is unchanged, and the other rules hold" (
   book: Book,
   percent: Share,
   target: Target,
@@ -469,11 +482,7 @@ test "the assets with small moves stay, no other move is small, and the old rule
   var has_small = false
   for at, row in book.rows {
     expect not row.is_small_move(chosen[at], least)
-    if row.is_small_move(plain.lines[at].proposed, least) {
-      has_small = true
-      expect chosen[at] == row.posted
-    }
-
+    if row.is_small_move(plain.lines[at].proposed, least) { has_small = true }
     expect row.funding > 0 or chosen[at] >= row.posted
     var fewer = copy chosen
     fewer[at] -= 1

@@ -69,10 +69,16 @@ pub fn Account.minimum(self) -> assets.Requirement { assets.Requirement.units(@m
 
 pub fn Account.posted(self) -> List<Int> { @lots.map(lot => lot.posted) }
 
+pub fn Account.eligible_posted(self) -> List<Int> {
+  @lots.map(lot => if lot.is_eligible { lot.posted } else { 0 })
+}
+
 pub fn Account.coverage(self, set: [Int]) -> Int {
   var values = [0; 3]
   for at, lot in @lots {
-    if lot.is_eligible { values[lot.group] += set[at] * lot.price * if lot.is_halved { 1 } else { 2 } }
+    if lot.is_eligible {
+      values[lot.group] += set[at] * lot.price * if lot.is_halved { 1 } else { 2 }
+    }
   }
 
   values[0] + min(values[1], @limits[0]) + min(values[2], @limits[1])
@@ -88,7 +94,9 @@ pub fn Account.cost(self, set: [Int]) -> Int {
 pub fn Account.rounding(self) -> Int {
   var dearest = [0; 3]
   for lot in @lots {
-    for place in [0, lot.group] { dearest[place] = max(dearest[place], lot.price * lot.funding) }
+    for place in [0, lot.group] {
+      dearest[place] = max(dearest[place], lot.price * lot.funding)
+    }
   }
 
   dearest.sum()
@@ -117,7 +125,7 @@ pub fn Account.keeps_rules(self, set: List<Int>, aim: Int) -> Bool {
 
 // Tries every recall, every post and every pair of them, and returns those that keep the rules.
 pub fn Account.swaps(self, aim: Int) -> List<List<Int>> {
-  today = @lots.map(lot => if lot.is_eligible { lot.posted } else { 0 })
+  today = @eligible_posted()
   var starts: List<List<Int>> = [today]
   for at, held in today {
     for quantity in 0..held { starts.push(with_quantity(today, at, quantity)) }

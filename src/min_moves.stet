@@ -23,17 +23,11 @@ fn is_too_small(line: Line, quantity: Quantity, amount: Requirement) -> Bool {
 // `amount` is the least that's worth moving. The lines in `left_out` don't move by any amount.
 pub type MinMove {
   pub readonly amount: Requirement,
-  pub readonly left_out: Set<Size> = Set(),
+  left_out: Set<Size> = Set(),
   allows_posts: Bool = true,
 }
 
 pub fn MinMove.new(amount: Requirement) -> MinMove { MinMove { amount } }
-
-pub spec fn MinMove.holds_left_out(self, set: [Line]) -> Bool {
-  every at, line in set {
-    if @left_out.has(at) { line.proposed == line.posted }
-  }
-}
 
 // Returns `quantity` if the line at `at` may move to it, and otherwise what's posted.
 pub fn MinMove.allowed(self, at: Size, line: Line, quantity: Quantity) -> Quantity {
@@ -48,24 +42,12 @@ pub fn MinMove.is_met_by(self, set: [Line]) -> Bool {
 }
 
 pub fn MinMove.leave_out_small(edit self, set: [Line]) {
-  claim every at: Size {
-    if (old @left_out).has(at) { @left_out.has(at) }
-  }
-
-  claim every at, line in set {
-    if is_small_move(line, @amount) { @left_out.has(at) }
-  }
-
   for at, line in set {
     if is_too_small(line, line.proposed, @amount) { @left_out.add(at) }
   }
 }
 
 pub fn MinMove.leave_out_unmoved(edit self, set: [Line]) {
-  claim every at: Size {
-    if (old @left_out).has(at) { @left_out.has(at) }
-  }
-
   for at, line in set {
     if line.proposed == line.posted { @left_out.add(at) }
   }

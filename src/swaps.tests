@@ -1,0 +1,37 @@
+import random
+import ./lots
+
+test "a swap is found whenever there is one, and is within one posted unit of the best" (
+  seed: u64,
+) {
+  var rng = random.new(seed)
+  for _ in 0..10 {
+    account = lots.draw(edit rng)
+    aim = max(account.coverage(account.posted()) - 20 + rng.below(41), 0)
+    found = cheapest(
+      account.lines(),
+      account.group_limits(),
+      lots.as_amount(aim).units,
+      account.minimum(),
+    )
+
+    // Every swap is tried, so one that's missing from these breaks a rule.
+    all = account.swaps(aim)
+    swap = found else {
+      expect all.is_empty()
+      continue
+    }
+
+    var set = account.eligible_posted()
+    for change in swap.changes() { set[change.at] = change.quantity }
+    expect all.has(set)
+    for other in all {
+      var unit_cost = 0
+      for at, lot in account.lots {
+        if other[at] > lot.posted { unit_cost = lot.price * lot.funding }
+      }
+
+      expect account.cost(set) - account.cost(other) < max(unit_cost, 1)
+    }
+  }
+}
