@@ -1646,3 +1646,28 @@ test "a target that one large swap reaches is reached" {
     }
   })
 }
+
+test "all the coverage above the aim is recalled, however many assets there are" {
+  with_tool(() => {
+    others = List.filled_by(each(0, 1000), at => "X{at},1,0,10,0,yes\n").join("")
+    rows = "A,99.5,2,50,5,yes\nB,10,0,20,8,yes\nC,7.33333333,0,10,4,yes\n{others}"
+    options = "--requirement 1210 --target 105 --min-move 40"
+    expect propose_from("A,14\nB,6\nC,2\n", rows, options) == CommandResult {
+      stdout: """
+        Move    Asset  Quantity  Posted  Proposed
+        recall  A             1      14        13
+        recall  B             6       6         0
+
+        Requirement        1,210.00
+        Target             1,270.50 (105.00%)
+        Minimum move       40.00
+        Coverage now       1,439.8066 (118.99%)
+        Coverage after     1,282.2966 (105.97%)
+        Yearly cost now    7.0996
+        Yearly cost after  6.4821
+        Yearly saving      0.6175
+
+        """,
+    }
+  })
+}
