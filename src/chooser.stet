@@ -50,6 +50,26 @@ spec fn adds_only_needed(lines: [Line], limits: Limits, aim: Int) -> Bool {
   }
 }
 
+// Going down to `quantity` would recall more of a line that costs something to fund, and make a
+// recall that's big enough.
+spec fn is_further_recall(line: Line, quantity: Quantity, min_move: Requirement) -> Bool {
+  quantity < min(line.proposed, line.posted)
+    and line.terms.funding > 0
+    and line.terms.price > 0
+    and not is_small_move(Line { ..line, proposed: quantity }, min_move)
+}
+
+// Any such recall would miss the aim.
+spec fn recalls_all_it_can(lines: [Line], limits: Limits, aim: Int, min_move: Requirement) -> Bool {
+  every at, line in lines {
+    every quantity: Quantity {
+      if is_further_recall(line, quantity, min_move) {
+        total_coverage(lines.with_item_at(at, Line { ..line, proposed: quantity }), limits) < aim
+      }
+    }
+  }
+}
+
 // The set is for these lines and reaches the aim, with no needless unit and no small move.
 spec fn is_choice(
   set: [Line],
@@ -95,6 +115,11 @@ pub fn propose(
   claim if succeeds { adds_only_needed(result.lines, limits, result.aim.units) }
 
   claim if succeeds { has_no_small_move(result.lines, min_move) }
+
+  // No recall that the aim allows is left out or cut short, unless it's too small or saves nothing.
+  claim if succeeds {
+    recalls_all_it_can(result.lines, limits, result.aim.units, min_move)
+  }
 
   coverage = plans.posted_tally(lines, limits).coverage
   if coverage < assets.coverage_floor(requirement) { fail AlreadyShort { coverage } }
