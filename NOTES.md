@@ -18,6 +18,7 @@ None.
 12. The moves, groups and totals in the report are those of the plan that's saved.
 13. Every asset has the group of its own row. Adding or removing empty rows in any sheet changes no report, plan file, approval code or exit code.
 14. With `--min-move`, no eligible asset moves by less than the minimum, and up to 1,000 assets, no swap beats the proposal by more than rounding.
+15. At any size, no recall is left out or cut short if making it, or making it larger, would be big enough and leave the aim covered, unless the asset is free to fund or priced at 0.
 
 ## Other rules
 - Everything is in one currency.

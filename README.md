@@ -83,6 +83,7 @@ Without the option, the sample recalls 2,894 of CORP-2031, which are worth 2,843
 
 - **An ineligible asset is still recalled, however small it is,** since none may stay in the set.
 - **With up to 1,000 assets, no swap beats the proposal.** A *swap* is one recall, one post or one of each, from what's posted today, that keeps every rule of a proposal. Recalls of ineligible assets come on top. If a swap reaches the target, so does the proposal, and the proposal costs no more than any swap that covers its aim. Both allow for rounding to whole units, as without the option. In a larger inventory, swaps aren't searched for.
+- **At any size, no recall is left out or cut short** if making it, or making it larger, would be big enough and leave the aim covered. What's free to fund still stays.
 - **The set needn't be the very cheapest** of those with no small move. No post is padded with units that the aim doesn't need, so a target that only a smaller post would reach is missed.
 - Leaving out one small move can make another, and so on through the sheet. With more than 1,000 assets, a long chain of those is cut short so that `propose` still takes seconds, and at worst only recalls are proposed. That can happen if nearly every post would be of just the minimum.
 
@@ -134,6 +135,7 @@ Each request carries CUSTODIAN_TOKEN as a bearer token. Any answer may have a `R
 - A plan has the terms, the posted quantities and the available quantities of the sheets' rows, and leaves out nothing that's posted. Choosing a set changes none of those, nor the groups, the requirement or the limits.
 - A plan's aim is the target's share of the requirement, rounded up, if either what's posted or what's proposed covers that much. Otherwise it's the coverage of what's posted.
 - Every unit that a proposal newly posts is needed: without it, coverage would be under the aim.
+- A proposal leaves no recall to make: any further recall of an asset would miss the aim, or be under `--min-move`. That says nothing of an asset that's free to fund or priced at 0.
 - If the proposal without `--min-move` moves no eligible asset by less than the minimum, that option changes neither the set nor the aim.
 - The plan that's saved is the one that was chosen. If `run` accepts the file, it reads the same account, requirement, aim, limits and assets, less those that are neither posted nor proposed.
 - The custodian hears nothing unless the code that's given is the plan file's own.

@@ -76,6 +76,11 @@ pub fn Terms.most_units_under(self, amount: i128) -> i128 {
 
 // Returns the fewest units whose coverage is `amount` or more, which may be more than exist.
 pub fn Terms.fewest_units_covering(self, amount: i128) -> i128 {
+  claim exact_coverage(self, result) >= amount
+  claim every fewer: Quantity {
+    if fewer < result { exact_coverage(self, fewer) < amount }
+  }
+
   if amount > 0 { @most_units_under(amount) + 1 } else { 0 }
 }
 

@@ -70,7 +70,8 @@ spec fn recalls_all_it_can(lines: [Line], limits: Limits, aim: Int, min_move: Re
   }
 }
 
-// The set is for these lines and reaches the aim, with no needless unit and no small move.
+// The set is for these lines and reaches the aim, with no needless unit, no small move and no
+// recall left to make.
 spec fn is_choice(
   set: [Line],
   lines: [Line],
@@ -82,6 +83,7 @@ spec fn is_choice(
     and total_coverage(set, limits) >= aim
     and adds_only_needed(set, limits, aim)
     and has_no_small_move(set, min_move)
+    and recalls_all_it_can(set, limits, aim, min_move)
 }
 
 // Returns a plan for the cheapest set that it finds. The lines have to be for different assets,
@@ -159,7 +161,9 @@ fn choose(lines: [Line], limits: Limits, wanted: i128, now: i128, minimum: MinMo
   claim has_same_facts(result, lines) and has_no_small_move(result, minimum.amount)
   spec coverage = total_coverage(result, limits)
   claim coverage >= min(now, wanted)
-  claim adds_only_needed(result, limits, if coverage >= wanted { wanted } else { now })
+  spec aim = if coverage >= wanted { wanted } else { now }
+  claim adds_only_needed(result, limits, aim)
+  claim recalls_all_it_can(result, limits, aim, minimum.amount)
 
   best_set(lines, limits, wanted, minimum)
     else best_set(lines, limits, min(now, wanted), minimum)
@@ -184,13 +188,30 @@ fn best_set(lines: [Line], limits: Limits, aim: i128, minimum: MinMove) -> List<
 fn after_best_swap(lines: [Line], limits: Limits, aim: i128, amount: Requirement) -> List<Line>? {
   claim if result is some(set) { is_choice(set, lines, limits, aim, amount) }
 
-  minimum = MinMove(amount)
   swap = try swaps.cheapest(lines, limits, aim, amount)
-  var set = with_proposed(lines, minimum, line => line.terms.is_eligible)
+  var set = with_proposed(lines, MinMove(amount), line => line.terms.is_eligible)
   for change in swap.changes() { set[change.at].proposed = change.quantity }
-  set = without_excess(set, tranches_by_cost(lines), limits, aim, minimum, stops_at_minimum: false)
-  if not minimum.is_met_by(set) { panic("a swap has no small move, and needs all of its post") }
+  set = with_all_recalls(set, tranches_by_cost(lines), limits, aim, amount)
   if plans.proposed_cost(set) <= plans.posted_cost(lines) { set } else { none }
+}
+
+// Makes every recall that's big enough and that the aim allows, whatever was left out before. The
+// set has to reach the aim, with no small move and no needless unit.
+fn with_all_recalls(
+  take lines: List<Line>,
+  tranches: [Tranche],
+  limits: Limits,
+  aim: i128,
+  amount: Requirement,
+) -> List<Line> {
+  proved require are_tranches_of(tranches, lines)
+  require lines.all(line => line.terms.counts() or line.proposed <= line.posted)
+  claim is_choice(result, old lines, limits, aim, amount)
+
+  minimum = MinMove(amount)
+  set = without_excess(lines, tranches, limits, aim, minimum, stops_at_minimum: false)
+  if not minimum.is_met_by(set) { panic("only a needless unit can leave a move too small") }
+  set
 }
 
 // Dropping needless units can leave a post too small. It's left out, and the set is chosen again.
@@ -209,7 +230,11 @@ fn without_small_moves(
   tranches = tranches_by_cost(lines)
   for tries in 1..=2 * patience + 1 {
     set = try cheapest_set(lines, tranches, limits, aim, minimum)
-    if minimum.is_met_by(set) { return set }
+    if minimum.is_met_by(set) {
+      if minimum.left_out.is_empty() { return set }
+      return with_all_recalls(set, tranches, limits, aim, minimum.amount)
+    }
+
     minimum.leave_out_small(set)
     if tries >= patience { minimum.leave_out_unmoved(set) }
     if tries >= 2 * patience { minimum.leave_out_posts() }
@@ -231,6 +256,7 @@ fn cheapest_set(
     has_same_facts(set, lines)
       and total_coverage(set, limits) >= aim
       and adds_only_needed(set, limits, aim)
+      and (not minimum.left_out.is_empty() or recalls_all_it_can(set, limits, aim, minimum.amount))
   }
 
   // One set starts from the eligible part of what's posted. It wins a tie, to save needless moves.
@@ -279,6 +305,7 @@ fn completed(
     has_same_facts(set, old start)
       and total_coverage(set, limits) >= aim
       and adds_only_needed(set, limits, aim)
+      and (not minimum.left_out.is_empty() or recalls_all_it_can(set, limits, aim, minimum.amount))
   }
 
   var set = try cheapest_first(start, tranches, limits, aim, minimum)
@@ -299,7 +326,7 @@ fn unit_cost(line: Line) -> Int {
   line.terms.funding.units * 100_000_000 / line.terms.counted_share()
 }
 
-// Each line that counts has a tranche, and no other does.
+// Each line that counts has a tranche that starts from nothing, and no other line has any.
 spec fn are_tranches_of(tranches: [Tranche], lines: [Line]) -> Bool {
   every tranche in tranches {
     tranche.line < lines.size
@@ -307,7 +334,8 @@ spec fn are_tranches_of(tranches: [Tranche], lines: [Line]) -> Bool {
       and tranche.above <= lines[tranche.line].posted
   }
     and every at, line in lines {
-      not line.terms.counts() or any tranche in tranches { tranche.line == at }
+      not line.terms.counts()
+        or any tranche in tranches { tranche.line == at and tranche.above == 0 }
     }
 }
 
@@ -471,6 +499,7 @@ fn without_excess(
   claim total_coverage(result, limits) >= aim
   claim every line in result { line.terms.counts() or line.proposed <= line.posted }
   claim stops_at_minimum or adds_only_needed(result, limits, aim)
+  claim if minimum.left_out.is_empty() { recalls_all_it_can(result, limits, aim, minimum.amount) }
 
   for at, edit line in lines {
     if line.terms.cost(1) > 0 and not line.terms.counts() {
@@ -487,6 +516,14 @@ fn without_excess(
     invariant every line in lines { line.terms.counts() or line.proposed <= line.posted }
     invariant stops_at_minimum
       or every done in tranches[at..] { is_trimmed(lines[done.line], tally, aim) }
+    invariant if minimum.left_out.is_empty() {
+      every line in lines {
+        line.terms.counts() or is_recalled(line, tally, aim, minimum.amount)
+      }
+        and every done in tranches[at..] {
+          done.above > 0 or is_recalled(lines[done.line], tally, aim, minimum.amount)
+        }
+    }
 
     spec earlier = lines
     spec earlier_tally = tally
@@ -524,8 +561,21 @@ fn without_excess(
     }
 
     prove stops_at_minimum or is_trimmed(lines[tranche.line], tally, aim)
+    spec trimmed = lines[tranche.line]
+    prove spare_of(tally, trimmed.group, aim)
+      == assets.exact_coverage(trimmed.terms, trimmed.proposed) - needed
+    prove if minimum.left_out.is_empty() and tranche.above == 0 {
+      every fewer: Quantity {
+        if is_further_recall(trimmed, fewer, minimum.amount) { fewer < fewest }
+      }
+    }
+
+    prove if minimum.left_out.is_empty() and tranche.above == 0 {
+      is_recalled(trimmed, tally, aim, minimum.amount)
+    }
   }
 
+  proof recalled_is_all(lines, tally, limits, aim, minimum.amount)
   if stops_at_minimum { return lines }
   proof trimmed_is_needed(lines, tally, limits, aim)
   lines

@@ -23,7 +23,7 @@ fn is_too_small(line: Line, quantity: Quantity, amount: Requirement) -> Bool {
 // `amount` is the least that's worth moving. The lines in `left_out` don't move by any amount.
 pub type MinMove {
   pub readonly amount: Requirement,
-  left_out: Set<Size> = Set(),
+  pub readonly left_out: Set<Size> = Set(),
   allows_posts: Bool = true,
 }
 

@@ -1,4 +1,4 @@
-// Why a set that `without_excess` returns has no needless unit.
+// Why a set that `without_excess` returns has no needless unit, and no recall left to make.
 part of chooser
 
 // How much value could leave a group of a set that reaches the aim.
@@ -28,6 +28,50 @@ proof fn trimmed_is_needed(lines: [Line], tally: Tally, limits: Limits, aim: Int
     plans.changes_one_line(
       lines,
       one_fewer(lines, at),
+      each => each.proposed,
+      each => each.proposed,
+      limits,
+      at,
+    )
+  }
+}
+
+// The line's group can't spare any further recall of it.
+spec fn is_recalled(line: Line, tally: Tally, aim: Int, min_move: Requirement) -> Bool {
+  every quantity: Quantity {
+    if is_further_recall(line, quantity, min_move) {
+      (if line.group is some(name) { tally.limits.has(name) } else { true })
+        and assets.exact_coverage(line.terms, line.proposed)
+            - assets.exact_coverage(line.terms, quantity)
+          > spare_of(tally, line.group, aim)
+    }
+  }
+}
+
+proof fn recalled_is_all(
+  lines: [Line],
+  tally: Tally,
+  limits: Limits,
+  aim: Int,
+  min_move: Requirement,
+) {
+  require plans.is_tally_of(tally, lines, limits, line => line.proposed) and tally.coverage >= aim
+  claim if every line in lines { is_recalled(line, tally, aim, min_move) } {
+    recalls_all_it_can(lines, limits, aim, min_move)
+  }
+
+  prove every at in 0..lines.size {
+    every quantity: Quantity {
+      if is_recalled(lines[at], tally, aim, min_move)
+          and is_further_recall(lines[at], quantity, min_move) {
+        total_coverage(lines.with_item_at(at, Line { ..lines[at], proposed: quantity }), limits)
+          < aim
+      }
+    }
+  } by {
+    plans.changes_one_line(
+      lines,
+      lines.with_item_at(at, Line { ..lines[at], proposed: quantity }),
       each => each.proposed,
       each => each.proposed,
       limits,
