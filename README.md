@@ -65,19 +65,20 @@ The plan holds its aim, groups and limits, so its approval code covers them, and
     tmp/main propose sample/positions.csv sample/inventory.csv \
       --requirement 10000000 --account F-1 --min-move 3000000
 
-Without the option, the sample recalls 2,894 of CORP-2031, which are worth 2,843,355. With it, they stay. That leaves too little for UST-2036 to replace, so that isn't posted either:
+Without the option, the sample recalls 2,894 of CORP-2031, which are worth 2,843,355. With it, they stay. The cash is then replaced by two posts that are each big enough:
 
-    Move    Asset      Quantity     Posted   Proposed
-    recall  USD       4,924,595  6,000,000  1,075,405
-    post    UST-2029      5,000          0      5,000
+    Move    Asset      Quantity     Posted  Proposed
+    recall  USD       6,000,000  6,000,000         0
+    post    UST-2029      3,150          0     3,150
+    post    UST-2036      3,121          0     3,121
 
     Requirement        10,000,000.00
     Minimum move       3,000,000.00
     Coverage now       10,248,330.00 (102.48%)
-    Coverage after     10,200,000.6250 (102.00%)
+    Coverage after     10,200,436.1437 (102.00%)
     Yearly cost now    40,853.25
-    Yearly cost after  24,663.51
-    Yearly saving      16,189.74
+    Yearly cost after  22,115.0325
+    Yearly saving      18,738.2175
 
 **`--min-move`** is the least that's worth moving, in the same form and range as `--requirement`. A move's size is its quantity times the price, before the haircut and with no rounding, and exactly the minimum is big enough. An asset whose move would be smaller either stays as it is or makes a move that's big enough. A proposal that has no smaller move is unchanged. It works together with `--target` and `--limits`, and `run` needs no option for it.
 

@@ -170,18 +170,23 @@ fn choose(lines: [Line], limits: Limits, wanted: i128, now: i128, minimum: MinMo
     else panic("what's posted covers as much as it does now, for no more")
 }
 
-// Every pair of assets is tried for a swap, which would take too long in a larger sheet.
+// In a larger sheet, trying every pair of assets for a swap would take too long, and so would
+// choosing greedily twice.
 const max_searched_lines = 1000
 
-// Returns none if it finds no set that reaches the aim at today's cost or less.
+// Returns none if it finds no set that reaches the aim at today's cost or less. `minimum` leaves
+// out the lines whose moves were too small without it.
 fn best_set(lines: [Line], limits: Limits, aim: i128, minimum: MinMove) -> List<Line>? {
   claim if result is some(set) { is_choice(set, lines, limits, aim, minimum.amount) }
 
   // A sheet of up to 1,000 rows never runs out of patience, and the largest still takes seconds.
   patience = max(3, plans.max_lines / max(lines.size, 1))
-  greedy = without_small_moves(lines, limits, aim, minimum, patience)
+  greedy = without_small_moves(lines, limits, aim, MinMove(minimum.amount), patience)
   if minimum.amount == 0 or lines.size > max_searched_lines { return greedy }
-  cheaper(greedy, after_best_swap(lines, limits, aim, minimum.amount))
+
+  // Any line may make a large move, but leaving those out from the start sometimes costs less.
+  cautious = without_small_moves(lines, limits, aim, minimum, patience)
+  cheaper(cheaper(cautious, greedy), after_best_swap(lines, limits, aim, minimum.amount))
 }
 
 // Makes the cheapest swap that reaches the aim, and then any other recall that the aim allows.

@@ -441,6 +441,26 @@ test "a target that's less than the minimum away is reached by a larger swap" {
   expect five_or_more(lines, 105) == [0, 2, 103]
 }
 
+test "an asset whose post was too small replaces several others, in a sheet of any size" {
+  posted = [dollar_line("USD", 45, posted: 51), dollar_line("EUR", 40, posted: 51)]
+  lots = List.filled_by(each(25, 1000), at => dollar_line("L{at}", 10, available: 4))
+  chosen = five_or_more(posted + [dollar_line("T", 12, available: 200)] + lots)
+  expect chosen[..3] == [0, 0, 102]
+}
+
+test "an asset whose move was too small still stays, if that leads to a cheaper set" {
+  lines: Lines = [
+    dollar_line("FREE", 0, posted: 19, available: 10),
+    dollar_line("BILL", 10, available: 10),
+    dollar_line("CASH", 20, posted: 25),
+    dollar_line("NOTE", 12, posted: 14, available: 19),
+  ]
+
+  // Recalling 4 NOTE would leave a gap that only CASH fills.
+  expect proposed(49, lines) == [29, 10, 0, 11]
+  expect propose(49, lines, min_move: 4).lines.map(line => Int(line.proposed)) == [29, 7, 0, 14]
+}
+
 test "a swap is found among 1,000 assets" {
   lines = [
     dollar_line("A", 50, posted: 30),

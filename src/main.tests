@@ -1413,12 +1413,13 @@ test "a minimum works together with a target and limits" {
   })
 }
 
-test "on the sample, a recall that's left out makes a post too small, and that goes too" {
+test "on the sample, a small recall is left out, and two large enough posts replace the cash" {
   with_tool(() => {
     expect propose_for("10000000 --min-move 3000000").stdout.cut_text("\n\n").0 == """
-      Move    Asset      Quantity     Posted   Proposed
-      recall  USD       4,924,595  6,000,000  1,075,405
-      post    UST-2029      5,000          0      5,000
+      Move    Asset      Quantity     Posted  Proposed
+      recall  USD       6,000,000  6,000,000         0
+      post    UST-2029      3,150          0     3,150
+      post    UST-2036      3,121          0     3,121
       """
   })
 }
