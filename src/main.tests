@@ -1672,3 +1672,188 @@ test "all the coverage above the aim is recalled, however many assets there are"
     }
   })
 }
+
+test "sheets as a spreadsheet saves them give a plan, which is neither replaced nor run unapproved" {
+  with_tool(() => {
+    write_file(
+      "pos",
+      "\u{feff},,\r\nquantity,asset,note\r\n6000,USD,\r\n10,OLD,\"matured, so out\"\r\n50,CORP,\r\n",
+    )
+    write_file(
+      "inv",
+      "\u{feff}eligible,asset,available,price,funding_bps,haircut_percent\r\nyes,USD,0,1,45,0\r\n"
+        + "no,OLD,5,100,20,0\r\n , \r\nyes,CORP,0,98.25,35,8\r\nyes,UST,60,99.5,12,2\r\n",
+    )
+
+    expect propose_for("10000") == CommandResult {
+      stdout: """
+        Move    Asset  Quantity  Posted  Proposed
+        recall  USD       5,989   6,000        11
+        recall  OLD          10      10         0
+        recall  CORP          2      50        48
+        post    UST          60       0        60
+
+        Requirement        10,000.00
+        Coverage now       10,519.50 (105.19%)
+        Coverage after     10,200.32 (102.00%)
+        Yearly cost now    46.1937
+        Yearly cost after  23.7195
+        Yearly saving      22.4742
+
+        Approval code: 6f23c45379b14122
+
+        """,
+    }
+
+    saved = read_file("plan")
+    again = propose_for("10000")
+    expect again.exit_code == 2 and again.stdout == "" and again.stderr.contains("plan")
+    expect read_file("plan") == saved
+
+    expect run_command("run plan --approve 0000000000000000 --requests 5 --per 1s")
+      == CommandResult {
+        exit_code: 1,
+        stderr: "substitute: that isn't this plan's approval code\n",
+      }
+
+    expect Peers.arrivals.is_empty()
+  })
+}
+
+test "a small recall of what's ineligible is proposed, even as the only move" {
+  with_tool(() => {
+    rows = "USD,1,0,40,0,yes\nOLD,1,0,20,0,no\n"
+    expect propose_from("USD,1020\nOLD,5\n", rows, "--requirement 1000 --min-move 50")
+      == CommandResult {
+        stdout: """
+          Move    Asset  Quantity  Posted  Proposed
+          recall  OLD           5       5         0
+
+          Requirement        1,000.00
+          Minimum move       50.00
+          Coverage now       1,020.00 (102.00%)
+          Coverage after     1,020.00 (102.00%)
+          Yearly cost now    4.09
+          Yearly cost after  4.08
+          Yearly saving      0.01
+
+          """,
+      }
+  })
+}
+
+test "a target that only a small post would reach is missed" {
+  with_tool(() => {
+    options = "--requirement 1000 --target 107 --min-move 50"
+    expect propose_from("FREE,1030\n", "FREE,1,0,0,500,yes\n", options) == CommandResult {
+      stdout: """
+        No cheaper set was found.
+
+        Requirement        1,000.00
+        Target             1,070.00 (107.00%)
+        Minimum move       50.00
+        Coverage now       1,030.00 (103.00%)
+        Coverage after     1,030.00 (103.00%)
+        Short of target    40.00
+        Yearly cost now    0.00
+        Yearly cost after  0.00
+        Yearly saving      0.00
+
+        """,
+    }
+  })
+}
+
+test "a group's last unit may take it over its limit" {
+  with_tool(() => {
+    rows = "USD,1,0,50,0,yes,\nBOND,200,0,24,9,yes,CORP\n"
+    expect propose_limited("USD,1020\n", rows, "CORP,30\n") == CommandResult {
+      stdout: """
+        Move    Asset  Quantity  Posted  Proposed
+        recall  USD         300   1,020       720
+        post    BOND          2       0         2
+
+        Group   Limit   Now   After
+        CORP   300.00  0.00  400.00
+
+        Requirement        1,000.00
+        Coverage now       1,020.00 (102.00%)
+        Coverage after     1,020.00 (102.00%)
+        Yearly cost now    5.10
+        Yearly cost after  4.56
+        Yearly saving      0.54
+
+        """,
+    }
+  })
+}
+
+test "a mistake in a sheet is named by its asset, or by its line counting the empty ones" {
+  with_tool(() => {
+    (posted, rows, why) = each(
+      ("GOLD,1\n", "", "GOLD is posted, so it needs a row here"),
+      ("", ",,,,,\n\nT,1,100.01,10,50,yes\n", "haircut_percent: must be 0 to 100, on line 5"),
+    )
+
+    expect propose_from("USD,1020\n{posted}", "USD,1,0,40,0,yes\n{rows}", "--requirement 1000")
+      == CommandResult { exit_code: 2, stderr: "substitute: in the inventory, {why}\n" }
+  })
+}
+
+fn mistake_with_limits() -> Text {
+  result = propose_for("1000 --limits limits")
+  expect result.exit_code == 2 and result.stdout == ""
+  result.stderr.trim_prefix("substitute: ").trim_end()
+}
+
+test "of several mistakes, the positions' come first, then the inventory's, limits' and groups'" {
+  with_tool(() => {
+    cash = "USD,1,0,40,0,yes,CROP\n"
+    write_file("pos", "asset,quantity\nUSD,1020\nUSD,1\n")
+    write_file("inv", "{columns.replace("price", "Price")},group\n{cash}")
+    expect mistake_with_limits() == "in the positions, USD is listed twice"
+
+    write_file("pos", "asset,quantity\nUSD,1020\n")
+    expect mistake_with_limits()
+      == "in the inventory, price: there's no column with this name "
+        + "(no field matches 'Price' or 'group'), on line 1"
+
+    header = "{columns},{each("group", "sector")}\n"
+    write_file("inv", "{header}{cash}{cash}T,1,0,10,-1,yes,\n")
+    expect mistake_with_limits()
+      == "in the inventory, available: must be 0 to 1000000000000, on line 4"
+
+    write_file("inv", "{header}{cash}{cash}")
+    expect mistake_with_limits() == "in the inventory, USD is listed twice"
+
+    write_file("inv", "{header}{cash}")
+    expect mistake_with_limits().ends_with("no such file or folder")
+
+    write_file("limits", "group,max_percent\nCORP,30\nCORP,30\n")
+    expect mistake_with_limits() == "in the limits, CORP is listed twice"
+  })
+}
+
+test "with --limits, the inventory needs one group column, and the limits need each group in it" {
+  with_tool(() => {
+    (headings, cells, why) = each(
+      ("group", "CROP", "USD is in the group CROP, which the limits lack"),
+      ("group", "\"\n\"", `USD is in the group \x0a, which the limits lack`),
+      (" group,group", "CORP,CORP", "group: appears twice, on line 2"),
+      (
+        "sector",
+        "CORP",
+        "group: there's no column with this name (no field matches 'price' or 'haircut_percent' "
+          + "or 'funding_bps' or some more), on line 1",
+      ),
+    )
+
+    write_file("pos", "asset,quantity\nUSD,1020\n")
+    write_file("inv", "{columns},{headings}\nUSD,1,0,40,0,yes,{cells}\n")
+    write_file("limits", "group,max_percent\nCORP,30\n")
+    expect mistake_with_limits() == "in the inventory, {why}"
+
+    write_file("pos", "asset,quantity\nGOLD,1\n")
+    expect mistake_with_limits() == "in the inventory, GOLD is posted, so it needs a row here"
+  })
+}
