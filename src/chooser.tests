@@ -1,5 +1,6 @@
-import ./assets { Terms }
+import ./assets { Quantity, Terms }
 import ./samples { corp_limit, dollar_line, in_group, ineligible }
+import ./min_move_search
 
 fn proposed(requirement: Requirement, lines: Lines, target: Target = 102) -> List<Int> {
   propose(requirement, lines, target).lines.map(line => Int(line.proposed))
@@ -392,7 +393,7 @@ test "an excess is shared among posts that would be too small if one bore it all
 
 // What's chosen for an aim of 102, with a minimum move of 5.
 fn with_patience(lines: [Line], patience: Size) -> List<Int> {
-  set = without_small_moves(lines, Map(), 102_0000, MinMove(5), patience)
+  set = min_move_search.without_small_moves(lines, Map(), 102_0000, MinMove(5), patience)
     else panic("what's posted is enough")
   set.map(line => Int(line.proposed))
 }
@@ -520,8 +521,13 @@ test "however soon patience runs out, a set with no small move is found" (
   aim = plans.posted_tally(book.lines(), book.group_limits()).coverage * percent / 100
   var minimum = MinMove(Requirement.units(least * 1_0000))
   if each(false, true) { minimum.leave_out_posts() }
-  set = without_small_moves(book.lines(), book.group_limits(), aim, minimum, patience: 1)
-    else panic("what's posted is enough")
+  set = min_move_search.without_small_moves(
+    book.lines(),
+    book.group_limits(),
+    aim,
+    minimum,
+    patience: 1,
+  ) else panic("what's posted is enough")
   expect book.coverage(set.map(line => Int(line.proposed))) * 1_0000 >= aim
   for at, row in book.rows { expect not row.is_small_move(set[at].proposed, least) }
 }

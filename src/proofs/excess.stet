@@ -1,5 +1,5 @@
 // Why a set that `without_excess` returns has no needless unit, and no recall left to make.
-part of chooser
+part of excess
 
 // How much value could leave a group of a set that reaches the aim.
 spec fn spare_of(tally: Tally, group: Group?, aim: Int) -> Int {
