@@ -14,6 +14,9 @@ pub type BasisPoints = Decimal(2) where 0 <= it <= 10_000
 // Its four places make its `units` hundredths of a cent.
 pub type Requirement = Decimal(4) where 0 <= it <= 100_000_000_000_000
 
+// The least that's worth moving, by a move's value before the haircut.
+pub type MinMove = Decimal(4) where 0 <= it <= 100_000_000_000_000
+
 // A share of a requirement, of up to 200%.
 pub type Amount = Decimal(4) where 0 <= it <= 200_000_000_000_000
 
@@ -84,16 +87,16 @@ pub fn Terms.fewest_units_covering(self, amount: i128) -> i128 {
   if amount > 0 { @most_units_under(amount) + 1 } else { 0 }
 }
 
-// Says whether `quantity` units are worth `amount` or more, before the haircut and unrounded.
-pub fn Terms.is_worth(self, quantity: Quantity, amount: Requirement) -> Bool {
-  i128(quantity) * @price.units >= i128(amount.units) * price_scale
+// Says whether `quantity` units are worth `min_move` or more, before the haircut and unrounded.
+pub fn Terms.is_worth(self, quantity: Quantity, min_move: MinMove) -> Bool {
+  i128(quantity) * @price.units >= i128(min_move.units) * price_scale
 }
 
-// Returns the fewest units that are worth `amount`, which may be more than exist.
-pub fn Terms.fewest_units_worth(self, amount: Requirement) -> i128 {
+// Returns the fewest units that are worth `min_move`, which may be more than exist.
+pub fn Terms.fewest_units_worth(self, min_move: MinMove) -> i128 {
   require @price > 0
 
-  (i128(amount.units) * price_scale + @price.units - 1) / @price.units
+  (i128(min_move.units) * price_scale + @price.units - 1) / @price.units
 }
 
 // Returns the yearly cost of funding `quantity` units. It isn't rounded, so that comparing two

@@ -23,17 +23,18 @@ test "a move's worth is before the haircut, and isn't rounded" {
   expect Terms { ..bond, price: 1_000_000 }.is_worth(max_quantity, 100_000_000_000_000)
 }
 
-test "the fewest units that are worth an amount are just enough" (
+test "the fewest units that are worth the minimum are just enough" (
   terms: Terms,
-  amount: Requirement,
+  min_move: MinMove,
 ) {
   if terms.price == 0 { return }
-  fewest = Quantity.of(terms.fewest_units_worth(amount)) else {
-    expect not terms.is_worth(max_quantity, amount)
+  fewest = Quantity.of(terms.fewest_units_worth(min_move)) else {
+    expect not terms.is_worth(max_quantity, min_move)
     return
   }
 
-  expect terms.is_worth(fewest, amount) and (fewest == 0 or not terms.is_worth(fewest - 1, amount))
+  expect terms.is_worth(fewest, min_move)
+    and (fewest == 0 or not terms.is_worth(fewest - 1, min_move))
 }
 
 test "the floor is 102% of the requirement, rounded up" {

@@ -1,11 +1,14 @@
 // Chooses the set to propose. Finding the very cheapest is a knapsack problem, so the choice is
 // greedy, and `Plan.new` checks the result.
-import ./assets { Amount, Requirement, Target }
+import ./assets { Amount, MinMove, Requirement, Target }
+import ./exclusions { Exclusions }
+import ./greedy
 import ./groups { Limits }
 import ./min_move_search
-import ./min_moves { MinMove, has_no_small_move }
+import ./min_moves { has_no_small_move }
 import ./plans { Line, Lines, Plan, counted_coverage }
-import ./sets { adds_only_needed, has_same_facts, recalls_all_it_can, total_coverage }
+import ./ranking
+import ./sets { Goal, adds_only_needed, has_same_facts, recalls_all_it_can, total_coverage }
 
 // What's posted doesn't cover 102% as it is. `coverage` is in hundredths of a cent.
 pub data AlreadyShort { coverage: i128 }
@@ -18,7 +21,7 @@ pub fn propose(
   lines: Lines,
   target: Target = 102,
   limits: Limits = Map(),
-  min_move: Requirement = 0,
+  min_move: MinMove? = none,
 ) -> Plan {
   claim if succeeds {
     result.requirement == requirement
@@ -51,11 +54,17 @@ pub fn propose(
   if coverage < assets.coverage_floor(requirement) { fail AlreadyShort { coverage } }
 
   wanted = assets.target_amount(requirement, target)
-  var chosen = for_target_or_now(lines, limits, wanted.units, coverage, MinMove(0))
-  var minimum = MinMove(min_move)
-  if not minimum.is_met_by(chosen) {
-    minimum.leave_out_small(chosen)
-    chosen = for_target_or_now(lines, limits, wanted.units, coverage, minimum)
+  tranches = ranking.cheapest_first(lines)
+  plain = for_target_or_now(wanted.units, coverage, aim => {
+    greedy.choose(lines, tranches, Goal { limits, aim }, Exclusions())
+  })
+
+  chosen = if min_moves.is_met_by(plain, min_move) {
+    plain
+  } else {
+    for_target_or_now(wanted.units, coverage, aim => {
+      min_move_search.choose(lines, tranches, Goal { limits, aim, min_move }, plain)
+    })
   }
 
   is_reached = plans.proposed_tally(chosen, limits).coverage >= wanted.units
@@ -65,37 +74,24 @@ pub fn propose(
   }
 }
 
+// Aims for what's `wanted`, or failing that, for the coverage that the account has `now`.
+fn for_target_or_now(wanted: i128, now: i128, choose: fn(i128) -> List<Line>?) -> List<Line> {
+  choose(wanted)
+    else choose(min(now, wanted))
+    else panic("what's posted covers as much as it does now, for no more")
+}
+
 // A minimum changes nothing in a proposal that has no smaller move.
 pub proof fn keeps_large_moves(
   requirement: Requirement,
   lines: Lines,
   target: Target,
   limits: Limits,
-  min_move: Requirement,
+  min_move: MinMove?,
 ) {
   claim if propose(requirement, lines, target, limits) returns plain
       and propose(requirement, lines, target, limits, min_move) returns plan
       and has_no_small_move(plain.lines, min_move) {
     plan.lines == plain.lines and plan.aim == plain.aim
   }
-}
-
-// Aims for what's `wanted`, or failing that, for the coverage that the account has `now`.
-fn for_target_or_now(
-  lines: [Line],
-  limits: Limits,
-  wanted: i128,
-  now: i128,
-  minimum: MinMove,
-) -> List<Line> {
-  claim has_same_facts(result, lines) and has_no_small_move(result, minimum.amount)
-  spec coverage = total_coverage(result, limits)
-  claim coverage >= min(now, wanted)
-  spec aim = if coverage >= wanted { wanted } else { now }
-  claim adds_only_needed(result, limits, aim)
-  claim recalls_all_it_can(result, limits, aim, minimum.amount)
-
-  min_move_search.choose(lines, limits, wanted, minimum)
-    else min_move_search.choose(lines, limits, min(now, wanted), minimum)
-    else panic("what's posted covers as much as it does now, for no more")
 }

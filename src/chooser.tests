@@ -1,6 +1,5 @@
 import ./assets { Quantity, Terms }
 import ./samples { corp_limit, dollar_line, in_group, ineligible }
-import ./min_move_search
 
 fn proposed(requirement: Requirement, lines: Lines, target: Target = 102) -> List<Int> {
   propose(requirement, lines, target).lines.map(line => Int(line.proposed))
@@ -393,7 +392,9 @@ test "an excess is shared among posts that would be too small if one bore it all
 
 // What's chosen for an aim of 102, with a minimum move of 5.
 fn with_patience(lines: [Line], patience: Size) -> List<Int> {
-  set = min_move_search.without_small_moves(lines, Map(), 102_0000, MinMove(5), patience)
+  goal = Goal { limits: Map(), aim: 102_0000, min_move: 5 }
+  tranches = ranking.cheapest_first(lines)
+  set = min_move_search.without_small_moves(lines, tranches, goal, Exclusions(), patience)
     else panic("what's posted is enough")
   set.map(line => Int(line.proposed))
 }
@@ -494,7 +495,7 @@ test "no move is small, a proposal that had none is unchanged, and the other rul
   limits = book.group_limits()
   requirement = requirement_for(book.lines(), percent, limits)
   plain = propose(requirement, book.lines(), target, limits)
-  plan = propose(requirement, book.lines(), target, limits, Requirement.units(least * 1_0000))
+  plan = propose(requirement, book.lines(), target, limits, MinMove.units(least * 1_0000))
   posted = book.rows.map(row => Int(row.posted))
   chosen = plan.lines.map(line => Int(line.proposed))
   aim = plan.aim.units
@@ -519,15 +520,12 @@ test "however soon patience runs out, a set with no small move is found" (
   least: Dollars,
 ) {
   aim = plans.posted_tally(book.lines(), book.group_limits()).coverage * percent / 100
-  var minimum = MinMove(Requirement.units(least * 1_0000))
-  if each(false, true) { minimum.leave_out_posts() }
-  set = min_move_search.without_small_moves(
-    book.lines(),
-    book.group_limits(),
-    aim,
-    minimum,
-    patience: 1,
-  ) else panic("what's posted is enough")
+  goal = Goal { limits: book.group_limits(), aim, min_move: MinMove.units(least * 1_0000) }
+  var excluded = Exclusions()
+  if each(false, true) { excluded.add_all_posts() }
+  tranches = ranking.cheapest_first(book.lines())
+  set = min_move_search.without_small_moves(book.lines(), tranches, goal, excluded, patience: 1)
+    else panic("what's posted is enough")
   expect book.coverage(set.map(line => Int(line.proposed))) * 1_0000 >= aim
   for at, row in book.rows { expect not row.is_small_move(set[at].proposed, least) }
 }
@@ -537,7 +535,7 @@ test "any account that's covered gets a plan, whatever its minimum move" (
   amounts: [Amount; 2],
   percent: Share,
   target: Target,
-  min_move: Requirement,
+  min_move: MinMove,
 ) {
   var plain = List<Line>()
   for at, (terms, posted, available, _) in rows {

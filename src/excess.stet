@@ -1,13 +1,13 @@
 // Takes the units that the aim doesn't need out of a set, the dearest first.
 part proofs/excess
 
-import ./assets { Quantity, Requirement }
+import ./assets { Quantity }
+import ./exclusions { Exclusions }
 import ./groups { Group, Limits, Tally }
-import ./min_moves { MinMove }
 import ./plans { Line }
 import ./ranking { Tranche, are_tranches_of }
 import ./sets {
-  adds_only_needed, has_same_facts, is_further_recall, one_fewer, recalls_all_it_can,
+  Goal, adds_only_needed, has_no_recall_left, has_same_facts, is_further_recall, is_lean, one_fewer,
   total_coverage,
 }
 
@@ -18,41 +18,37 @@ import ./sets {
 pub fn without_excess(
   take lines: List<Line>,
   tranches: [Tranche],
-  limits: Limits,
-  aim: i128,
-  minimum: MinMove,
+  goal: Goal,
+  excluded: Exclusions,
   stops_at_minimum: Bool,
 ) -> List<Line> {
   proved require are_tranches_of(tranches, lines)
   proved require every line in lines { line.terms.counts() or line.proposed <= line.posted }
   claim has_same_facts(result, old lines)
-  claim total_coverage(result, limits) >= aim
   claim every line in result { line.terms.counts() or line.proposed <= line.posted }
-  claim stops_at_minimum or adds_only_needed(result, limits, aim)
-  claim if minimum.left_out.is_empty() { recalls_all_it_can(result, limits, aim, minimum.amount) }
+  claim stops_at_minimum or is_lean(result, old lines, goal, excluded)
 
   for at, edit line in lines {
     if line.terms.cost(1) > 0 and not line.terms.counts() {
-      line.proposed = minimum.allowed(at, line, 0)
+      line.proposed = goal.allowed(at, line, 0, excluded)
     }
   }
 
-  var tally = plans.proposed_tally(lines, limits)
-  if tally.coverage < aim { panic("the set reaches the aim") }
+  var tally = plans.proposed_tally(lines, goal.limits)
+  if tally.coverage < goal.aim { panic("the set reaches the aim") }
 
   for at, tranche in reverse tranches {
-    invariant plans.is_tally_of(tally, lines, limits, line => line.proposed)
-      and tally.coverage >= aim
+    invariant plans.is_tally_of(tally, lines, goal.limits, line => line.proposed)
+      and tally.coverage >= goal.aim
     invariant every line in lines { line.terms.counts() or line.proposed <= line.posted }
     invariant stops_at_minimum
-      or every done in tranches[at..] { is_trimmed(lines[done.line], tally, aim) }
-    invariant if minimum.left_out.is_empty() {
-      every line in lines {
-        line.terms.counts() or is_recalled(line, tally, aim, minimum.amount)
-      }
-        and every done in tranches[at..] {
-          done.above > 0 or is_recalled(lines[done.line], tally, aim, minimum.amount)
-        }
+      or every done in tranches[at..] { is_trimmed(lines[done.line], tally, goal.aim) }
+    invariant every i, line in lines {
+      line.terms.counts() or excluded.lines.has(i) or is_recalled(line, tally, goal)
+    }
+
+    invariant every done in tranches[at..] {
+      done.above > 0 or excluded.lines.has(done.line) or is_recalled(lines[done.line], tally, goal)
     }
 
     spec earlier = lines
@@ -63,13 +59,13 @@ pub fn without_excess(
     least = if line.terms.cost(1) == 0 { line.posted } else { tranche.above }
     if line.proposed <= least { continue }
     before = line.terms.coverage(line.proposed)
-    needed = before - tally.spare(line.group, aim)
+    needed = before - tally.spare(line.group, goal.aim)
     fewest = Quantity(line.terms.fewest_units_covering(needed))
     var quantity = max(fewest, least)
     if quantity < line.posted {
-      quantity = minimum.allowed(tranche.line, line, quantity)
-    } else if stops_at_minimum and quantity > line.posted {
-      smallest = line.posted + line.terms.fewest_units_worth(minimum.amount)
+      quantity = goal.allowed(tranche.line, line, quantity, excluded)
+    } else if stops_at_minimum and quantity > line.posted and goal.min_move is some(min_move) {
+      smallest = line.posted + line.terms.fewest_units_worth(min_move)
       quantity = Quantity(max(smallest, quantity))
     }
 
@@ -81,32 +77,32 @@ pub fn without_excess(
       lines,
       each => each.proposed,
       each => each.proposed,
-      limits,
+      goal.limits,
       tranche.line,
     )
     prove lines[tranche.line].proposed <= earlier[tranche.line].proposed
-    prove aim <= tally.coverage <= earlier_tally.coverage
+    prove goal.aim <= tally.coverage <= earlier_tally.coverage
     prove every group: Group? {
-      spare_of(tally, group, aim) <= spare_of(earlier_tally, group, aim)
+      spare_of(tally, group, goal.aim) <= spare_of(earlier_tally, group, goal.aim)
     }
 
-    prove stops_at_minimum or is_trimmed(lines[tranche.line], tally, aim)
+    prove stops_at_minimum or is_trimmed(lines[tranche.line], tally, goal.aim)
     spec trimmed = lines[tranche.line]
-    prove spare_of(tally, trimmed.group, aim)
+    prove spare_of(tally, trimmed.group, goal.aim)
       == assets.exact_coverage(trimmed.terms, trimmed.proposed) - needed
-    prove if minimum.left_out.is_empty() and tranche.above == 0 {
+    prove if not excluded.lines.has(tranche.line) and tranche.above == 0 {
       every fewer: Quantity {
-        if is_further_recall(trimmed, fewer, minimum.amount) { fewer < fewest }
+        if is_further_recall(trimmed, fewer, goal.min_move) { fewer < fewest }
       }
     }
 
-    prove if minimum.left_out.is_empty() and tranche.above == 0 {
-      is_recalled(trimmed, tally, aim, minimum.amount)
+    prove if not excluded.lines.has(tranche.line) and tranche.above == 0 {
+      is_recalled(trimmed, tally, goal)
     }
   }
 
-  proof recalled_is_all(lines, tally, limits, aim, minimum.amount)
+  proof recalled_is_all(lines, tally, goal)
   if stops_at_minimum { return lines }
-  proof trimmed_is_needed(lines, tally, limits, aim)
+  proof trimmed_is_needed(lines, tally, goal.limits, goal.aim)
   lines
 }

@@ -2,74 +2,66 @@
 // isn't needed.
 import ./assets { Quantity }
 import ./excess
-import ./groups { Group, Limits, Tally }
-import ./min_moves { MinMove }
+import ./exclusions { Exclusions }
+import ./groups { Group, Tally }
 import ./plans { Line }
 import ./ranking { Tranche, are_tranches_of }
-import ./sets { adds_only_needed, has_same_facts, recalls_all_it_can, total_coverage }
+import ./sets { Goal, has_same_facts, is_lean }
 
-// Returns none if it finds no set that reaches the aim at today's cost or less.
-pub fn choose(
-  lines: [Line],
-  tranches: [Tranche],
-  limits: Limits,
-  aim: i128,
-  minimum: MinMove,
-) -> List<Line>? {
+// Returns none if it finds no set that reaches the aim at today's cost or less. Dropping needless
+// units may leave a post under the minimum.
+pub fn choose(lines: [Line], tranches: [Tranche], goal: Goal, excluded: Exclusions) -> List<Line>? {
   proved require are_tranches_of(tranches, lines)
-  claim if result is some(set) {
-    has_same_facts(set, lines)
-      and total_coverage(set, limits) >= aim
-      and adds_only_needed(set, limits, aim)
-      and (not minimum.left_out.is_empty() or recalls_all_it_can(set, limits, aim, minimum.amount))
-  }
+  claim if result is some(set) { is_lean(set, lines, goal, excluded) }
 
   // One set starts from the eligible part of what's posted. It wins a tie, to save needless moves.
-  eligible = sets.starting_set(lines, minimum, line => line.terms.is_eligible)
-  kept = filled_and_trimmed(eligible, tranches, limits, aim, minimum)
+  eligible = sets.starting_set(lines, goal, excluded, line => line.terms.is_eligible)
+  kept = filled_and_trimmed(eligible, tranches, goal, excluded)
 
   // The other starts from what's free to fund, since recalling that would save nothing.
-  free =
-    sets.starting_set(lines, minimum, line => line.terms.is_eligible and line.terms.funding == 0)
-  filled = filled_and_trimmed(free, tranches, limits, aim, minimum)
+  free = sets.starting_set(
+    lines,
+    goal,
+    excluded,
+    line => line.terms.is_eligible and line.terms.funding == 0,
+  )
+  afresh = filled_and_trimmed(free, tranches, goal, excluded)
 
   // Either may fall short where the other doesn't, if the last post that it needs is too small.
-  chosen = try sets.cheaper(kept, filled)
-  if plans.proposed_cost(chosen) <= plans.posted_cost(lines) { chosen } else { none }
+  sets.if_affordable(try sets.cheaper(kept, afresh))
 }
 
-// Brings a set up to the aim, and then drops what it doesn't need.
 fn filled_and_trimmed(
   take start: List<Line>,
   tranches: [Tranche],
-  limits: Limits,
-  aim: i128,
-  minimum: MinMove,
+  goal: Goal,
+  excluded: Exclusions,
 ) -> List<Line>? {
   proved require are_tranches_of(tranches, start)
   proved require every line in start { line.proposed <= line.posted }
-  claim if result is some(set) {
-    has_same_facts(set, old start)
-      and total_coverage(set, limits) >= aim
-      and adds_only_needed(set, limits, aim)
-      and (not minimum.left_out.is_empty() or recalls_all_it_can(set, limits, aim, minimum.amount))
-  }
+  claim if result is some(set) { is_lean(set, old start, goal, excluded) }
 
-  var set = try filled_to_aim(start, tranches, limits, aim, minimum)
+  var set = try filled_to_aim(start, tranches, goal, excluded)
 
   // An excess is first shared among the posts, so that as few as possible end up too small.
-  if minimum.amount > 0 {
-    set = excess.without_excess(set, tranches, limits, aim, minimum, stops_at_minimum: true)
+  if goal.min_move is not none {
+    set = excess.without_excess(set, tranches, goal, excluded, stops_at_minimum: true)
   }
 
-  excess.without_excess(set, tranches, limits, aim, minimum, stops_at_minimum: false)
+  excess.without_excess(set, tranches, goal, excluded, stops_at_minimum: false)
 }
 
 // Returns the line's quantity with one more unit of the tranche, or all that's posted if that would
 // leave too small a recall. Returns none if there's no such unit, or it would be too small a post.
-fn next_step(tranche: Tranche, line: Line, quantity: Quantity, minimum: MinMove) -> Quantity? {
+fn next_step(
+  tranche: Tranche,
+  line: Line,
+  quantity: Quantity,
+  goal: Goal,
+  excluded: Exclusions,
+) -> Quantity? {
   if quantity >= tranche.up_to { return none }
-  next = minimum.allowed(tranche.line, line, quantity + 1)
+  next = goal.allowed(tranche.line, line, quantity + 1, excluded)
   if next > quantity { next } else { none }
 }
 
@@ -83,7 +75,8 @@ fn with_last_units(
   take tranches: List<Tranche>,
   lines: [Line],
   take tally: Tally,
-  minimum: MinMove,
+  goal: Goal,
+  excluded: Exclusions,
 ) -> List<Tranche> {
   if tally.limits.is_empty() { return tranches }
 
@@ -98,12 +91,12 @@ fn with_last_units(
     terms = line.terms
     before = quantities[tranche.line]
     most = terms.most_units_under(room + 1 + terms.coverage(before))
-    after = minimum.allowed(tranche.line, line, Quantity(min(most, i128(tranche.up_to))))
+    after = goal.allowed(tranche.line, line, Quantity(min(most, i128(tranche.up_to))), excluded)
     tally.add(group, terms.coverage(after) - terms.coverage(before))
     quantities[tranche.line] = after
 
     if edit last is some(unit) { unit.cost -= terms.cost(after) - terms.cost(before) }
-    if next_step(tranche, line, after, minimum) is some(next) {
+    if next_step(tranche, line, after, goal, excluded) is some(next) {
       cost = terms.cost(next) - terms.cost(after)
       if not (last is some(unit) and unit.cost <= cost) {
         last = LastUnit { line: tranche.line, cost, rate: tranche.rate }
@@ -134,9 +127,8 @@ fn with_last_units(
 fn filled_to_aim(
   take lines: List<Line>,
   tranches: [Tranche],
-  limits: Limits,
-  aim: i128,
-  minimum: MinMove,
+  goal: Goal,
+  excluded: Exclusions,
 ) -> List<Line>? {
   proved require are_tranches_of(tranches, lines)
   proved require every line in lines { line.proposed <= line.posted }
@@ -145,18 +137,18 @@ fn filled_to_aim(
       and every line in set { line.terms.counts() or line.proposed <= line.posted }
   }
 
-  var tally = plans.proposed_tally(lines, limits), cost: i128 = 0
-  if tally.coverage >= aim { return lines }
+  var tally = plans.proposed_tally(lines, goal.limits), cost: i128 = 0
+  if tally.coverage >= goal.aim { return lines }
 
   var taken = List<Tranche>(), best: Finish? = none
   var quantities = lines.map(line => line.proposed)
-  for tranche in with_last_units(tranches, lines, tally, minimum) {
+  for tranche in with_last_units(tranches, lines, tally, goal, excluded) {
     invariant every done in taken { done.line < lines.size and lines[done.line].terms.counts() }
     invariant if best is some(finish) { 1 <= finish.tranche_count <= taken.size }
 
     line = lines[tranche.line]
     group = line.group
-    gap = aim - tally.coverage
+    gap = goal.aim - tally.coverage
     if gap <= 0 { break }  // A recall that was left out has filled it.
     room = if group is some(name) { tally.room(name) } else { gap }
     if room <= 0 { continue }
@@ -166,13 +158,13 @@ fn filled_to_aim(
     var most = terms.most_units_under(min(gap, room + 1) + terms.coverage(before))
     if tranche.is_last_unit and room < gap { most += 1 }
     fitting = Quantity(min(most, i128(tranche.up_to)))
-    after = minimum.allowed(tranche.line, line, fitting)
+    after = goal.allowed(tranche.line, line, fitting, excluded)
     tally.add(group, terms.coverage(after) - terms.coverage(before))
     cost += terms.cost(after) - terms.cost(before)
     quantities[tranche.line] = after
     taken.push(Tranche { ..tranche, up_to: after })
 
-    if room >= gap and next_step(tranche, line, fitting, minimum) is some(quantity) {
+    if room >= gap and next_step(tranche, line, fitting, goal, excluded) is some(quantity) {
       extra = terms.cost(quantity) - terms.cost(after)
       finish = Finish { tranche_count: taken.size, quantity, cost: cost + extra }
       if not (best is some(earlier) and earlier.cost <= finish.cost) { best = finish }

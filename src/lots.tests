@@ -65,7 +65,7 @@ pub fn Account.group_limits(self) -> Limits {
   Map.of_pairs([("G1", as_amount(@limits[0])), ("G2", as_amount(@limits[1]))])
 }
 
-pub fn Account.minimum(self) -> assets.Requirement { assets.Requirement.units(@min_move * 1_0000) }
+pub fn Account.minimum(self) -> assets.MinMove { assets.MinMove.units(@min_move * 1_0000) }
 
 pub fn Account.posted(self) -> List<Int> { @lots.map(lot => lot.posted) }
 

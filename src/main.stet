@@ -9,7 +9,7 @@ import io
 import settings
 import system
 import web
-import ./assets { Requirement, Target }
+import ./assets { MinMove, Requirement, Target }
 import ./chooser
 import ./custodian { Custodian }
 import ./custodian_api { CustodianApi }
@@ -45,7 +45,7 @@ data Propose {
   account: AccountId,        // the account at the custodian
   target: Target?,           // the coverage to aim for, which is otherwise 102%
   limits: cli.File?,         // a sheet of how much each group of assets may count for
-  min_move: Requirement?,    // the least that's worth moving, before the haircut
+  min_move: MinMove?,        // the least that's worth moving, before the haircut
   out: cli.File?,            // a new file for the plan, which isn't saved otherwise
 }
 
@@ -108,7 +108,7 @@ fn propose(positions: cli.File, inventory: cli.File, options: Propose) {
   claim before chooser.propose(requirement, _, target, _, min_move) {
     requirement == options.requirement
       and target == (options.target else 102)
-      and min_move == (options.min_move else 0)
+      and min_move == options.min_move
   }
 
   claim before chooser.propose(_, lines, _, limits, _) {
@@ -145,8 +145,7 @@ fn propose(positions: cli.File, inventory: cli.File, options: Propose) {
   }
 
   target = options.target else 102
-  min_move = options.min_move else 0
-  plan = chooser.propose(options.requirement, lines, target, limits, min_move) catch short {
+  plan = chooser.propose(options.requirement, lines, target, limits, options.min_move) catch short {
     coverage = report.coverage(short.coverage, options.requirement)
     fail refused("coverage is already under 102%, at {coverage}")
   }

@@ -1,4 +1,5 @@
 import random
+import ./assets { Requirement }
 import ./chooser
 import ./lots { Account }
 

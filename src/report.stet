@@ -1,6 +1,6 @@
 // What the analyst reads.
 import unicode
-import ./assets { Requirement, Target }
+import ./assets { MinMove, Requirement, Target }
 import ./plans { Plan }
 
 // Formats an amount in hundredths of a cent, as in 1,250.50 or 1,250.5025. Nothing is rounded.
@@ -25,7 +25,7 @@ pub fn coverage(amount: i128, requirement: Requirement) -> Text {
 }
 
 // The arguments after the plan say what the analyst gave, which the plan alone can't always tell.
-pub fn proposal(plan: Plan, target: Target?, min_move: Requirement?, has_limits: Bool) -> Text {
+pub fn proposal(plan: Plan, target: Target?, min_move: MinMove?, has_limits: Bool) -> Text {
   var changes: List<List<Text>> = [["Move", "Asset", "Quantity", "Posted", "Proposed"]]
   for line in plan.lines {
     if line.proposed == line.posted { continue }
@@ -59,7 +59,7 @@ fn group_table(plan: Plan) -> Text {
   unicode.format_table(rows, [:left, :right, :right, :right])
 }
 
-fn totals(plan: Plan, target: Target?, min_move: Requirement?) -> Text {
+fn totals(plan: Plan, target: Target?, min_move: MinMove?) -> Text {
   wanted = target.map(percent => assets.target_amount(plan.requirement, percent).units)
   now = plans.posted_tally(plan.lines, plan.limits).coverage
   after = plans.proposed_tally(plan.lines, plan.limits).coverage
@@ -68,7 +68,7 @@ fn totals(plan: Plan, target: Target?, min_move: Requirement?) -> Text {
 
   var rows: List<List<Text>> = [["Requirement", money(plan.requirement.units)]]
   if wanted is some(amount) { rows.push(["Target", coverage(amount, plan.requirement)]) }
-  if min_move is some(amount) { rows.push(["Minimum move", money(amount.units)]) }
+  if min_move is some(least) { rows.push(["Minimum move", money(least.units)]) }
   rows.push(["Coverage now", coverage(now, plan.requirement)])
   rows.push(["Coverage after", coverage(after, plan.requirement)])
   if wanted is some(amount) and after < amount {

@@ -1,7 +1,7 @@
 // Finds the cheapest swap: one recall, one post or one of each, from what's posted today. Neither
 // move is too small, the post has no needless unit, and nothing that's free to fund is recalled.
 // Coverage is in hundredths of a cent.
-import ./assets { Quantity, Requirement }
+import ./assets { MinMove, Quantity }
 import ./groups { Limits, Tally }
 import ./plans { Line }
 
@@ -21,9 +21,9 @@ fn Change.new(at: Size, line: Line, quantity: Quantity) -> Change {
 // and its group is `over` its limit by so much, which can go with no loss of coverage.
 data Source { at: Size, line: Line, most_kept: Quantity, over: i128 }
 
-fn Source.of(at: Size, line: Line, tally: Tally, amount: Requirement) -> Source? {
+fn Source.of(at: Size, line: Line, tally: Tally, min_move: MinMove) -> Source? {
   if not line.terms.counts() or line.terms.funding == 0 { return none }
-  most_kept = line.posted - line.terms.fewest_units_worth(amount)
+  most_kept = line.posted - line.terms.fewest_units_worth(min_move)
   if most_kept < 0 { return none }
   over = if line.group is some(group) { max(-tally.room(group), 0) } else { 0 }
   Source { at, line, most_kept: Quantity(most_kept), over }
@@ -43,10 +43,10 @@ fn Source.fewest_kept(self, spare: i128) -> i128 {
 // a gap of `most` takes all that's idle. Only as much counts as its group has `room` for.
 data Filler { at: Size, line: Line, least: i128, most: i128, room: i128? }
 
-fn Filler.of(at: Size, line: Line, tally: Tally, amount: Requirement) -> Filler? {
+fn Filler.of(at: Size, line: Line, tally: Tally, min_move: MinMove) -> Filler? {
   terms = line.terms
   if not terms.counts() { return none }
-  fewest = terms.fewest_units_worth(amount)
+  fewest = terms.fewest_units_worth(min_move)
   if fewest > line.available { return none }
   now = terms.coverage(line.posted)
   Filler {
@@ -67,17 +67,17 @@ fn Filler.fill(self, gap: i128) -> Change? {
 
 // Returns the cheapest swap that covers the aim, or none if no swap does. Through rounding it may
 // cost more than the best, but by less than one unit of what that posts.
-pub fn cheapest(lines: [Line], limits: Limits, aim: i128, amount: Requirement) -> Swap? {
-  require amount > 0
+pub fn cheapest(lines: [Line], limits: Limits, aim: i128, min_move: MinMove) -> Swap? {
+  require min_move > 0
 
   tally = plans.posted_tally(lines, limits)
   gap = aim - tally.coverage
   var sources = List<Source>(), fillers = List<Filler>()
   for at, line in lines {
-    if Source.of(at, line, tally, amount) is some(source) { sources.push(source) }
+    if Source.of(at, line, tally, min_move) is some(source) { sources.push(source) }
 
     // No recall makes up for a group that hasn't room for the gap that's there today.
-    if Filler.of(at, line, tally, amount) is some(filler) and gap <= (filler.room else gap) {
+    if Filler.of(at, line, tally, min_move) is some(filler) and gap <= (filler.room else gap) {
       fillers.push(filler)
     }
   }

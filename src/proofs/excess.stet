@@ -37,35 +37,34 @@ proof fn trimmed_is_needed(lines: [Line], tally: Tally, limits: Limits, aim: Int
 }
 
 // The line's group can't spare any further recall of it.
-spec fn is_recalled(line: Line, tally: Tally, aim: Int, min_move: Requirement) -> Bool {
+spec fn is_recalled(line: Line, tally: Tally, goal: Goal) -> Bool {
   every quantity: Quantity {
-    if is_further_recall(line, quantity, min_move) {
+    if is_further_recall(line, quantity, goal.min_move) {
       (if line.group is some(name) { tally.limits.has(name) } else { true })
         and assets.exact_coverage(line.terms, line.proposed)
             - assets.exact_coverage(line.terms, quantity)
-          > spare_of(tally, line.group, aim)
+          > spare_of(tally, line.group, goal.aim)
     }
   }
 }
 
-proof fn recalled_is_all(
-  lines: [Line],
-  tally: Tally,
-  limits: Limits,
-  aim: Int,
-  min_move: Requirement,
-) {
-  require plans.is_tally_of(tally, lines, limits, line => line.proposed) and tally.coverage >= aim
-  claim if every line in lines { is_recalled(line, tally, aim, min_move) } {
-    recalls_all_it_can(lines, limits, aim, min_move)
+proof fn recalled_is_all(lines: [Line], tally: Tally, goal: Goal) {
+  require plans.is_tally_of(tally, lines, goal.limits, line => line.proposed)
+  require tally.coverage >= goal.aim
+  claim every at, line in lines {
+    if is_recalled(line, tally, goal) {
+      has_no_recall_left(lines, at, goal.limits, goal.aim, goal.min_move)
+    }
   }
 
   prove every at in 0..lines.size {
     every quantity: Quantity {
-      if is_recalled(lines[at], tally, aim, min_move)
-          and is_further_recall(lines[at], quantity, min_move) {
-        total_coverage(lines.with_item_at(at, Line { ..lines[at], proposed: quantity }), limits)
-          < aim
+      if is_recalled(lines[at], tally, goal)
+          and is_further_recall(lines[at], quantity, goal.min_move) {
+        total_coverage(
+          lines.with_item_at(at, Line { ..lines[at], proposed: quantity }),
+          goal.limits,
+        ) < goal.aim
       }
     }
   } by {
@@ -74,7 +73,7 @@ proof fn recalled_is_all(
       lines.with_item_at(at, Line { ..lines[at], proposed: quantity }),
       each => each.proposed,
       each => each.proposed,
-      limits,
+      goal.limits,
       at,
     )
   }
