@@ -7,8 +7,10 @@ import ./groups { Limits }
 import ./min_move_search
 import ./min_moves { has_no_small_move }
 import ./plans { Line, Lines, Plan, counted_coverage }
-import ./ranking
-import ./sets { Goal, adds_only_needed, has_same_facts, recalls_all_it_can, total_coverage }
+import ./ranking { Tranche, are_tranches_of }
+import ./sets {
+  Goal, adds_only_needed, has_same_facts, is_choice, recalls_all_it_can, total_coverage,
+}
 
 // What's posted doesn't cover 102% as it is. `coverage` is in hundredths of a cent.
 pub data AlreadyShort { coverage: i128 }
@@ -54,17 +56,11 @@ pub fn propose(
   if coverage < assets.coverage_floor(requirement) { fail AlreadyShort { coverage } }
 
   wanted = assets.target_amount(requirement, target)
+  aims = Aims { wanted: wanted.units, now: coverage }
   tranches = ranking.cheapest_first(lines)
-  plain = for_target_or_now(wanted.units, coverage, aim => {
-    greedy.choose(lines, tranches, Goal { limits, aim }, Exclusions())
-  })
-
-  chosen = if min_moves.is_met_by(plain, min_move) {
-    plain
-  } else {
-    for_target_or_now(wanted.units, coverage, aim => {
-      min_move_search.choose(lines, tranches, Goal { limits, aim, min_move }, plain)
-    })
+  var chosen = plain_set(lines, tranches, limits, aims)
+  if min_move is some(least) and not min_moves.is_met_by(chosen, least) {
+    chosen = set_with_minimum(lines, tranches, limits, aims, least, plain: chosen)
   }
 
   is_reached = plans.proposed_tally(chosen, limits).coverage >= wanted.units
@@ -74,11 +70,41 @@ pub fn propose(
   }
 }
 
-// Aims for what's `wanted`, or failing that, for the coverage that the account has `now`.
-fn for_target_or_now(wanted: i128, now: i128, choose: fn(i128) -> List<Line>?) -> List<Line> {
-  choose(wanted)
-    else choose(min(now, wanted))
+// A set aims for the coverage that's `wanted`, or failing that, for what the account has `now`.
+data Aims { wanted: i128, now: i128 }
+
+spec fn Aims.met_by(self, set: [Line], limits: Limits) -> i128 {
+  if total_coverage(set, limits) >= @wanted { @wanted } else { @now }
+}
+
+fn Aims.try_each(self, choose: fn(i128) -> List<Line>?) -> List<Line> {
+  choose(@wanted)
+    else choose(min(@now, @wanted))
     else panic("what's posted covers as much as it does now, for no more")
+}
+
+// The set that's chosen with no minimum move.
+fn plain_set(lines: [Line], tranches: [Tranche], limits: Limits, aims: Aims) -> List<Line> {
+  proved require are_tranches_of(tranches, lines)
+  claim is_choice(result, lines, Goal { limits, aim: aims.met_by(result, limits) })
+
+  aims.try_each(aim => greedy.choose(lines, tranches, Goal { limits, aim }, Exclusions()))
+}
+
+fn set_with_minimum(
+  lines: [Line],
+  tranches: [Tranche],
+  limits: Limits,
+  aims: Aims,
+  min_move: MinMove,
+  plain: [Line],
+) -> List<Line> {
+  proved require are_tranches_of(tranches, lines)
+  claim is_choice(result, lines, Goal { limits, aim: aims.met_by(result, limits), min_move })
+
+  aims.try_each(
+    aim => min_move_search.choose(lines, tranches, Goal { limits, aim, min_move }, plain)
+  )
 }
 
 // A minimum changes nothing in a proposal that has no smaller move.

@@ -6,7 +6,7 @@ import ./exclusions { Exclusions }
 import ./groups { Group, Tally }
 import ./plans { Line }
 import ./ranking { Tranche, are_tranches_of }
-import ./sets { Goal, has_same_facts, is_lean }
+import ./sets { Goal, has_same_facts, is_lean, posts_only_what_counts }
 
 // Returns none if it finds no set that reaches the aim at today's cost or less. Dropping needless
 // units may leave a post under the minimum.
@@ -42,13 +42,9 @@ fn filled_and_trimmed(
   claim if result is some(set) { is_lean(set, old start, goal, excluded) }
 
   var set = try filled_to_aim(start, tranches, goal, excluded)
-
-  // An excess is first shared among the posts, so that as few as possible end up too small.
-  if goal.min_move is not none {
-    set = excess.without_excess(set, tranches, goal, excluded, stops_at_minimum: true)
-  }
-
-  excess.without_excess(set, tranches, goal, excluded, stops_at_minimum: false)
+  excess.share_among_posts(edit set, tranches, goal, excluded)
+  excess.drop_all(edit set, tranches, goal, excluded)
+  set
 }
 
 // Returns the line's quantity with one more unit of the tranche, or all that's posted if that would
@@ -133,8 +129,7 @@ fn filled_to_aim(
   proved require are_tranches_of(tranches, lines)
   proved require every line in lines { line.proposed <= line.posted }
   claim if result is some(set) {
-    has_same_facts(set, old lines)
-      and every line in set { line.terms.counts() or line.proposed <= line.posted }
+    has_same_facts(set, old lines) and posts_only_what_counts(set)
   }
 
   var tally = plans.proposed_tally(lines, goal.limits), cost: i128 = 0

@@ -80,10 +80,10 @@ fn finished(take draft: List<Line>, tranches: [Tranche], goal: Goal) -> List<Lin
   require draft.all(line => line.terms.counts() or line.proposed <= line.posted)
   claim is_choice(result, old draft, goal)
 
-  set = excess.without_excess(draft, tranches, goal, Exclusions(), stops_at_minimum: false)
-  if not min_moves.is_met_by(set, goal.min_move) {
+  excess.drop_all(edit draft, tranches, goal, Exclusions())
+  if not min_moves.is_met_by(draft, goal.min_move) {
     panic("only a needless unit can leave a move too small")
   }
 
-  set
+  draft
 }

@@ -24,6 +24,10 @@ pub spec fn total_coverage(lines: [Line], limits: Limits) -> Int {
   counted_coverage(lines, limits, line => line.proposed)
 }
 
+pub spec fn posts_only_what_counts(set: [Line]) -> Bool {
+  every line in set { line.terms.counts() or line.proposed <= line.posted }
+}
+
 // The set, with one unit of this line left out.
 pub spec fn one_fewer(lines: [Line], at: Int) -> [Line] {
   line = lines.get(at) else return lines

@@ -1,4 +1,4 @@
-// Why a set that `without_excess` returns has no needless unit, and no recall left to make.
+// Why a set that `drop_all` leaves has no needless unit, and no recall left to make.
 part of excess
 
 // How much value could leave a group of a set that reaches the aim.
@@ -8,13 +8,24 @@ spec fn spare_of(tally: Tally, group: Group?, aim: Int) -> Int {
   tally.coverage - aim + max(tally.value(group) - limit.units, 0)
 }
 
+// How much value the line's group loses if the line goes down to `quantity`.
+spec fn loss(line: Line, quantity: Int) -> Int {
+  assets.exact_coverage(line.terms, line.proposed) - assets.exact_coverage(line.terms, quantity)
+}
+
+spec fn can_spare(tally: Tally, line: Line, quantity: Int, aim: Int) -> Bool {
+  loss(line, quantity) <= spare_of(tally, line.group, aim)
+}
+
+// This is more than `not can_spare`, since a group with no limit would lose no coverage.
+spec fn cannot_spare(tally: Tally, line: Line, quantity: Int, aim: Int) -> Bool {
+  if line.group is some(name) and not tally.limits.has(name) { return false }
+  not can_spare(tally, line, quantity, aim)
+}
+
 // The line adds nothing to what's posted, or its group can't spare even one of its units.
 spec fn is_trimmed(line: Line, tally: Tally, aim: Int) -> Bool {
-  if line.proposed <= line.posted { return true }
-  if line.group is some(name) and not tally.limits.has(name) { return false }
-  assets.exact_coverage(line.terms, line.proposed)
-      - assets.exact_coverage(line.terms, line.proposed - 1)
-    > spare_of(tally, line.group, aim)
+  line.proposed <= line.posted or cannot_spare(tally, line, line.proposed - 1, aim)
 }
 
 proof fn trimmed_is_needed(lines: [Line], tally: Tally, limits: Limits, aim: Int) {
@@ -40,10 +51,7 @@ proof fn trimmed_is_needed(lines: [Line], tally: Tally, limits: Limits, aim: Int
 spec fn is_recalled(line: Line, tally: Tally, goal: Goal) -> Bool {
   every quantity: Quantity {
     if is_further_recall(line, quantity, goal.min_move) {
-      (if line.group is some(name) { tally.limits.has(name) } else { true })
-        and assets.exact_coverage(line.terms, line.proposed)
-            - assets.exact_coverage(line.terms, quantity)
-          > spare_of(tally, line.group, goal.aim)
+      cannot_spare(tally, line, quantity, goal.aim)
     }
   }
 }
