@@ -3,8 +3,8 @@ import json
 import sim
 import tasks
 import server/scenarios {
-  Behavior, CommandResult, FakeResponse, PeerRequest, Peers, main_host, peer_address, read_file,
-  run_command, set_peer, set_peer_behavior, start_command, wait, write_file,
+  Behavior, CommandResult, FakeResponse, HostProcess, PeerRequest, Peers, main_host, peer_address,
+  read_file, run_command, set_peer, set_peer_behavior, start_command, wait, write_file,
 }
 import ./desks { Desk, Shape }
 
@@ -231,14 +231,8 @@ test "propose refuses bad input, and replaces no file" {
 // Proposes for a requirement of 10,000, where 11 CORP are posted and 20 cheaper UST are idle.
 // `free_rows` come first in the inventory.
 fn propose_with_free(free_rows: Str, also_posted: Str = "") -> CommandResult {
-  write_file("pos", "asset,quantity\n{also_posted}CORP,11\n")
-  write_file(
-    "inv",
-    "asset,price,haircut_percent,funding_bps,available,eligible\n"
-      + "{free_rows}CORP,1000,0,30,0,yes\nUST,1000,0,12,20,yes\n",
-  )
-
-  propose_for("10000")
+  rows = "{free_rows}CORP,1000,0,30,0,yes\nUST,1000,0,12,20,yes\n"
+  propose_from("{also_posted}CORP,11\n", rows, "--requirement 10000 --out plan")
 }
 
 test "free cash isn't posted if the bonds are enough" {
@@ -503,12 +497,8 @@ test "a run that's killed at any point resumes, though its last request lands la
     command = approved_command()
     first = start_command(command)
     wait(59.8s + 100ms * each(1..20))  // Its first request comes after the settle time.
-    set_peer("custodian", :late(25s))
-    wait(250ms)
-    first.signal(:kill)
-    _ = first.wait_for_exit(1s)
+    kill_run(first, lands_late: true)
 
-    set_peer("custodian", :ok)
     expect run_command(command).exit_code == 0
     wait(1m)
     expect is_substituted()
@@ -526,13 +516,9 @@ test "a run that's resumed without its journal doesn't repeat a recall that's on
     command = approved_command()
     first = start_command(command)
     wait_for_reads(4)
-    set_peer("custodian", :late(25s))
-    wait(250ms)
-    first.signal(:kill)
-    _ = first.wait_for_exit(1s)
+    kill_run(first, lands_late: true)
     expect Peers.moved == ["UST-2029", "CORP-2031", "UST-2036"]
 
-    set_peer("custodian", :ok)
     expect run_command("XDG_STATE_HOME=/elsewhere {command}").exit_code == 0
     wait(1m)
     expect is_substituted()
@@ -547,8 +533,7 @@ test "a restart escapes neither the request limit nor a wait" {
     first = start_command(command)
     wait(5s)
     expect run_command(command).stderr == "substitute: another run is under way\n"
-    first.signal(:kill)
-    _ = first.wait_for_exit(1s)
+    kill_run(first)
 
     expect run_command(command).exit_code == 0 and run_command(command).exit_code == 0
     times = Peers.arrivals
@@ -649,14 +634,7 @@ test "any account's plan is finished, after several runs are killed" (desk: Desk
       running = start_command("XDG_STATE_HOME={folder} {proposal.command}")
       if kill.is_after_read { wait_for_reads(1) }
       wait(100ms * kill.tenths)
-      if kill.lands_late {
-        set_peer("custodian", :late(25s))
-        wait(250ms)
-      }
-
-      running.signal(:kill)
-      _ = running.wait_for_exit(1s)
-      set_peer("custodian", :ok)
+      kill_run(running, kill.lands_late)
     }
 
     expect_to_finish(desk, proposal)
@@ -674,21 +652,9 @@ test "each shape of plan makes the moves that it's meant to" {
 // Puts an account of 1,020 USD in place of the sample, and returns the command for a plan that
 // posts 600 T, posts 420 U and recalls the USD.
 fn two_for_one() -> Text {
-  Peers.held = Map.of_pairs([("USD", 1020)])
-  Peers.unit_coverage = Map.of(["USD", "T", "U"], asset => (Text(asset), 1_000_000_000))
-  Peers.floor = 1020 * 1_000_000_000
-  write_file("pos", "asset,quantity\nUSD,1020\n")
-  write_file(
-    "inv",
-    """
-      asset,price,haircut_percent,funding_bps,available,eligible
-      USD,1,0,50,0,yes
-      T,1,0,10,600,yes
-      U,1,0,20,420,yes
-      """,
-  )
-
-  command_for(propose_for("1000").stdout)
+  open_account([("USD", 1020)], idle: ["T", "U"])
+  rows = "USD,1,0,50,0,yes\nT,1,0,10,600,yes\nU,1,0,20,420,yes\n"
+  command_for(propose_from("USD,1020\n", rows, "--requirement 1000 --out plan").stdout)
 }
 
 fn has_made_all_three() -> Bool {
@@ -819,13 +785,24 @@ test "wherever a run is turned away, it exits 1 and a later one finishes" (
   })
 }
 
+// With `lands_late`, a request that it sends in its last moments reaches the custodian 25 s later.
+fn kill_run(running: HostProcess, lands_late: Bool = false) {
+  if lands_late {
+    set_peer("custodian", :late(25s))
+    wait(250ms)
+  }
+
+  running.signal(:kill)
+  _ = running.wait_for_exit(1s)
+  set_peer("custodian", :ok)
+}
+
 // Kills a run once the custodian has made this many moves, before it can send the next.
 fn kill_after_moves(command: Str, count: Int) {
   running = start_command(command)
   while Peers.moved.size < count { wait(100ms) }
   wait(50ms)
-  running.signal(:kill)
-  _ = running.wait_for_exit(1s)
+  kill_run(running)
 }
 
 const journal_path = "/state/substitute/journal.json"
@@ -888,11 +865,17 @@ test "whichever move is undone by hand, the run says how to go on, and that work
 
 const columns = "asset,price,haircut_percent,funding_bps,available,eligible"
 
-// Proposes for these rows of the positions and the inventory.
-fn propose_from(posted: Str, rows: Str, options: Str) -> CommandResult {
+// Proposes for these rows of the sheets. With `limits`, the inventory's rows end in a group.
+fn propose_from(posted: Str, rows: Str, options: Str, limits: Str? = none) -> CommandResult {
   write_file("pos", "asset,quantity\n{posted}")
-  write_file("inv", "{columns}\n{rows}")
-  run_command("propose pos inv --account F-1 {options}")
+  limit_rows = limits else {
+    write_file("inv", "{columns}\n{rows}")
+    return run_command("propose pos inv --account F-1 {options}")
+  }
+
+  write_file("inv", "{columns},group\n{rows}")
+  write_file("limits", "group,max_percent\n{limit_rows}")
+  run_command("propose pos inv --account F-1 --limits limits {options}")
 }
 
 test "a target leaves a buffer" {
@@ -1007,14 +990,6 @@ test "with no target, a run recalls what's above 102% first" {
   })
 }
 
-// Proposes against a requirement of 1,000, for these rows of the three sheets.
-fn propose_limited(posted: Str, rows: Str, limits: Str, options: Str = "") -> CommandResult {
-  write_file("pos", "asset,quantity\n{posted}")
-  write_file("inv", "{columns},group\n{rows}")
-  write_file("limits", "group,max_percent\n{limits}")
-  run_command("propose pos inv --requirement 1000 --account F-1 --limits limits {options}")
-}
-
 test "a group is filled up to its limit, and the report has a row for every group" {
   with_tool(() => {
     rows = """
@@ -1023,7 +998,9 @@ test "a group is filled up to its limit, and the report has a row for every grou
       CORP-B,10,10,8,100,yes,CORP
       UST,1,0,10,2000,yes,GOV
       """
-    expect propose_limited("USD,1020\n", rows, "GOV,200\nCORP,30\nEQUITY,12.5\n") == CommandResult {
+    limits = "GOV,200\nCORP,30\nEQUITY,12.5\n"
+    result = propose_from("USD,1020\n", rows, "--requirement 1000", limits)
+    expect result == CommandResult {
       stdout: """
         Move    Asset   Quantity  Posted  Proposed
         recall  USD        1,020   1,020         0
@@ -1057,7 +1034,8 @@ fn propose_above_limit(options: Str) -> CommandResult {
     HY,1,0,20,0,yes,CORP
     UST,1,0,10,1000,yes,
     """
-  propose_limited("USD,730\nFREE-A,500\nHY,200\n", rows, "CORP,30\n", "--target 104 {options}")
+  posted = "USD,730\nFREE-A,500\nHY,200\n"
+  propose_from(posted, rows, "--requirement 1000 --target 104 {options}", limits: "CORP,30\n")
 }
 
 test "what's free stays above its limit, and counts for nothing there" {
@@ -1088,7 +1066,8 @@ test "what's free stays above its limit, and counts for nothing there" {
 test "a full group can't be used to reach the target" {
   with_tool(() => {
     rows = "UST,1,0,10,0,yes,\nBOND,1,0,5,500,yes,CORP\n"
-    result = propose_limited("UST,730\nBOND,300\n", rows, "CORP,30\n", "--target 105 --out plan")
+    options = "--requirement 1000 --target 105 --out plan"
+    result = propose_from("UST,730\nBOND,300\n", rows, options, limits: "CORP,30\n")
     expect read_file("plan") is none
     expect result == CommandResult {
       stdout: """
@@ -1114,7 +1093,8 @@ test "a full group can't be used to reach the target" {
 test "an account that's short once its groups are limited gets no plan" {
   with_tool(() => {
     rows = "USD,1,0,40,0,yes,\nBOND,1,0,5,0,yes,CORP\nUST,1,0,10,2000,yes,\n"
-    expect propose_limited("USD,700\nBOND,400\n", rows, "CORP,30\n") == CommandResult {
+    result = propose_from("USD,700\nBOND,400\n", rows, "--requirement 1000", limits: "CORP,30\n")
+    expect result == CommandResult {
       exit_code: 1,
       stderr: "substitute: coverage is already under 102%, at 1,000.00 (100.00%)\n",
     }
@@ -1129,7 +1109,7 @@ test "sheets whose groups don't agree are refused" {
       ("CROP,30\nCROP,30\n", "in the limits, CROP is listed twice"),
     )
 
-    expect propose_limited("USD,1020\n", rows, limits, "--out plan")
+    expect propose_from("USD,1020\n", rows, "--requirement 1000 --out plan", limits)
       == CommandResult { exit_code: 2, stderr: "substitute: {why}\n" }
     expect propose_for("1000 --limits gone").exit_code == 2 and read_file("plan") is none
   })
@@ -1165,7 +1145,8 @@ fn swap_in_full_group() -> Text {
   open_account([("USD", 720), ("C1", 300)], idle: ["C2", "T"])
   limit_corp(["C1", "C2"])
   rows = "USD,1,0,40,0,yes,\nC1,1,0,30,0,yes,CORP\nC2,1,0,5,300,yes,CORP\nT,1,0,10,300,yes,\n"
-  command_for(propose_limited("USD,720\nC1,300\n", rows, "CORP,30\n", "--out plan").stdout)
+  options = "--requirement 1000 --out plan"
+  command_for(propose_from("USD,720\nC1,300\n", rows, options, limits: "CORP,30\n").stdout)
 }
 
 fn has_swapped() -> Bool {
@@ -1389,8 +1370,8 @@ test "a proposal with no small move is unchanged, and so is its plan file" {
 test "a minimum works together with a target and limits" {
   with_tool(() => {
     rows = "USD,1,0,40,0,yes,\nC,1,0,20,0,yes,CORP\nT,100,0,10,5,yes,\n"
-    options = "--target 105 --min-move 50"
-    expect propose_limited("USD,750\nC,310\n", rows, "CORP,30\n", options) == CommandResult {
+    options = "--requirement 1000 --target 105 --min-move 50"
+    expect propose_from("USD,750\nC,310\n", rows, options, limits: "CORP,30\n") == CommandResult {
       stdout: """
         Move    Asset  Quantity  Posted  Proposed
         recall  USD         500     750       250
@@ -1454,10 +1435,8 @@ test "a run makes just the moves that were shown, with a small recall of what's 
 
 // Proposes against 10,000,000, with CORP limited to 30%. An empty row is above the row of CORP-A.
 fn propose_below_empty_row(posted: Str, corp_row: Str) -> CommandResult {
-  write_file("pos", "asset,quantity\n{posted}\n")
-  write_file("inv", "{columns},group\nUSD,1,0,45,0,yes,\n,,,,,,\n{corp_row}\n")
-  write_file("limits", "group,max_percent\nCORP,30\n")
-  run_command("propose pos inv --requirement 10000000 --account F-1 --limits limits")
+  rows = "USD,1,0,45,0,yes,\n,,,,,,\n{corp_row}\n"
+  propose_from("{posted}\n", rows, "--requirement 10000000", limits: "CORP,30\n")
 }
 
 test "an asset below an empty row is posted only up to its group's limit" {
@@ -1602,7 +1581,9 @@ test "a large swap stops at its group's limit" {
   with_tool(() => {
     lots = List.filled_by(4, at => "L{at + 1},1,0,10,250,yes,\n").join("")
     rows = "USD,1,0,45,0,yes,\n,,,,,,\n{lots}T,1,0,12,2000,yes,CORP\n"
-    expect propose_limited("USD,1020\n", rows, "CORP,50\n", "--min-move 300") == CommandResult {
+    limits = "CORP,50\n"
+    result = propose_from("USD,1020\n", rows, "--requirement 1000 --min-move 300", limits)
+    expect result == CommandResult {
       stdout: """
         Move    Asset  Quantity  Posted  Proposed
         recall  USD         500   1,020       520
@@ -1767,7 +1748,8 @@ test "a target that only a small post would reach is missed" {
 test "a group's last unit may take it over its limit" {
   with_tool(() => {
     rows = "USD,1,0,50,0,yes,\nBOND,200,0,24,9,yes,CORP\n"
-    expect propose_limited("USD,1020\n", rows, "CORP,30\n") == CommandResult {
+    result = propose_from("USD,1020\n", rows, "--requirement 1000", limits: "CORP,30\n")
+    expect result == CommandResult {
       stdout: """
         Move    Asset  Quantity  Posted  Proposed
         recall  USD         300   1,020       720
