@@ -36,7 +36,7 @@ pub fn choose(lines: [Line], tranches: [Tranche], goal: Goal, plain: [Line]) -> 
 // That seldom takes more than a few tries, but the next post may be left too small in its turn, and
 // so on through the sheet. So after `patience` tries no further asset is brought in, and after as
 // many again there are only recalls, which are never left too small.
-pub fn without_small_moves(
+fn without_small_moves(
   lines: [Line],
   tranches: [Tranche],
   goal: Goal,

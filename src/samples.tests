@@ -17,6 +17,10 @@ pub fn dollar_line(
   Line { asset, terms: Terms { price: 1, haircut: 0, funding }, posted, available, proposed }
 }
 
+pub fn priced(line: Line, price: assets.Price, haircut: assets.Percent = 0) -> Line {
+  Line { ..line, terms: Terms { ..line.terms, price, haircut } }
+}
+
 pub fn ineligible(line: Line) -> Line {
   Line { ..line, terms: Terms { ..line.terms, is_eligible: false } }
 }
@@ -24,6 +28,12 @@ pub fn ineligible(line: Line) -> Line {
 pub fn in_group(group: Group, line: Line) -> Line { Line { ..line, group } }
 
 pub fn corp_limit(limit: assets.Amount) -> Limits { Map.of_pairs([("CORP", limit)]) }
+
+pub fn corp(asset: Str, price: assets.Price, funding: BasisPoints, idle: Quantity) -> Line {
+  in_group("CORP", priced(dollar_line(asset, funding, available: idle), price))
+}
+
+pub fn quantities(set: [Line]) -> List<Int> { set.map(line => Int(line.proposed)) }
 
 // Replaces C1 with C2 in a group that's full, and then 30 of the cash with BILL.
 pub fn swap_in_full_group() -> Plan {

@@ -1,19 +1,14 @@
 import random
-import ./lots
+import ./accounts { dollar }
 
 test "a swap is found whenever there is one, and is within one posted unit of the best" (
   seed: u64,
 ) {
   var rng = random.new(seed)
   for _ in 0..10 {
-    account = lots.draw(edit rng)
-    aim = max(account.coverage(account.posted()) - 20 + rng.below(41), 0)
-    found = cheapest(
-      account.lines(),
-      account.group_limits(),
-      lots.as_amount(aim).units,
-      account.minimum(),
-    )
+    account = accounts.draw(edit rng)
+    aim = max(account.coverage(account.posted()) + (rng.below(41) - 20) * dollar / 2, 0)
+    found = cheapest(account.lines(), account.group_limits(), aim, account.minimum())
 
     // Every swap is tried, so one that's missing from these breaks a rule.
     all = account.swaps(aim)
@@ -28,7 +23,7 @@ test "a swap is found whenever there is one, and is within one posted unit of th
     for other in all {
       var unit_cost = 0
       for at, lot in account.lots {
-        if other[at] > lot.posted { unit_cost = lot.price * lot.funding }
+        if other[at] > lot.posted { unit_cost = lot.unit_cost() }
       }
 
       expect account.cost(set) - account.cost(other) < max(unit_cost, 1)
