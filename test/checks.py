@@ -1,6 +1,7 @@
 """What the scripts share. They run the built program over real sockets."""
 import collections
 import csv
+import dataclasses
 import os
 import pathlib
 import random
@@ -18,26 +19,50 @@ def program(*arguments, **settings):
     return subprocess.run(command, env={**os.environ, **settings}, check=True, stdout=subprocess.PIPE, text=True).stdout
 
 
-def substitute(positions, inventory, requirement, per_second, target=None, limits=None, min_move=None):
-    """Proposes and runs a plan, and checks what the custodian saw with exact fractions."""
-    plan = f"plan-{requirement}-{target}.json"
-    options = ["--target", target, "--limits", limits] if target else []
-    options += ["--min-move", min_move] if min_move else []
-    proposal = program(
-        "propose", positions, inventory, "--requirement", requirement, "--account", "F-1", "--out", plan, *options,
+@dataclasses.dataclass
+class Inputs:
+    """What the analyst gives `propose`. The sheets are paths."""
+    positions: os.PathLike | str
+    inventory: os.PathLike | str
+    requirement: int
+    target: int | None = None
+    limits: os.PathLike | str | None = None
+    min_move: int | None = None
+
+
+def propose(inputs, out=None):
+    """Returns the report."""
+    options = {"--target": inputs.target, "--limits": inputs.limits, "--min-move": inputs.min_move, "--out": out}
+    given = [word for name, value in options.items() if value is not None for word in (name, value)]
+    return program(
+        "propose", inputs.positions, inputs.inventory, "--requirement", inputs.requirement, "--account", "F-1", *given,
     )
+
+
+def run(plan, code, positions, per_second):
+    """Runs the plan against a pretend custodian that holds these positions, and returns that custodian."""
     server = custodian.start(0, positions)
-    held = dict(server.held)
     program(
-        "run", plan, "--approve", proposal.split()[-1], "--requests", per_second, "--per", "1s", "--timeout", "3s",
+        "run", plan, "--approve", code, "--requests", per_second, "--per", "1s", "--timeout", "3s",
         "--settle-time", "1s",
         CUSTODIAN_URL=f"http://127.0.0.1:{server.server_port}", CUSTODIAN_TOKEN="placeholder-token",
         XDG_STATE_HOME=os.getcwd(),
     )
     server.shutdown()
+    return server
 
-    with open(inventory) as file:
-        rows = {row["asset"]: row for row in csv.DictReader(file) if row["asset"] in server.held}
+
+def read_sheet(path):
+    with open(path) as file:
+        yield from csv.DictReader(file)
+
+
+def audit_moves(server, inputs):
+    """Replays the moves that the custodian confirmed, and checks each with exact fractions."""
+    held = {row["asset"]: int(row["quantity"]) for row in read_sheet(inputs.positions)}
+    rows = {row["asset"]: row for row in read_sheet(inputs.inventory) if row["asset"] in server.held}
+    limit_rows = read_sheet(inputs.limits) if inputs.limits else []
+    caps = {row["group"]: inputs.requirement * Fraction(row["max_percent"]) * 100 // 1 for row in limit_rows}
 
     def coverage(asset):
         share = 1 - Fraction(rows[asset]["haircut_percent"]) / 100
@@ -46,31 +71,40 @@ def substitute(positions, inventory, requirement, per_second, target=None, limit
     def cost():
         return sum(n * Fraction(rows[a]["price"]) * Fraction(rows[a]["funding_bps"]) for a, n in held.items())
 
-    caps = {}
-    if limits:
-        with open(limits) as file:
-            caps = {row["group"]: requirement * Fraction(row["max_percent"]) * 100 // 1 for row in csv.DictReader(file)}
-
     cost_before, values = cost(), collections.Counter()
     for asset in held:
         values[rows[asset]["group"]] += coverage(asset)
 
     for asset, change in server.confirmed.values():
-        assert change < 0 or (rows[asset]["eligible"] == "yes" and change <= int(rows[asset]["available"]))
-        assert rows[asset]["eligible"] == "no" or abs(change) * Fraction(rows[asset]["price"]) >= (min_move or 0), asset
-        values[rows[asset]["group"]] -= coverage(asset)
+        row = rows[asset]
+        assert change < 0 or (row["eligible"] == "yes" and change <= int(row["available"]))
+        assert row["eligible"] == "no" or abs(change) * Fraction(row["price"]) >= (inputs.min_move or 0), asset
+        values[row["group"]] -= coverage(asset)
         held[asset] = held.get(asset, 0) + change
-        values[rows[asset]["group"]] += coverage(asset)
+        values[row["group"]] += coverage(asset)
         total = sum(min(value, caps.get(group, value)) for group, value in values.items())
-        assert held[asset] >= 0 and total >= requirement * 10_200, asset
-        assert change > 0 or total >= requirement * (target or 102) * 100, asset
+        assert held[asset] >= 0 and total >= inputs.requirement * 10_200, asset
+        assert change > 0 or total >= inputs.requirement * (inputs.target or 102) * 100, asset
 
     assert cost() < cost_before
+
+
+def audit_requests(server, per_second):
+    """Checks that nothing was sent or made twice, and that the requests were paced."""
     assert len({move["reference"] for move in server.received}) == len(server.received)
     assert len({asset for asset, _ in server.confirmed.values()}) == len(server.confirmed)
     times = server.arrivals
     assert times[2] - times[1] >= 1, "the wait was ignored"
     assert all(later - earlier >= 1 for earlier, later in zip(times, times[per_second:]))
+
+
+def propose_run_and_audit(inputs, per_second):
+    """Returns the custodian, for the script's own checks."""
+    code = propose(inputs, out="plan.json").split()[-1]
+    server = run("plan.json", code, inputs.positions, per_second)
+    os.remove("plan.json")
+    audit_moves(server, inputs)
+    audit_requests(server, per_second)
     return server
 
 

@@ -3,11 +3,10 @@
 import sys
 
 sys.dont_write_bytecode = True
-from checks import substitute, write_largest_limits, write_largest_sheets
+from checks import Inputs, propose_run_and_audit, write_largest_limits, write_largest_sheets
 
 write_largest_sheets()
 write_largest_limits()
-server = substitute(
-    "positions.csv", "inventory.csv", 420_000_000, per_second=500, target=110, limits="limits.csv", min_move=500_000,
-)
+inputs = Inputs("positions.csv", "inventory.csv", 420_000_000, target=110, limits="limits.csv", min_move=500_000)
+server = propose_run_and_audit(inputs, per_second=500)
 assert len(server.confirmed) > 700, len(server.confirmed)

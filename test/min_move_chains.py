@@ -4,7 +4,7 @@
 import sys
 
 sys.dont_write_bytecode = True
-from checks import program
+from checks import Inputs, propose
 
 
 def moves(rows, requirement, min_move):
@@ -18,10 +18,7 @@ def moves(rows, requirement, min_move):
                 positions.write(f"B{n},{posted}\n")
             inventory.write(f"B{n},{price},0,{funding},{available},yes\n")
 
-    report = program(
-        "propose", "positions.csv", "inventory.csv", "--requirement", requirement, "--account", "F-1",
-        "--min-move", min_move,
-    )
+    report = propose(Inputs("positions.csv", "inventory.csv", requirement, min_move=min_move))
     return [line.split()[:3] for line in report.split("\n\n")[0].splitlines()[1:]]
 
 
