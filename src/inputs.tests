@@ -81,8 +81,13 @@ test "a repeated or blank group, or a bad percentage, is named" {
 }
 
 fn groups_in(inventory: Str, limits: Limits?) -> List<Group?> {
-  var lines = read_lines("asset,quantity\n", inventory)
-  if limits is some(known) { lines = with_groups(lines, inventory, known) }
+  positions = "asset,quantity\n"
+  lines = if limits is some(known) {
+    read_grouped_lines(positions, inventory, known)
+  } else {
+    read_lines(positions, inventory)
+  }
+
   lines.map(line => line.group)
 }
 

@@ -82,12 +82,6 @@ fn bad_input(message: Str) -> Failure { Failure { exit: :bad_input, message } }
 fn refused(message: Str) -> Failure { Failure { exit: :refused, message } }
 
 fn propose(positions: cli.File, inventory: cli.File, options: Propose) {
-  claim before inputs.read_limits(limits_csv, requirement) {
-    requirement == options.requirement
-      and options.limits is some(file)
-      and io.read_text(file.path()) returned limits_csv
-  }
-
   claim before inputs.read_lines(positions_csv, inventory_csv) {
     io.read_text(positions.path()) returned positions_csv
       and io.read_text(inventory.path()) returned inventory_csv
@@ -99,10 +93,9 @@ fn propose(positions: cli.File, inventory: cli.File, options: Propose) {
       and io.read_text(file.path()) returned limits_csv
   }
 
-  claim before inputs.with_groups(lines, inventory_csv, _) {
-    last inputs.read_lines(_, same_csv) returned read
-      and lines == read
-      and inventory_csv == same_csv
+  claim before inputs.read_grouped_lines(positions_csv, inventory_csv, _) {
+    io.read_text(positions.path()) returned positions_csv
+      and io.read_text(inventory.path()) returned inventory_csv
   }
 
   claim before chooser.propose(requirement, _, target, _, min_move) {
@@ -115,7 +108,7 @@ fn propose(positions: cli.File, inventory: cli.File, options: Propose) {
     if options.limits is none {
       last inputs.read_lines returned read and lines == read and limits.is_empty()
     } else {
-      last inputs.with_groups returned grouped
+      last inputs.read_grouped_lines returned grouped
         and lines == grouped
         and last inputs.read_limits returned read
         and limits == read
@@ -164,10 +157,13 @@ fn propose(positions: cli.File, inventory: cli.File, options: Propose) {
 fn read_sheets(positions: cli.File, inventory: cli.File, options: Propose) -> (Lines, Limits) {
   positions_csv = io.read_text(positions.path())
   inventory_csv = io.read_text(inventory.path())
-  lines = inputs.read_lines(positions_csv, inventory_csv)
-  file = options.limits else return (lines, Limits())
-  limits = inputs.read_limits(io.read_text(file.path()), options.requirement)
-  (inputs.with_groups(lines, inventory_csv, limits), limits)
+  file = options.limits else return (inputs.read_lines(positions_csv, inventory_csv), Limits())
+  limits = inputs.read_limits(io.read_text(file.path()), options.requirement) catch e {
+    _ = inputs.read_lines(positions_csv, inventory_csv)  // Their mistakes are reported first.
+    fail e
+  }
+
+  (inputs.read_grouped_lines(positions_csv, inventory_csv, limits), limits)
 }
 
 fn run(plan_path: cli.File, options: Run) {
