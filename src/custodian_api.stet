@@ -126,9 +126,9 @@ pub CustodianApi is Custodian {
     }
 
     deadline = read_at + @limit.gap() + max_delay
-    result = pacing.send_by(deadline, @client, @limit, "/accounts/{@account}/moves", request)
+    exchange = pacing.send(@client, @limit, "/accounts/{@account}/moves", request, deadline)
       else return :stale
-    :response(response) = result else return :in_doubt(result.describe())
+    :response(response) = exchange.result else return :in_doubt(exchange.result.describe())
     match response.status {
       429 => :throttled
       400 | 401 | 403 | 404 | 422 => :refused(describe_refusal(response))
@@ -161,7 +161,7 @@ pub CustodianApi is Custodian {
 fn CustodianApi.read(self, path: Url, denials: [Int]) -> (web.Response, MonotonicTime) {
   var failures = 0
   loop {
-    exchange = pacing.send(@client, @limit, path, read_request)
+    exchange = pacing.send(@client, @limit, path, read_request) else panic("a read has no deadline")
     if exchange.result.status() is some(status) and denials.has(status) {
       fail TurnedAway { status }
     }

@@ -26,7 +26,7 @@ import ./runner { Stop }
 // Only the run command reaches the custodian, by way of the runner, and every request is paced.
 claim never uses runner.run except [run]
 claim never uses network except [runner.run]
-claim never uses network except [pacing.send, pacing.send_by]
+claim never uses network except [pacing.send]
 
 // The HTTP client makes no request of its own, which would have no turn and could repeat a move.
 claim before web.Client.send(_, _, request) {

@@ -33,7 +33,8 @@ pub fn new_limiter(limit: Limit) -> Limiter {
   limiter
 }
 
-// Claims name this and not the clock, which the HTTP client and the limiter read too.
+// Claims name this and not the clock, which the HTTP client and the limiter read too. The runner
+// has a `now` of its own, and says why.
 pub fn now() -> MonotonicTime {
   claim last Clock.monotonic() returned time and result == time
 
@@ -43,8 +44,15 @@ pub fn now() -> MonotonicTime {
 // `ended_at` is when the answer came, however long it then took to save a wait.
 pub data Exchange { result: web.SendResult, ended_at: MonotonicTime }
 
-// Makes one request, when its turn comes.
-pub fn send(api: web.Client, limit: Limit, path: Url, request: web.Request) -> Exchange {
+// Makes one request, when its turn comes. If that's after the deadline, it sends nothing and
+// returns none.
+pub fn send(
+  api: web.Client,
+  limit: Limit,
+  path: Url,
+  request: web.Request,
+  deadline: MonotonicTime? = none,
+) -> Exchange? {
   claim web.Client.send.calls.size <= 1
   claim before web.Client.send(_, _, _) { rate_limit.wait_for_turn returned _ }
 
@@ -52,23 +60,8 @@ pub fn send(api: web.Client, limit: Limit, path: Url, request: web.Request) -> E
     return Exchange { result: :canceled(none), ended_at: now() }
   }
 
+  if deadline is some(latest) and now() > latest { return none }
   send_now(api, limit, path, request)
-}
-
-// Like `send`, but returns none and sends nothing if its turn comes after the deadline.
-pub fn send_by(
-  deadline: MonotonicTime,
-  api: web.Client,
-  limit: Limit,
-  path: Url,
-  request: web.Request,
-) -> web.SendResult? {
-  claim web.Client.send.calls.size <= 1
-  claim before web.Client.send(_, _, _) { rate_limit.wait_for_turn returned _ }
-
-  rate_limit.wait_for_turn(Pace) catch _ { return :canceled(none) }
-  if now() > deadline { return none }
-  send_now(api, limit, path, request).result
 }
 
 fn send_now(api: web.Client, limit: Limit, path: Url, request: web.Request) -> Exchange {

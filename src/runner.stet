@@ -37,6 +37,13 @@ spec fn was_settled(reference: Reference, settle_time: Duration) -> Bool {
   settle(reference, settle_time) returned _
 }
 
+// Every request of this run so far got a final answer, or has since been settled.
+spec fn is_nothing_in_doubt(settle_time: Duration) -> Bool {
+  after Custodian.send(reference, _, _) returned answer {
+    is_final(answer) or was_settled(reference, settle_time)
+  }
+}
+
 // Every request so far for this asset is known to have moved nothing.
 spec fn is_unmoved(asset: Str, settle_time: Duration) -> Bool {
   after Custodian.send(reference, move, _) returned answer {
@@ -97,11 +104,7 @@ pub fn run(approved: Approved, settle_time: Duration) -> Held {
 
   // Nothing is sent after an unclear answer until that reference has been settled, and the same
   // goes for the move that an earlier run left open.
-  claim before Custodian.send(_, _, _) {
-    after Custodian.send(earlier, _, _) returned answer {
-      is_final(answer) or was_settled(earlier, settle_time)
-    }
-  }
+  claim before Custodian.send(_, _, _) { is_nothing_in_doubt(settle_time) }
 
   claim before Custodian.send(_, _, _) { is_earlier_run_settled(approved.account, settle_time) }
 
@@ -123,10 +126,7 @@ pub fn run(approved: Approved, settle_time: Duration) -> Held {
 
   // The journal doesn't forget a move that may still be on its way.
   claim before Journal.set_open_move(_, _) {
-    is_earlier_run_settled(approved.account, settle_time)
-      and after Custodian.send(earlier, _, _) returned answer {
-        is_final(answer) or was_settled(earlier, settle_time)
-      }
+    is_earlier_run_settled(approved.account, settle_time) and is_nothing_in_doubt(settle_time)
   }
 
   // A run that's turned away stops, and says so.
@@ -151,11 +151,7 @@ pub fn run(approved: Approved, settle_time: Duration) -> Held {
     last Custodian.view() returned :seen(view) and view.pending.is_empty()
   }
 
-  claim if fails Stop.not_shown(_) {
-    after Custodian.send(earlier, _, _) returned answer {
-      is_final(answer) or was_settled(earlier, settle_time)
-    }
-  }
+  claim if fails Stop.not_shown(_) { is_nothing_in_doubt(settle_time) }
 
   // Success means that the custodian showed the proposed set.
   claim if succeeds {
@@ -350,7 +346,9 @@ fn settle(reference: Reference, settle_time: Duration) -> Outcome {
   }
 }
 
-// Claims name this and not the clock, which a provider may read too.
+// Claims name this and not the clock, which a provider may read too. It can't be `pacing.now`,
+// since the custodian's provider calls that during a lookup, and `settle` claims that the last call
+// of `now` came before its last lookup.
 fn now() -> MonotonicTime {
   claim last Clock.monotonic() returned time and result == time
 
