@@ -21,11 +21,13 @@ pub data View { held: Held, pending: List<Text>, read_at: MonotonicTime }
 
 pub type Status = confirmed | pending | rejected(Text)
 
+// Why a read or a lookup got no usable answer. `turned_away` means that the custodian won't accept
+// the token, or with 404 that it has no such account, so trying again won't help.
+pub type ReadFailure = turned_away(status: Int) | other(why: Text)
+
 // A provider does its own pacing, so any call may wait for as long as the custodian asks.
-// `turned_away` means that it won't accept the token, or with 404 that it has no such account, so
-// trying again won't help.
 pub port Custodian {
-  view() within forever -> seen(View) | turned_away(status: Int) | failed(Text)
+  view() within forever -> seen(View) | failed(ReadFailure)
 
   // Makes at most one request. `read_at` is from the view that the move was chosen by, and if
   // that's too old when the request's turn comes, it makes none and returns `stale`. After that,
@@ -34,6 +36,5 @@ pub port Custodian {
   send(reference: Reference, move: Move, read_at: MonotonicTime) within forever
     -> answered(Status) | stale | throttled | refused(Text) | in_doubt(Text)
 
-  look_up(reference: Reference) within forever
-    -> answered(Status) | unknown | turned_away(status: Int) | failed(Text)
+  look_up(reference: Reference) within forever -> answered(Status) | unknown | failed(ReadFailure)
 }

@@ -3,7 +3,7 @@ import json { Json }
 import rate_limit
 import web
 import ./assets { Quantity }
-import ./custodian { Custodian, Reference, Status, View }
+import ./custodian { Custodian, ReadFailure, Reference, Status, View }
 import ./moves { Held, Move }
 import ./pacing { Limit, Pace }
 
@@ -17,9 +17,8 @@ data MoveBody is Json { reference: Text, kind: Text, asset: Text, quantity: Quan
 type StatusName = confirmed | pending | rejected
 data StatusBody is Json { status: StatusName, reason: Text? }
 
-// Why a read got no usable answer.
-data ReadFailure { why: Text }
-data TurnedAway { status: Int }
+// Why a response can't be used.
+data BadAnswer { why: Text }
 
 const max_read_failures = 5
 
@@ -68,17 +67,19 @@ pub CustodianApi is Custodian {
     }
 
     // Being turned away is never taken for a failure that may pass.
-    claim if result is :failed(_) { not (began_with(401) or began_with(403) or began_with(404)) }
-    claim if result is :turned_away(status) { status is 401 | 403 | 404 and began_with(status) }
-
-    (response, read_at) = @read("/accounts/{@account}", [401, 403, 404]) catch e {
-      return match e {
-        TurnedAway(away) => :turned_away(away.status)
-        ReadFailure(failure) => :failed(failure.why)
-      }
+    claim if result is :failed(:other(_)) {
+      not (began_with(401) or began_with(403) or began_with(404))
     }
 
-    :seen(parse_view(response, read_at) catch e { return :failed(e.why) })
+    claim if result is :failed(:turned_away(status)) {
+      status is 401 | 403 | 404 and began_with(status)
+    }
+
+    (response, read_at) = @read("/accounts/{@account}", [401, 403, 404]) catch e {
+      return :failed(e)
+    }
+
+    :seen(parse_view(response, read_at) catch e { return :failed(:other(e.why)) })
   }
 
   fn send(self, reference: Reference, move: Move, read_at: MonotonicTime) -> Custodian.send {
@@ -138,20 +139,17 @@ pub CustodianApi is Custodian {
 
   fn look_up(self, reference: Reference) -> Custodian.look_up {
     claim if result is :unknown { got_status(404) }
-    claim if result is :failed(_) { not (began_with(401) or began_with(403)) }
-    claim if result is :turned_away(status) { status is 401 | 403 and began_with(status) }
+    claim if result is :failed(:other(_)) { not (began_with(401) or began_with(403)) }
+    claim if result is :failed(:turned_away(status)) { status is 401 | 403 and began_with(status) }
     claim if result is :answered(:confirmed) { got_answer(:confirmed) }
     claim if result is :answered(:rejected(_)) { got_answer(:rejected) }
 
     (response, _) = @read("/accounts/{@account}/moves/{reference}", [401, 403]) catch e {
-      return match e {
-        TurnedAway(away) => :turned_away(away.status)
-        ReadFailure(failure) => :failed(failure.why)
-      }
+      return :failed(e)
     }
 
     if response.status == 404 { return :unknown }
-    :answered(parse_status(response) catch e { return :failed(e.why) })
+    :answered(parse_status(response) catch e { return :failed(:other(e.why)) })
   }
 }
 
@@ -163,7 +161,7 @@ fn CustodianApi.read(self, path: Url, denials: [Int]) -> (web.Response, Monotoni
   loop {
     exchange = pacing.send(@client, @limit, path, read_request) else panic("a read has no deadline")
     if exchange.result.status() is some(status) and denials.has(status) {
-      fail TurnedAway { status }
+      fail ReadFailure.turned_away(status)
     }
 
     if exchange.result is :response(response) {
@@ -172,7 +170,7 @@ fn CustodianApi.read(self, path: Url, denials: [Int]) -> (web.Response, Monotoni
     }
 
     failures += 1
-    if failures == max_read_failures { fail ReadFailure { why: exchange.result.describe() } }
+    if failures == max_read_failures { fail ReadFailure.other(exchange.result.describe()) }
     Pace.pause(1s * failures)
   }
 }
@@ -182,8 +180,8 @@ fn asks_to_wait(response: web.Response) -> Bool {
 }
 
 fn parse_body<T: Json + Owned>(response: web.Response) -> T {
-  if not response.ok() { fail ReadFailure { why: "status {response.status}" } }
-  json.decode<T>(response.body) catch e { fail ReadFailure { why: "its answer is malformed: {e}" } }
+  if not response.ok() { fail BadAnswer { why: "status {response.status}" } }
+  json.decode<T>(response.body) catch e { fail BadAnswer { why: "its answer is malformed: {e}" } }
 }
 
 fn parse_view(response: web.Response, read_at: MonotonicTime) -> View {
@@ -201,7 +199,7 @@ fn parse_view(response: web.Response, read_at: MonotonicTime) -> View {
       any done in body.positions[..at] { done.asset == asset }
     }
 
-    if held.has(position.asset) { fail ReadFailure { why: "it lists {position.asset} twice" } }
+    if held.has(position.asset) { fail BadAnswer { why: "it lists {position.asset} twice" } }
     held[position.asset] = position.quantity
   }
 

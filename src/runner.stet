@@ -131,11 +131,11 @@ pub fn run(approved: Approved, settle_time: Duration) -> Held {
 
   // A run that's turned away stops, and says so.
   claim every Custodian.view() returned answer {
-    if answer is :turned_away(status) { fails Stop.turned_away(status) }
+    if answer is :failed(:turned_away(status)) { fails Stop.turned_away(status) }
   }
 
   claim every Custodian.look_up(_) returned answer {
-    if answer is :turned_away(status) { fails Stop.turned_away(status) }
+    if answer is :failed(:turned_away(status)) { fails Stop.turned_away(status) }
   }
 
   // The analyst is only sent to remove the journal over an earlier run's move that's confirmed, and
@@ -237,8 +237,8 @@ fn settled_view(
   loop {
     view = match Custodian.view() {
       :seen(view) => view
-      :turned_away(status) => fail Stop.turned_away(status)
-      :failed(why) => fail Stop.interrupted("can't read the account: {why}")
+      :failed(:turned_away(status)) => fail Stop.turned_away(status)
+      :failed(:other(why)) => fail Stop.interrupted("can't read the account: {why}")
       :timed_out | :canceled | :malformed => fail Stop.interrupted("can't read the account")
     }
 
@@ -324,7 +324,7 @@ fn settle(reference: Reference, settle_time: Duration) -> Outcome {
   }
 
   claim every Custodian.look_up(_) returned answer {
-    if answer is :turned_away(status) { fails Stop.turned_away(status) }
+    if answer is :failed(:turned_away(status)) { fails Stop.turned_away(status) }
   }
 
   var deadline = now() + settle_time
@@ -337,8 +337,8 @@ fn settle(reference: Reference, settle_time: Duration) -> Outcome {
       :answered(:rejected(reason)) => return :rejected(reason)
       :answered(:pending) => deadline = now() + settle_time
       :unknown => if asked_at >= deadline { return :never_arrived }
-      :turned_away(status) => fail Stop.turned_away(status)
-      :failed(why) => fail Stop.interrupted("can't look up {reference}: {why}")
+      :failed(:turned_away(status)) => fail Stop.turned_away(status)
+      :failed(:other(why)) => fail Stop.interrupted("can't look up {reference}: {why}")
       :timed_out | :canceled | :malformed => fail Stop.interrupted("can't look up {reference}")
     }
 

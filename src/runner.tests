@@ -142,7 +142,7 @@ test "a move that was pending and then vanishes gets the whole settle time again
 
 test "nothing more is sent while a move can't be looked up" {
   Custodian.send.answer_next(:in_doubt("timed out"))
-  Custodian.look_up.answer_next(each(:failed("down"), :timed_out))
+  Custodian.look_up.answer_next(each(:failed(:other("down")), :timed_out))
   expect run_swaps() fails Stop.interrupted(_)
   expect sent_assets() == ["BILL"]
 }
@@ -172,7 +172,7 @@ test "a run goes on from wherever the account is" {
 
 test "a resumed run waits for the move that was on its way" {
   Custodian.delays = [45s]
-  Custodian.look_up.answer_next(:failed("down"))
+  Custodian.look_up.answer_next(:failed(:other("down")))
   expect run_swaps() fails Stop.interrupted(_)
 
   expect run_swaps() == at_end() and Journal.open is none
@@ -182,7 +182,7 @@ test "a resumed run waits for the move that was on its way" {
 // Stops a run with its post of BILL made, and still open in the journal.
 fn leave_bill_open() {
   Custodian.delays = [0s]
-  Custodian.look_up.answer_next(:failed("down"))
+  Custodian.look_up.answer_next(:failed(:other("down")))
   expect run_swaps() fails Stop.interrupted(_)
 }
 
