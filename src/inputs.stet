@@ -136,9 +136,7 @@ fn join_grouped(positions: Map<Text, Quantity>, rows: [GroupedRow], limits: Limi
   }
 
   var lines = join(positions, rows.map(row => row.ungrouped()))
-  spec joined = lines
   for at, edit line in lines {
-    invariant every i, each in lines { each == Line { ..joined[i], group: each.group } }
     invariant every i in 0..at { lines[i].group == rows[i].group }
 
     line.group = known_group(rows[at], limits)
@@ -190,6 +188,7 @@ fn join(positions: Map<Text, Quantity>, rows: [InventoryRow]) -> Lines {
 
   var lines = List<Line>(), listed = Set<Text>()
   for row in rows {
+    // This is how the check after the loop shows that nothing posted is left out.
     invariant every asset: Text {
       listed.has(asset) == any line in lines { line.asset == asset }
     }

@@ -65,6 +65,7 @@ proof fn recalled_is_all(lines: [Line], tally: Tally, goal: Goal) {
     }
   }
 
+  // A recall changes one line, so coverage falls by what its group loses below its limit.
   prove every at in 0..lines.size {
     every quantity: Quantity {
       if is_recalled(lines[at], tally, goal)
