@@ -8,7 +8,7 @@ None.
 2. Collateral above a group's limit never counts toward coverage, in a proposal or at any step of a run.
 3. The proposed set never costs more to fund than what's posted now. Every asset in it is eligible, and we have it in that quantity.
 4. Nothing is newly posted that the plan's aim doesn't need.
-5. Whatever the aim doesn't need is recalled, including collateral above a limit, in a sheet of any size. The exceptions are an asset that's free to fund (a `funding_bps` of 0), which stays, an asset priced at 0, which may stay, and a recall that would be under `--min-move`.
+5. Whatever the aim doesn't need is recalled, including collateral above a limit, in a sheet of any size. The exceptions, all for eligible assets, are one that's free to fund (a `funding_bps` of 0), which stays, one priced at 0, which may stay, and a recall that would be under `--min-move`.
 6. With `--min-move`, no eligible asset moves by less than the minimum. If the inventory has up to 1,000 rows, counting those that are ineligible or that there's none of, no swap beats the proposal by more than rounding.
 7. Every asset has the group of its own row. Adding or removing empty rows in any sheet changes no report, plan file, approval code or exit code.
 8. The moves, groups and totals in the report are those of the plan that's saved, and nothing moves unless the analyst approved that plan.
@@ -28,8 +28,8 @@ None.
 - The target's share of the requirement is rounded up to a hundredth of a cent. Today's cost includes that of anything ineligible that's posted.
 - Once a group is full, the next cheapest assets are used. A group's last unit may take it over its limit, if that's the cheaper way to cover the rest.
 - Of the units that the aim doesn't need, the dearest are left out first. Among equally dear ones, the lowest row of the inventory goes first, and what's posted goes last.
-- When two choices cost the same, what's posted usually stays, but not always. With `--limits`, a unit can be swapped for one on the same terms, and with or without, an asset priced at 0 can be recalled.
-- With `--min-move`, an asset whose move would be too small either stays as it is or makes a move that's big enough. Exactly the minimum is big enough, and a move's size isn't rounded.
+- When two choices cost the same, what's posted usually stays, but with `--limits` a unit can be swapped for one on the same terms, and with or without, an asset priced at 0 can be recalled.
+- `--min-move` has the same form and range as `--requirement`. An asset whose move would be too small either stays as it is or makes a move that's big enough. Exactly the minimum is big enough, and a move's size isn't rounded.
 - A post is never padded to reach the minimum, so a target that only a smaller post would reach is missed. But a recall may make all of a post needed, so that target can be reached by a larger swap, even into a dearer asset.
 - If dropping needless units would leave a post under the minimum, it's cut only to the minimum, and the rest comes out of cheaper assets. If they can't give that up, the post is left out.
 - If there's nothing to move, no plan is written and no approval code is printed.
@@ -44,7 +44,7 @@ None.
 - A move that the journal no longer has, or has for another plan, isn't looked for. So if it was reversed, a plan that needs it makes it again.
 - A refused move stops the run, and the earlier moves stand. Running the plan again tries that move again.
 - A read or a lookup that's turned away isn't tried again, and the message gives the status and names `CUSTODIAN_TOKEN` or the account. A move that's in doubt then stays open, for a run with a good token to look up. An answer that breaks off within its headers has no status, so it counts as a failed read.
-- A run waits without limit while its own move is pending. It stops with exit code 3 after five failures of one read, after three moves in a row that never arrive, or once one move has been put off ten times, by being throttled or too late for its read.
+- A run waits without limit while its own move is pending. It stops with exit code 3 after five failures of one read, after three moves in a row that never arrive, or once one move has been put off ten times, by being throttled or too late for its read. In that last case a lower request limit may let it finish.
 
 ### Pacing
 - Reads and lookups count toward the request limit. Requests are evenly spaced, with no bursts.

@@ -1,126 +1,105 @@
 # Collateral Substitution Runner
 
-`substitute` proposes a cheaper set of collateral for a margin account. Once an analyst approves it, it sends the posts and recalls to the custodian, in an order that keeps coverage after haircuts at 102% of the requirement or more.
+A fund posts bonds and cash against a margin requirement, and some of what it posts costs more to fund than assets that sit idle. `substitute` proposes a cheaper set of collateral and shows the saving. Once an analyst approves the plan, it sends the posts and recalls to the custodian, in an order that keeps coverage at 102% of the requirement or more. *Coverage* is the value of what's posted, after haircuts.
 
-## Try it
+## Proposing a plan
 
-Build it with `stet build`, which writes tmp/main. Then:
+You give it two CSV sheets. The positions, here sample/positions.csv, say what's posted:
 
+    asset,quantity
+    USD,6000000
+    CORP-2031,4700
+
+The inventory, here sample/inventory.csv, has the terms of each asset that's posted or could be:
+
+    asset,price,haircut_percent,funding_bps,available,eligible,group
+    USD,1,0,45,2000000,yes,
+    CORP-2031,982.50,8,30,0,yes,CORP
+    UST-2029,995.15625,2,12,5000,yes,GOV
+    UST-2036,961.25,4,15,4000,yes,GOV
+    HY-2030,870,25,2,9000,no,CORP
+
+Build the program, and propose a plan for a requirement of ten million:
+
+    stet build
     tmp/main propose sample/positions.csv sample/inventory.csv \
       --requirement 10000000 --account F-1 --out tmp/plan.json
 
-This prints the moves, the coverage, the yearly saving and an approval code. The code is a hash of the plan file, so passing it to `run` approves that plan and no other. To run the plan against a pretend custodian, which throttles one move and lets another time out:
+It prints this report:
+
+    Move    Asset       Quantity     Posted  Proposed
+    recall  USD        5,999,909  6,000,000        91
+    recall  CORP-2031      2,894      4,700     1,806
+    post    UST-2029       5,000          0     5,000
+    post    UST-2036       4,000          0     4,000
+
+    Requirement        10,000,000.00
+    Coverage now       10,248,330.00 (102.48%)
+    Coverage after     10,200,000.0250 (102.00%)
+    Yearly cost now    40,853.25
+    Yearly cost after  17,062.0320
+    Yearly saving      23,791.2180
+
+    Approval code: 5ee1eca25a9f75f0
+
+The approval code is a hash of the plan file, so it approves that plan and no other. `propose` never replaces an existing file. Without `--out` it saves nothing and prints no code, so you can compare these options, alone or together:
+
+- **`--target 105`** builds a buffer. The target is a percentage from 102, the default, to 200, with up to 2 places, and the plan's *aim* is that share of the requirement. If no set is found that reaches it at today's cost or less, the aim is the coverage that the account has now, and the report has a row `Short of target`.
+- **`--limits sample/limits.csv`** caps how much each group of assets counts for. You may hold more, but the rest counts for nothing. The report then shows each group's limit and its whole value.
+- **`--min-move 3000000`** leaves out the moves that are worth less than that amount, before the haircut. An ineligible asset is still recalled, however small it is. With up to 1,000 assets, the program also tries every *swap*, which is one recall, one post or one of each from what's posted today.
+
+## Running a plan
+
+Pass the code to `run`, along with the custodian's published request limit. This example starts a pretend custodian, which throttles one move and lets another time out:
 
     python3 sample/custodian.py 8471 sample/positions.csv &
     CUSTODIAN_URL=http://127.0.0.1:8471 CUSTODIAN_TOKEN=pretend \
       tmp/main run tmp/plan.json --approve 5ee1eca25a9f75f0 --requests 5 --per 1s --settle-time 3s
 
-`--requests` and `--per` are the custodian's published limit. `--timeout` (10s) limits the wait for each answer. `--settle-time` (60s) is the longest that a request can take to show in the account, as held or as pending. A move that's still unknown after that long is sent again, under a new reference. Every run waits that long before it first reads the account, in case another run has just stopped with a move on its way.
+It notes its waits and lookups on standard error, and prints each move under a reference whose first part is random:
 
-The account is read just before each move, and again if the move has to wait.
+    Confirmed aca7d66a81905949ab429bfa-2: post 5,000 UST-2029
+    Confirmed aca7d66a81905949ab429bfa-3: recall 2,894 CORP-2031
+    Confirmed aca7d66a81905949ab429bfa-4: post 4,000 UST-2036
+    Confirmed aca7d66a81905949ab429bfa-5: recall 5,999,909 USD
+    The account holds the proposed set. Coverage is 10,200,000.0250 (102.00%).
 
-**To resume a run that stopped, give the same command again.** It looks up the move that was under way, reads the account and goes on from there. That move's reference is kept in journal.json, in `$XDG_STATE_HOME/substitute` or `~/.local/state/substitute`. Whichever of `XDG_STATE_HOME` and `HOME` is used has to be an absolute path, and an empty `XDG_STATE_HOME` counts as unset. A run can be resumed without the journal, as on another machine, but **make sure that the first run has stopped**.
+`--timeout` (10s by default) limits the wait for each answer. `--settle-time` (60s) is the longest that a request can take to show in the account, as held or as pending. A move that's still unknown after that long is sent again under a new reference. Every run starts by waiting that long, in case another has just stopped with a move on its way.
 
-If that move was confirmed, nothing is pending, and the account still doesn't show it after a second settle time, the run sends nothing and exits 1, with the move's reference and the journal's path. Check with the custodian. **Only if the move was reversed, remove the journal,** and the next run makes the move again. The journal also has the open moves of this state folder's other accounts, and any wait that the custodian asked for, so finish those runs and let that wait pass first.
+**To resume a run that stopped, give the same command again.** It looks up the move that was under way, reads the account and goes on from there. That move's reference is kept in journal.json, in the *state folder*, which is `$XDG_STATE_HOME/substitute` or `~/.local/state/substitute`. You can resume without the journal, as on another machine, once you're sure that the first run has stopped.
 
-| Exit code | Meaning |
+If that move was confirmed but the account still doesn't show it, the run sends nothing, and names the reference and the journal. Check with the custodian. **Only if the move was reversed, remove the journal,** and the next run makes the move again. The journal also has other accounts' open moves and any wait that the custodian asked for, so finish those runs and let that wait pass first.
+
+## Exit codes
+
+| Code | Meaning |
 |-|-|
-| 0 | Done |
-| 1 | Refused: the code is wrong, the account is already under 102% or doesn't match the plan, the custodian refused the token, the account or a move, or an earlier run's confirmed move doesn't show |
-| 2 | A bad option, setting or file, such as a plan whose aim is under 102% or whose set misses its aim |
-| 3 | Unfinished, so run it again |
-
-## A buffer, and limits on groups
-
-    tmp/main propose sample/positions.csv sample/inventory.csv \
-      --requirement 10000000 --account F-1 --target 105 --limits sample/limits.csv
-
-Without `--out`, nothing is saved and there's no approval code, so you can compare targets. This prints:
-
-    Move    Asset      Quantity     Posted  Proposed
-    recall  USD       5,748,330  6,000,000   251,670
-    post    UST-2029      5,000          0     5,000
-    post    UST-2036      1,218          0     1,218
-
-    Group         Limit           Now           After
-    GOV    6,000,000.00          0.00  6,000,236.0250
-    CORP   4,500,000.00  4,248,330.00    4,248,330.00
-
-    Requirement        10,000,000.00
-    Target             10,500,000.00 (105.00%)
-    Coverage now       10,248,330.00 (102.48%)
-    Coverage after     10,500,000.00 (105.00%)
-    Yearly cost now    40,853.25
-    Yearly cost after  22,712.9062
-    Yearly saving      18,140.3438
-
-**`--target`** is from 102, the default, to 200, with up to 2 places. The plan's *aim* is that share of the requirement. If no set is found that reaches it at today's cost or less, the aim is the coverage that the account has now, and the row `Short of target` gives the difference. A recall goes only once it would leave coverage at the aim, so a run that stops halfway hasn't spent the buffer. Whatever the target, an account is refused only under 102%.
-
-**`--limits`** caps how much each group of assets counts for. Holding more is allowed, but the rest counts for nothing, in the report and at each step of a run. The table of groups shows each one's whole value. **An asset has only one group,** so limits that overlap, such as one on an issuer and one on a sector, can't be expressed.
-
-The plan holds its aim, groups and limits, so its approval code covers them, and `run` needs no option for them.
-
-## Leaving out small moves
-
-    tmp/main propose sample/positions.csv sample/inventory.csv \
-      --requirement 10000000 --account F-1 --min-move 3000000
-
-Without the option, the sample recalls 2,894 of CORP-2031, which are worth 2,843,355. With it, they stay. The cash is then replaced by two posts that are each big enough:
-
-    Move    Asset      Quantity     Posted  Proposed
-    recall  USD       6,000,000  6,000,000         0
-    post    UST-2029      3,150          0     3,150
-    post    UST-2036      3,121          0     3,121
-
-    Requirement        10,000,000.00
-    Minimum move       3,000,000.00
-    Coverage now       10,248,330.00 (102.48%)
-    Coverage after     10,200,436.1437 (102.00%)
-    Yearly cost now    40,853.25
-    Yearly cost after  22,115.0325
-    Yearly saving      18,738.2175
-
-**`--min-move`** is the least that's worth moving, in the same form and range as `--requirement`. A move's size is its quantity times the price, before the haircut and with no rounding, and exactly the minimum is big enough. An asset whose move would be smaller either stays as it is or makes a move that's big enough. A proposal that has no smaller move is unchanged. It works together with `--target` and `--limits`, and `run` needs no option for it.
-
-- **An ineligible asset is still recalled, however small it is,** since none may stay in the set.
-- **With up to 1,000 assets, no swap beats the proposal.** A *swap* is one recall, one post or one of each, from what's posted today, that keeps every rule of a proposal. Recalls of ineligible assets come on top. If a swap reaches the target, so does the proposal, and the proposal costs no more than any swap that covers its aim. Both allow for rounding to whole units, as without the option. In a larger inventory, swaps aren't searched for.
-- **At any size, no recall is left out or cut short** if making it, or making it larger, would be big enough and leave the aim covered. What's free to fund still stays.
-- **The set needn't be the very cheapest** of those with no small move. No post is padded with units that the aim doesn't need, so a target that only a smaller post would reach is missed.
-- Leaving out one small move can make another, and so on through the sheet. With more than 1,000 assets, a long chain of those is cut short so that `propose` still takes seconds, and at worst only recalls are proposed. That can happen if nearly every post would be of just the minimum.
-
-## Limits
-
-- **Don't run one account from two state folders at once,** as on two machines. The runs can't keep each other out, and would each make the same moves. One after the other is safe, but the second won't know of a wait that the custodian asked the first for.
-- **Don't change the account by hand during a run.** A change between a read and the move that follows it is noticed only afterward, when coverage may already be under 102%.
-- A request that reaches the account later than the settle time is carried out as well as its replacement.
-- If a successful read's body breaks off, a wait that came with it may be lost. The read is made again after 1 to 4 seconds, and any wait that's asked for then is obeyed.
-- A run stops, with exit code 3, once one move has been put off ten times, by being throttled or too late for its read. A lower request limit may let it finish.
-- An account that's already under 102% is refused, by `propose` and by `run`. That is a margin call and not a substitution.
-- A plan doesn't expire. On whatever day it's run, coverage is judged at the prices, the requirement and the limits that were approved.
+| 0 | The command is done. |
+| 1 | It was refused. The approval code is wrong, the account is already under 102% or doesn't match the plan, the custodian refused the token, the account or a move, or an earlier run's confirmed move doesn't show. |
+| 2 | An option, a setting or a file is bad. |
+| 3 | The run is unfinished, so run it again. |
 
 ## The sheets
 
-Positions has the columns `asset` and `quantity`. The inventory has a row for each asset that's posted or could be:
+The positions have the columns `asset` and `quantity`. Every asset that's posted needs a row in the inventory, which has these columns:
 
 | Column | Meaning |
 |-|-|
-| `asset` | Its name at the custodian |
-| `price` | Of one unit, such as a bond or a dollar: up to 1,000,000, with up to 8 places |
-| `haircut_percent` | 0 to 100, with up to 2 places |
+| `asset` | The asset's name at the custodian |
+| `price` | The price of one unit, such as a bond or a dollar: up to 1,000,000, with up to 8 places |
+| `haircut_percent` | The share that doesn't count: 0 to 100, with up to 2 places |
 | `funding_bps` | The yearly cost, on market value: 0 to 10,000, with up to 2 places |
-| `available` | Whole units that are idle, on top of those posted |
-| `eligible` | `yes` or `no` |
-| `group` | One of the limits' groups, or blank for none. It's required with `--limits`, and ignored without |
+| `available` | The whole units that are idle, on top of those posted |
+| `eligible` | `yes` or `no`. An ineligible asset counts for nothing |
+| `group` | One of the limits' groups, or blank for none. The column is required with `--limits`, and ignored without |
 
-The limits sheet has a row for each group, with the columns `group` and `max_percent`: the share of the requirement that it may count for, from 0 to 200, with up to 2 places.
+The limits have a row for each group, with the columns `group` and `max_percent`. That is the share of the requirement that the group may count for, from 0 to 200, with up to 2 places.
 
 In any sheet, a row whose cells are all empty or only spaces is skipped, even above the header.
 
-So that the arithmetic stays exact, there can be up to a million assets, and a trillion units of each.
-
 ## The custodian's API
 
-Each request carries CUSTODIAN_TOKEN as a bearer token. Any answer may have a `Retry-After`. If it has several, or one with commas between several waits, the longest usable wait is obeyed. A 401 or a 403 to a read or a lookup means that the token isn't accepted. A move that's in doubt then stays open, for a run with a good token to look up.
+Each request carries `CUSTODIAN_TOKEN` as a bearer token, and a 401 or a 403 to a read or a lookup means that the token isn't accepted. Any answer may have a `Retry-After`. If it asks for several waits, the longest usable one is obeyed.
 
 | Request | Answer |
 |-|-|
@@ -128,64 +107,57 @@ Each request carries CUSTODIAN_TOKEN as a bearer token. Any answer may have a `R
 | `POST /accounts/ID/moves` with `{"reference": "…", "kind": "post", "asset": "USD", "quantity": 5}`, or the kind `recall` | `{"status": "confirmed"}`, `"pending"`, or `"rejected"` with a `"reason"`. 400, 401, 403, 404, 422 and 429 mean that the move wasn't made. After anything else, it's looked up |
 | `GET /accounts/ID/moves/REFERENCE` | The same statuses, or 404 if it has no such move |
 
+## Limits
+
+- There can be up to a million assets, and a trillion units of each.
+- An asset has only one group, so limits can't overlap, as one on an issuer and one on a sector would.
+- The choice is greedy, so the set may not be the very cheapest, and "No cheaper set was found" doesn't prove that there's none.
+- With `--min-move`, lots of just the minimum can lose nearly all the saving, in a small sheet too. With more than 1,000 assets, the search may also be cut short so that it still takes seconds, and at worst only recalls are proposed.
+- A plan doesn't expire. On whatever day it's run, coverage is judged at the prices, the requirement and the limits that were approved.
+- **Don't run one account from two state folders at once,** since both runs would make the same moves. One after the other is safe, but the second won't know of a wait that the first was asked for.
+- **Don't change the account by hand during a run.** A change between a read and its move is noticed only afterward, when coverage may already be under 102%.
+- A request that reaches the account later than the settle time is carried out as well as its replacement.
+- A refusal with a status that isn't listed above, such as 409, loses its reason, and the move can be reported as never arriving.
+- A wait that the custodian asks for has no ceiling, and it holds up later runs with that state folder too.
+- If a successful read's body breaks off, a wait that came with it may be lost, and the read is made again after 1 to 4 seconds.
+- After a timeout, a line on standard error speaks of 10 seconds, whatever `--timeout` is.
+
+NOTES.md has the finer rules.
+
 ## What's proved
 
-**From the sheets to the plan**
-- Coverage, here and below, is the sum of each position's value at the plan's prices, after its haircut and rounded down to a hundredth of a cent. Each group counts only up to its limit.
-- A group's limit is its row's share of the requirement, rounded down.
-- A plan has the terms, the posted quantities and the available quantities of the sheets' rows, and leaves out nothing that's posted. Choosing a set changes none of those, nor the groups, the requirement or the limits.
-- A plan's aim is the target's share of the requirement, rounded up, if either what's posted or what's proposed covers that much. Otherwise it's the coverage of what's posted.
-- Every unit that a proposal newly posts is needed: without it, coverage would be under the aim.
-- A proposal leaves no recall to make: any further recall of an asset would miss the aim, or be under `--min-move`. That says nothing of an asset that's free to fund or priced at 0.
-- If the proposal without `--min-move` moves no eligible asset by less than the minimum, that option changes neither the set nor the aim.
-- The plan that's saved is the one that was chosen. If `run` accepts the file, it reads the same account, requirement, aim, limits and assets, less those that are neither posted nor proposed.
-- The custodian hears nothing unless the code that's given is the plan file's own.
-
-**Coverage**
-- Every move that's sent is one of the plan's. Applied to the account as it was last read, with nothing pending, it leaves the plan's assets covering at least 102%. A recall leaves them covering at least the aim.
-- No post is chosen while a recall would leave coverage at the aim or more.
+**Proposing**
+- Coverage is the sum of each position's value after its haircut, rounded down to a hundredth of a cent. Each group counts only up to its share of the requirement, which is rounded down too.
+- A plan has the terms, the quantities and the groups of the sheets' rows, and leaves out nothing that's posted. Its aim is as `--target` describes above.
+- Every unit that's newly posted is needed to reach the aim. Any further recall would miss the aim or be under `--min-move`, unless the asset is free to fund or priced at 0.
+- `--min-move` changes nothing in a proposal that has no smaller move.
+- The plan that's saved is the one that was chosen, and `run` reads the same plan back, less the assets that are neither posted nor proposed.
 - Whatever the target, an account is refused for low coverage only if it's under 102%.
-- The account is read afresh for each request to move. When the request is sent, that read is no older than 5 seconds plus the gap between two requests (`--per` divided by `--requests`).
+
+**Running**
+- The custodian hears nothing unless the approval code is the plan file's own.
+- Every move that's sent is one of the plan's. Applied to the account as it was last read, with nothing pending, it leaves at least 102%, and a recall leaves at least the aim. No post goes ahead of a recall that the aim allows.
+- The account is read afresh for each move, at most 5 seconds plus the gap between two requests before it's sent, and never before the run has waited for the settle time.
+- No reference is sent twice in a run. After an unclear answer, no move is sent until a lookup finds the outcome, or finds nothing after the settle time. The same goes for a move that an earlier run left in the journal.
+- An asset's move is sent again only if each earlier request was throttled, was never sent or wasn't found after the settle time. A confirmed move that an earlier run of the plan left in the journal isn't repeated.
+- A move's reference is saved in the journal before it's sent, and stays there until its outcome is known. A run tells you to remove the journal only over an earlier run's confirmed move, when nothing is pending or in doubt.
 - A run succeeds only if the custodian showed the proposed quantity of each of the plan's assets.
-
-**Each move once**
-- Within a run, no reference is sent twice.
-- After a move with no final answer, no move is sent until a lookup finds it confirmed or rejected, or it's *given up for lost*: a lookup that began after the settle time finds nothing. The same goes for the move that an earlier run left in the journal.
-- A run sends an asset's move again only if each of its earlier requests was throttled, was never sent or was given up for lost. Nor does it repeat the move that an earlier run of the plan left in the journal, if that was confirmed.
-- The account isn't read until the run has waited for the settle time.
-- A move is sent only after the journal has been saved with its reference, which stays there until the move has a final answer or is given up for lost.
-- A run tells you to remove the journal only over the move that an earlier run left there. It does so only if a lookup found that move confirmed, nothing is pending, and none of its own moves is in doubt.
-- The state folder is named by an absolute path. That the lock and the journal are kept in it is only tested.
-
-**Over HTTP**
-- A move's body has its reference, kind, asset and quantity, and the account has just the positions that the custodian listed.
-- A move counts as confirmed or rejected only on a 2xx that says so, as refused only on a 400, 401, 403, 404 or 422, as throttled only on a 429, and as unknown only on a 404.
-- If a read or a lookup ends in a 401 or a 403, or a read of the account ends in a 404, the run stops and blames the token or the account. It blames them for no other answer to a read or a lookup.
+- A request asks for just the move that was chosen, and the account is taken to hold just what the custodian listed. A move counts as confirmed, rejected, refused, throttled or unknown only on the answers that the API gives for those. A read or a lookup stops the run over the token or the account on just the statuses that mean so.
 - Every request waits for its own turn from the rate limiter, and the HTTP client is told not to repeat it or follow a redirect.
+- The state folder has an absolute path.
 
-### Where the proofs stop
-- They start from the rows that the CSV library reads once the empty ones are gone, and end at the calls to the HTTP client and the file system.
-- They can't rule out someone else changing the account between a read and its move.
-- They can't rule out a run with another state folder going at the same time.
-- They take the custodian at its word: that no request shows in the account later than the settle time, and that once the account shows a move, later reads do too.
-- They say what's never done. That `propose` finds a saving or reaches a target, and that a run gets anything done, is only tested. So "No cheaper set was found" and `Short of target` don't prove that there's no better set.
+**Checked on every call.** The program tests some rules as it goes, and it's proved that nothing gets past those tests. When a plan is proposed, and again when it's run, it has to cost no more than what's posted, cover an aim of at least 102%, have a limit for each of its groups, and have only eligible assets in quantities that exist. A proposal also has to have no move of an eligible asset under `--min-move`.
 
-## What's checked at run time
-
-Each plan is checked when it's proposed, and again when it's run: it costs no more to fund than what's posted, covers its aim, which is at least 102%, has a limit for each of its groups, and has only eligible assets, in quantities that the sheets say exist. It's proved that no plan gets past this check while breaking one of those rules.
-
-With `--limits`, each asset's group is checked to come from the row that names that asset. It's proved that no other gets past that check.
-
-With `--min-move`, each proposal is also checked for a smaller move of an eligible asset. It's proved that none gets past that check.
+The proofs start from the rows that the CSV library reads, and end at the calls to the HTTP client and the file system. They can't rule out someone else changing the account during a run. They assume that a request shows in the account within the settle time, and that once a move shows, later reads show it too.
 
 ## What's only tested
 
-- Every account that's covered gets a proposal, and its saved plan opens. The choice is greedy, so it may not be the very cheapest. On small cases without `--min-move`, it's within one unit's cost of the best, plus one for each group, and it reaches any target that can be reached with that much of today's cost to spare.
+The proofs say what's never done. That the program gets anything done is only tested, and so is the rest of this list.
+
+- Every account that's covered gets a proposal, and its saved plan opens. What's posted, eligible and free to fund stays posted.
+- On small accounts without `--min-move`, the set is within rounding of the cheapest, which is one unit's cost plus one for each group. It reaches any target that can be reached with that much of today's cost to spare.
 - With `--min-move`, no swap costs less than the proposal, or reaches a target that it misses, by more than that rounding. That's tried against every swap on generated accounts of up to five assets, and on one example of 1,000.
-- What's posted, eligible and free to fund stays posted, even above a limit. Without `--min-move`, where several free assets could give up units that aren't needed, the lowest row of the inventory first gives up all that it can.
-- Parsing the sheets' cells, skipping their empty rows, printing the report, the exit codes, the paths of the requests, and reading a pending status or a refusal's reason.
-- Editing a plan changes its approval code.
+- The sheets' cells are parsed and their empty rows skipped. The report, the exit codes and the requests' paths are right, a pending status and a refusal's reason are read, and editing a plan changes its approval code.
 - Requests stay under the limit and obey each wait, even across restarts with the same state folder.
-- References differ from one run to the next, and a run finds what the last one saved in the journal.
-- A new plan waits for the account to show the last move of an old one, which it assumes takes no longer than the settle time.
-- After timeouts, late requests, kills, power cuts, a failing disk, a change of state folder or two runs at once in one folder, coverage holds and a second run finishes with each move made once. That's tried on the sample, and on generated accounts of up to seven assets. Failures during a run with a target or limits are tried on one small plan of each kind.
+- References differ from one run to the next, the lock and the journal are kept in the state folder, and a run finds what the last one saved there. A new plan waits for the account to show the last move of an old one.
+- After timeouts, late requests, kills, power cuts, a failing disk, a change of state folder or two runs at once in one folder, coverage holds and a second run finishes with each move made once. That's tried on the sample and on generated accounts of up to seven assets. Failures with a target or limits are tried on one small plan of each kind.
