@@ -57,7 +57,7 @@ pub fn propose(
 
   wanted = assets.target_amount(requirement, target)
   aims = Aims { wanted: wanted.units, now: coverage }
-  tranches = ranking.cheapest_first(lines)
+  tranches = ranking.tranches_by_cost(lines)
   var chosen = plain_set(lines, tranches, limits, aims)
   if min_move is some(least) and not min_moves.is_met_by(chosen, least) {
     chosen = set_with_minimum(lines, tranches, limits, aims, least, plain: chosen)

@@ -64,7 +64,7 @@ test "an excess is shared among posts that would be too small if one bore it all
 // What's chosen for an aim of 102, with a minimum move of 5.
 fn with_patience(lines: [Line], patience: Size) -> List<Int> {
   goal = Goal { limits: Map(), aim: 102_0000, min_move: 5 }
-  tranches = ranking.cheapest_first(lines)
+  tranches = ranking.tranches_by_cost(lines)
   set = without_small_moves(lines, tranches, goal, Exclusions(), patience)
     else panic("what's posted is enough")
   quantities(set)
@@ -182,7 +182,7 @@ test "however soon patience runs out, a set with no small move is found" (
   goal = Goal { limits: account.group_limits(), aim, min_move: account.minimum() }
   var excluded = Exclusions()
   if each(false, true) { excluded.add_all_posts() }
-  set = without_small_moves(lines, ranking.cheapest_first(lines), goal, excluded, patience: 1)
+  set = without_small_moves(lines, ranking.tranches_by_cost(lines), goal, excluded, patience: 1)
     else panic("what's posted is enough")
   expect account.coverage(quantities(set)) >= aim and not account.has_small_move(quantities(set))
 }

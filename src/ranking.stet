@@ -34,7 +34,7 @@ pub spec fn are_tranches_of(tranches: [Tranche], lines: [Line]) -> Bool {
 }
 
 // Among equally cheap units, those that are already posted come first.
-pub fn cheapest_first(lines: [Line]) -> List<Tranche> {
+pub fn tranches_by_cost(lines: [Line]) -> List<Tranche> {
   claim are_tranches_of(result, lines)
 
   var posted = List<Tranche>(), idle = List<Tranche>()
