@@ -128,7 +128,7 @@ NOTES.md has the finer rules.
 
 **Proposing**
 - Coverage is the sum of each position's value after its haircut, rounded down to a hundredth of a cent. Each group counts only up to its share of the requirement, which is rounded down too.
-- A plan has the terms, the quantities and the groups of the sheets' rows, and leaves out nothing that's posted. Its aim is as `--target` describes above.
+- A plan has the terms and the quantities of the sheets' rows, and with `--limits` their groups, and it leaves out nothing that's posted. Its aim is the target, unless both what's posted and what's proposed fall short of that, and then it's today's coverage.
 - Every unit that's newly posted is needed to reach the aim. Any further recall would miss the aim or be under `--min-move`, unless the asset is free to fund or priced at 0.
 - `--min-move` changes nothing in a proposal that has no smaller move.
 - The plan that's saved is the one that was chosen, and `run` reads the same plan back, less the assets that are neither posted nor proposed.
@@ -139,8 +139,8 @@ NOTES.md has the finer rules.
 - Every move that's sent is one of the plan's. Applied to the account as it was last read, with nothing pending, it leaves at least 102%, and a recall leaves at least the aim. No post goes ahead of a recall that the aim allows.
 - The account is read afresh for each move, at most 5 seconds plus the gap between two requests before it's sent, and never before the run has waited for the settle time.
 - No reference is sent twice in a run. After an unclear answer, no move is sent until a lookup finds the outcome, or finds nothing after the settle time. The same goes for a move that an earlier run left in the journal.
-- An asset's move is sent again only if each earlier request was throttled, was never sent or wasn't found after the settle time. A confirmed move that an earlier run of the plan left in the journal isn't repeated.
-- A move's reference is saved in the journal before it's sent, and stays there until its outcome is known. A run tells you to remove the journal only over an earlier run's confirmed move, when nothing is pending or in doubt.
+- A run sends an asset's move again only if each of its earlier requests was throttled, was never sent or wasn't found after the settle time. A confirmed move that an earlier run of the plan left in the journal isn't repeated.
+- A move's reference is saved in the journal before it's sent, and stays there until the move has a final answer or isn't found after the settle time. A run tells you to remove the journal only over an earlier run's confirmed move, when nothing is pending or in doubt.
 - A run succeeds only if the custodian showed the proposed quantity of each of the plan's assets.
 - A request asks for just the move that was chosen, and the account is taken to hold just what the custodian listed. A move counts as confirmed, rejected, refused, throttled or unknown only on the answers that the API gives for those. A read or a lookup stops the run over the token or the account on just the statuses that mean so.
 - Every request waits for its own turn from the rate limiter, and the HTTP client is told not to repeat it or follow a redirect.
