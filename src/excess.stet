@@ -76,8 +76,9 @@ pub fn share_among_posts(
   }
 }
 
-// Returns the line's quantity once it has given up all that it can of this tranche.
-fn fewest_kept(
+// Returns the line's quantity once it has given up all that it can of this tranche. This and
+// `lower` are inline because calling them for each tranche made a long search a tenth slower.
+inline fn fewest_kept(
   line: Line,
   tranche: Tranche,
   tally: Tally,
@@ -111,7 +112,7 @@ fn fewest_kept(
 }
 
 // Lowers what one line proposes, and keeps the tally in step.
-fn lower(edit set: List<Line>, edit tally: Tally, at: Size, quantity: Quantity) {
+inline fn lower(edit set: List<Line>, edit tally: Tally, at: Size, quantity: Quantity) {
   edit line = set[at]
   if quantity == line.proposed { return }
 
